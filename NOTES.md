@@ -1,0 +1,35 @@
+# Notes
+
+## Open questions
+- **Does a reading that's exactly on the cutoff pass?** Here it does, so "strictest" means lowest.
+- **What if it's best to pass nothing?** A cutoff is a reading, so the strictest is 0.00. A sample that reads 0.00 and was failed is then on the wrong side of every cutoff.
+- **Is one verdict a majority?** Here it is. A majority is of the verdicts given so far, and nobody waits for the other inspectors.
+- **Do the verdicts of an inspector who has left still count?** Here they do, since the cloth hasn't changed.
+
+## Rules that always hold
+Who may see and do what:
+- An **inspector** works for one customer. They see that company's samples and their own verdicts, and nothing of any other company.
+- An inspector never sees a reading, a cutoff or a colleague's verdict.
+- A **technician** sees every customer, sample, reading and verdict. They add customers, record and correct samples, and invite, move and disable inspectors.
+- A **manager** does all that, looks after the lab's own accounts, and may delete a sample that has been judged.
+- Anyone else sees only the sign-in form. Nobody joins without an invitation.
+- Nobody who has been in the lab becomes an inspector, since they have seen the readings. Nor does an inspector join the lab.
+
+Samples and verdicts:
+- Only the lab changes customers, samples, readings and whom an inspector works for.
+- Every sample has one reading, and stays with the customer that it was recorded for.
+- No two of a customer's samples have the same code.
+- Only an inspector of the sample's own customer gives it a verdict, in their own name, and at most one.
+- Nobody changes or removes another person's verdict, unless a manager deletes the whole sample.
+- A sample keeps its code while it has verdicts, so that they never move to other cloth.
+
+The cutoff:
+- A sample with tied verdicts, or with none, is left out.
+- No other cutoff disagrees with fewer majority verdicts.
+- Of the cutoffs that disagree with equally few, it's the strictest.
+
+## Other rules
+- A reading is a color difference (ΔE) from 0.00 to 99.99, with at most two decimals. It's never rounded.
+- A customer has no cutoff until one of its samples has a majority.
+- Codes, and customers' names, are compared without regard to case or extra spaces.
+- An inspector may change or take back their verdict at any time.
