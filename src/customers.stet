@@ -1,0 +1,30 @@
+// The companies that the lab dyes for.
+import calls
+import unicode
+import server/backend { Tx, User }
+import ./access
+import ./state { CustomerName, State, spelling_key }
+
+pub data Customer { key id: Text, name: CustomerName }
+
+// Gives them in the order of their names.
+export query list(user: User, db: State) -> List<Customer> {
+  lab = access.lab(user)
+  customers = lab.customer_ids(db).map(id => Customer { id, name: lab.customer(db, id).name })
+  customers.sorted_by(customer => unicode.name_key(customer.name))
+}
+
+// Returns the new customer's id.
+export mutation add(user: User, edit db: State, edit tx: Tx, name: CustomerName) -> Text {
+  _ = access.lab(user)
+  id = tx.new_id()
+  check_name_is_free(db, id, name)
+  db.customers.insert(id, state.Customer { name })
+  id
+}
+
+fn check_name_is_free(db: State, id: Str, name: Str) {
+  if db.customers.find(it => it.name, spelling_key(name)) is some((holder, _)) and holder != id {
+    fail calls.invalid("There's already a customer with that name.", field: "name")
+  }
+}
