@@ -11,6 +11,8 @@
   list-style: none;
 }
 
+.optional-field { display: contents }
+
 .sign-in { width: 100%; max-width: 24rem; margin-inline: auto }
 .signed-out { visibility: hidden }
 .sign-in-again { width: 26rem; border: 0; background: none; box-shadow: none }

@@ -23,7 +23,8 @@ test "a technician adds customers, which are listed by name" with scenarios, tes
 
 test "only the lab lists or adds customers" with scenarios {
   play(() => {
-    (ines, _) = invited("ines")
+    north = signed_in("admin").send(Server.customers.add("North"))
+    (ines, _) = invited("ines", :inspector, north)
     expect ines.send(Server.customers.list()) fails e and e.kind is :forbidden
     expect ines.send(Server.customers.add("Mine")) fails e and e.kind is :forbidden
     expect anonymous().send(Server.customers.list()) fails e and e.kind is :signed_out

@@ -1,12 +1,14 @@
-// What staff and admins do to other people's accounts. Each can change those of a lower rank, and
-// admins can also demote or disable each other. Nobody can change their own, so an admin is always
-// left.
+// What the lab does to other people's accounts. Each can change those of a lower rank, and managers
+// can also demote or disable each other. Nobody can change their own, so a manager is always left.
 //
 // Nothing here sets a password or an address, since whoever can do that can sign in as anyone, and
 // read what's private to them. People choose their own passwords, by a link that's mailed to them.
-import server/backend { After, Staff, Tx }
+import calls
+import fields
+import server/backend { After, Staff, Tx, User }
 import server/members
 import server/password_reset
+import ./access
 import ./account
 import ./account { UserName }
 import ./account_mail
@@ -14,9 +16,9 @@ import ./roles
 import ./roles { Role }
 import ./state { database, State }
 
-// If the role went to whoever joined first, a stranger could take over a new server. If no admin
+// If the role went to whoever joined first, a stranger could take over a new server. If no manager
 // can sign in, a new ADMIN_EMAIL adds another, who can then disable the old ones.
-pub fn add_first_admin() {
+pub fn add_first_manager() {
   members.add_admin_from_env_with(
     "ADMIN_EMAIL",
     "ADMIN_PASSWORD",
@@ -26,40 +28,56 @@ pub fn add_first_admin() {
   )
 }
 
+pub type Status = active | invited | disabled
+
+// `customer_id` is none for the lab's own staff.
 pub data Person {
   key id: Text,
   name: Text,
   email: Text,
   role: Role,
-  is_invited: Bool,
-  is_disabled: Bool,
+  customer_id: Text?,
+  company: Text,
+  status: Status,
   may_change: Bool,
 }
 
+pub Person is fields.Fields
+
 export query list(staff: Staff) -> List<Person> {
-  database.members().list().items.map(member => Person {
+  lab = access.lab(User.of_staff(staff))
+  database.members().list().items.map(member => describe(database.state(), lab, member))
+}
+
+fn describe(db: State, lab: access.Lab, member: members.Member) -> Person {
+  customer_id = lab.employer_of(db, member.id)
+  Person {
     id: member.id,
-    name: account.name_of(database.state(), member.id),
+    name: account.name_of(db, member.id),
     email: member.name,
     role: roles.with_rank(member.role),
-    is_invited: member.invited,
-    is_disabled: member.disabled,
-    may_change: member.role < staff.role
-      or (member.role == staff.role
-        and staff.role >= Role.manager.rank()
-        and member.id != staff.id),
-  })
+    customer_id,
+    company: if customer_id is some(id) { lab.customer(db, id).name } else { "The lab" },
+    status: if member.disabled { :disabled } else if member.invited { :invited } else { :active },
+    may_change: lab.may_change_account(member),
+  }
 }
 
 // Adds a member, and mails them a link. Until they've used it, inviting them again sends a new one.
 // Checking the mail settings needs a port, which a transaction can't use. So this returns `After`,
 // and Invitation's `save` is the transaction.
-export mutation invite(_: Staff, name: UserName, email: Text, role: Role) -> After<Invitation, ()> {
+export mutation invite(
+  _: Staff,
+  role: Role,
+  name: UserName,
+  email: Text,
+  customer_id: Text?,
+) -> After<Invitation, ()> {
   account_mail.check_can_send()
-  After(Invitation { name, email, role })
+  After(Invitation { role, name, email, customer_id })
 }
 
-data Invitation { name: UserName, email: Text, role: Role }
+data Invitation { role: Role, name: UserName, email: Text, customer_id: Text? }
 
 Invitation is backend.Change {
   fn save(self, staff: Staff, edit db: State, edit tx: Tx) {
@@ -67,17 +85,45 @@ Invitation is backend.Change {
     member = password_reset.invite(edit tx, @email, members.as_staff(staff), database)
     members.set_role(edit tx, member.id, @role.rank(), members.as_staff(staff), database)
     db.names.put(member.id, @name)
+    if @role is :inspector {
+      employ(edit db, member.id, @customer_id else "")
+    } else {
+      db.employers.remove(member.id)  // An earlier invitation may have been as an inspector.
+    }
   }
+}
+
+fn employ(edit db: State, inspector_id: Str, customer_id: Str) {
+  if not db.customers.has(customer_id) {
+    fail calls.invalid("Choose the company that they work for.", field: "customer_id")
+  }
+
+  db.employers.put(inspector_id, customer_id)
 }
 
 // Removes someone who hasn't accepted, which ends their link and frees their address.
 export mutation withdraw(staff: Staff, edit db: State, edit tx: Tx, id: Text) {
   members.withdraw_invitation(edit tx, id, members.as_staff(staff), database)
   db.names.remove(id)
+  db.employers.remove(id)
 }
 
-export mutation set_role(staff: Staff, edit _db: State, edit tx: Tx, id: Text, role: Role) {
+export mutation move_inspector(_: Staff, edit db: State, id: Text, customer_id: Text) {
+  if not db.employers.has(id) {
+    fail calls.invalid("Only an inspector can work for a customer.")
+  }
+
+  employ(edit db, id, customer_id)
+}
+
+// This is the only change of role. Someone who has seen the readings can't judge without them.
+export mutation set_manager(staff: Staff, edit db: State, edit tx: Tx, id: Text, is_manager: Bool) {
   roles.check_is_manager(staff.role)
+  if db.employers.has(id) {
+    fail calls.invalid("A customer's inspector can't join the lab.")
+  }
+
+  role: Role = if is_manager { :manager } else { :technician }
   members.set_role(edit tx, id, role.rank(), members.as_staff(staff), database)
 }
 

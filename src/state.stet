@@ -29,6 +29,9 @@ pub type State {
   // By user id. Show these to others, and not email addresses.
   pub names: store.Table<Text, UserName> = store.Table(),
   pub customers: store.Table<Text, Customer, store.InMemory, CustomerIndexes> = store.Table(),
+
+  // The id of the customer that each inspector works for, by user id.
+  pub employers: store.Table<Text, Text> = store.Table(),
 }
 
 pub State is store.Tables
@@ -40,8 +43,7 @@ pub const store_options: saved_state.Options = saved_state.Options {
   members: members.Options {
     token_transport: :cookie,
     names: :confirmed_emails,
-    // So that an admin who leaves can be removed by another. Any admin can then demote or disable
-    // the rest, so say that in your README.
+    // This lets one manager demote or disable another who has left.
     top_role: Role.manager.rank(),
   },
 }
@@ -51,19 +53,14 @@ pub State is saved_state.Stored {
   keeps_jobs = true
   staff_role = Role.technician.rank()  // The lowest rank for an export that takes `Staff`.
 
-  // This runs after every change, whichever mutation, job or sign-up made it. If a rule is broken,
-  // nothing is saved. To add a rule, copy one of these, and test it in state.tests.
+  // This runs after every change, whichever mutation or job made it. If a rule is broken, nothing
+  // is saved. Each `proved require` shows that no mutation can break its rule.
   fn rules(before: State, after: State, edit tx: saved_state.Tx) {
-    // A new table won't compile until it's listed here. Give it a rule, or write `name: _`.
-    State { names, customers } = after
+    State { names, customers, employers } = after
 
-    only_own_name = names.all_changes(before.names, (member_id, _, _) => member_id == tx.user_id)
-    tx.guard_rule(
-      "only staff can set someone else's name",
-      only_own_name or tx.role >= Role.technician.rank(),
-    )
-
-    keeps_records = customers.all_changes(before.customers, (_, _, _) => false)
+    keeps_records = names.all_changes(before.names, (_, _, _) => false)
+      and customers.all_changes(before.customers, (_, _, _) => false)
+      and employers.all_changes(before.employers, (_, _, _) => false)
     kept_records =
       tx.keeps_rule("only the lab changes its records", roles.is_lab(tx.role) or keeps_records)
     proved require kept_records

@@ -4,6 +4,8 @@
 fn example() -> State {
   var db = State {}
   for id in ["north", "south"] { db.customers.insert(id, Customer { name: "{id}" }) }
+  for id in ["ines", "ivo"] { db.employers.insert(id, "north") }
+  db.employers.insert("sam", "south")
   db
 }
 
@@ -30,4 +32,5 @@ fn is_only_for_the_lab(make_edit: fn(edit State)) -> Bool {
 test "only the lab changes its records" {
   expect is_only_for_the_lab(db => db.names.put("ivo", "Ivo"))
   expect is_only_for_the_lab(db => db.customers.put("north", Customer { name: "Mine" }))
+  expect is_only_for_the_lab(db => db.employers.put("ines", "south"))
 }

@@ -1,78 +1,92 @@
-// The staff's list of accounts. For anyone else the query is refused, and they get the error page.
+// The lab's list of accounts. For anyone else the query is refused, and they get the error page.
+import icons { Icon }
+import extra/data_table { DataTable }
+import widgets/menus
 import ../../src/account
+import ../../src/customers { Customer }
 import ../../src/people { Person }
-import ../../src/roles { Role }
-import ./layout { Field, Shell }
+import ./invite_dialog { InviteDialog }
+import ./layout { Shell }
 
 view PeopleScreen() at "/people" in Shell {
   live everyone = await Server.people.list()
+  live companies = await Server.customers.list()
   live me = await Server.account.me()
+  live columns = [
+    data_table.column("name", "Name"),
+    data_table.column("email", "Email"),
+    data_table.column("role", "Role", filter: true),
+    data_table.column("company", "Works for", filter: true),
+    data_table.column("status", "Status"),
+    data_table.actions_column("Actions"),
+  ]
+  live table =
+    data_table.table(@everyone, person => person.id, @columns, default_sort: "-role,company,name")
+  var is_inviting = false
 
   <title>"People"</title>
   <main class="flow">
-    <h1>"People"</h1>
-    <ul class="list">
-      for person in @everyone { <PersonRow person={person} is_admin={@me.is_manager}/> }
-    </ul>
-    <h2>"Invite someone"</h2>
-    <form
-      class="card"
-      on.submit={
-        await Server.people.invite(form)
-        form.reset()
+    <header>
+      <hgroup>
+        <h1>"People"</h1>
+        <p>"Inspectors see only their own company's samples, and never the readings."</p>
+      </hgroup>
+      <button class="primary" on.click={@is_inviting = true}>
+        <Icon name={icons.user_plus}/>"Invite someone"
+      </button>
+    </header>
+    if @is_inviting {
+      <InviteDialog
+        companies={@companies}
+        may_invite_staff={@me.is_manager}
+        on.close={@is_inviting = false}
+      />
+    }
+    <DataTable table={@table} label="People">
+      view cell(person, field) {
+        match field {
+          "status" => <Status status={person.status}/>
+          "actions" => if person.may_change { <PersonMenu person={person} companies={@companies}/> }
+          else => "{@table.cell_text(person, field)}"
+        }
       }
-    >
-      <Field label="Their name" name="name" required autocomplete="off"/>
-      <Field label="Their email" name="email" type="email" required autocomplete="off"/>
-      <label>
-        "Their role"
-        <select name="role">
-          for role in Role.all.filter(it => @me.is_manager or it is :inspector) key role {
-            <option value={role}>{role.name}</option>
-          }
-        </select>
-      </label>
-      if @me.is_manager {
-        <p class="muted">"An admin can demote or disable any other admin, including you."</p>
-      }
-      <button class="primary">"Invite"</button>
-    </form>
+    </DataTable>
   </main>
 }
 
-view PersonRow(person: Person, is_admin: Bool) {
-  <li tabindex="-1">
-    <div>
-      "{person.name} ({person.email})"
-      <small>
-        {person.role.name}
-        if person.is_invited { ", invited" }
-      </small>
-    </div>
-    if person.may_change {
-      for role in Role.all.filter(it => is_admin and it != person.role) key role {
-        <button
-          aria-label="Make {person.email} {role.name}"
-          on.click={await Server.people.set_role(person.id, role)}
-        >
-          "Make {role.name}"
-        </button>
+view Status(status: people.Status) {
+  match status {
+    :active => <span class="status success">"Active"</span>
+    :invited => <span class="status warning">"Invited"</span>
+    :disabled => <span class="status">"Disabled"</span>
+  }
+}
+
+view PersonMenu(person: Person, companies: List<Customer>) {
+  live is_manager = person.role is :manager
+  live is_disabled = person.status is :disabled
+
+  <menus.Menu aria-label="Change {person.email}" class="ghost icon">
+    view label() { <Icon name={icons.ellipsis}/> }
+    if person.role is :inspector {
+      for company in companies if some(company.id) != person.customer_id {
+        <menus.MenuItem on.click={await Server.people.move_inspector(person.id, company.id)}>
+          "Move to {company.name}"
+        </menus.MenuItem>
       }
-      verb = if person.is_disabled { "Enable" } else { "Disable" }
-      <button
-        aria-label="{verb} {person.email}"
-        on.click={await Server.people.set_disabled(person.id, not person.is_disabled)}
-      >
-        {verb}
-      </button>
-      if person.is_invited {
-        <button
-          aria-label="Delete {person.email}"
-          on.click={await Server.people.withdraw(person.id)}
-        >
-          "Delete"
-        </button>
-      }
+    } else {
+      <menus.MenuItem on.click={await Server.people.set_manager(person.id, not @is_manager)}>
+        if @is_manager { "Make a technician" } else { "Make a manager" }
+      </menus.MenuItem>
     }
-  </li>
+    if person.status is :invited {
+      <menus.MenuItem on.click={await Server.people.withdraw(person.id)}>
+        "Withdraw the invitation"
+      </menus.MenuItem>
+    } else {
+      <menus.MenuItem on.click={await Server.people.set_disabled(person.id, not @is_disabled)}>
+        if @is_disabled { "Enable" } else { "Disable" }
+      </menus.MenuItem>
+    }
+  </menus.Menu>
 }
