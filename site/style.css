@@ -11,6 +11,7 @@
   list-style: none;
 }
 
+.sample-name { display: inline-flex; align-items: center; gap: 0.6rem; font-weight: 600 }
 .optional-field { display: contents }
 
 .sign-in { width: 100%; max-width: 24rem; margin-inline: auto }

@@ -3,8 +3,10 @@
 import calls
 import server/backend { User }
 import server/members
+import server/private_rows
+import ../share/color { Reading }
 import ./roles
-import ./state { Customer, State }
+import ./state { Customer, Sample, State }
 
 // ## The lab
 
@@ -30,4 +32,26 @@ pub fn Lab.employer_of(self, db: State, user_id: Str) -> Text? { db.employers.ge
 // server/members enforces this. The page only needs it to know which menus to draw.
 pub fn Lab.may_change_account(self, member: members.Member) -> Bool {
   member.id != @user_id and (@is_manager or not roles.is_lab(member.role))
+}
+
+// Gives them in the order that they were recorded.
+pub fn Lab.sample_ids(self, db: State, customer_id: Str) -> List<Text> {
+  db.samples.all_with_key(it => it.customer, customer_id).keys()
+}
+
+pub fn Lab.sample(self, db: State, id: Str) -> Sample {
+  @open(db.samples.get(id) else fail no_such_sample())
+}
+
+pub fn Lab.reading(self, db: State, sample_id: Str) -> Reading {
+  @open(db.readings.get(sample_id) else fail no_such_sample())
+}
+
+// The lab may look inside any row.
+pub fn Lab.open<T: Copy + Owned>(self, stored: private_rows.Private<T>) -> T {
+  stored.read(private_rows.read_as(stored.owner)) else panic("a row's owner can read it")
+}
+
+fn no_such_sample() -> calls.CallError {
+  calls.not_found("That sample can't be found. It may have been deleted.")
 }

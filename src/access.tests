@@ -51,7 +51,9 @@ fn set_up_users(name: Str) -> access_test.Customer {
   access_test.Customer {
     people: [user],
     staff: [copy admin, copy clerk],  // They may see every user's data.
-    staff_only: ["/_calls/people/*", "/_calls/customers/*"],
+    staff_only: [
+      "/_calls/people/*", "/_calls/customers/*", "/_calls/samples/*", "/_calls/reports/*",
+    ],
     refused: [(signed_out, "/_calls/account/me"), (clerk, only_for_managers)],
     leavers: [(leaver, admin.new_call(Server.people.set_disabled(leaver_id, true)))],
   }

@@ -2,8 +2,10 @@
 // synced to a log on disk before the reply is sent.
 import unicode
 import server/members
+import server/private_rows { Private }
 import server/saved_state
 import server/store
+import ../share/color { Hue, Reading }
 import ./roles { Role }
 
 // A form shows the message that follows each `where`.
@@ -12,6 +14,14 @@ pub type UserName = Text
 
 pub type CustomerName = Text
   where not it.is_blank() and it.char_count() <= 80, "Enter a name of up to 80 characters."
+
+pub type Code = Text
+  where not it.is_blank() and it.char_count() <= 24, "Enter a code of up to 24 characters."
+
+pub type Shade = Text
+  where not it.is_blank() and it.char_count() <= 60, "Name the shade in up to 60 characters."
+
+pub type Fabric = Text where it.char_count() <= 60, "Name the fabric in up to 60 characters."
 
 // Two names or codes are the same if they differ only in case or in extra spaces.
 pub fn spelling_key(text: Str) -> Text { unicode.name_key(text).words().list().join(" ") }
@@ -25,6 +35,23 @@ pub CustomerIndexes is store.Indexes<Text, Customer> {
   }
 }
 
+// What tells one piece of cloth from another. Inspectors see all of it.
+pub data Label { code: Code, shade: Shade, fabric: Fabric, hue: Hue }
+
+pub data Sample { label: Label, recorded_by: Text, recorded_at: Moment }
+pub data SampleIndexes { customer: store.Index<Text>, code: store.Index<(Text, Text)> }
+
+pub SampleIndexes is store.Indexes<Text, Private<Sample>> {
+  fn add_keys(edit self, _id: Text, stored: Private<Sample>) {
+    @customer.add(stored.owner)
+    code = spelling_key(stored.read_for_index(@code).label.code)
+    @code.add_unique((stored.owner, code))
+  }
+}
+
+// The owner of every reading. No customer has this id.
+pub const lab_owner = "the lab"
+
 pub type State {
   // By user id. Show these to others, and not email addresses.
   pub names: store.Table<Text, UserName> = store.Table(),
@@ -32,6 +59,12 @@ pub type State {
 
   // The id of the customer that each inspector works for, by user id.
   pub employers: store.Table<Text, Text> = store.Table(),
+
+  // By id. A sample's owner is its customer.
+  pub samples: store.Table<Text, Private<Sample>, store.InMemory, SampleIndexes> = store.Table(),
+
+  // By sample id. These are kept apart, so that nothing that serves an inspector has one in hand.
+  pub readings: store.Table<Text, Private<Reading>> = store.Table(),
 }
 
 pub State is store.Tables
@@ -56,13 +89,35 @@ pub State is saved_state.Stored {
   // This runs after every change, whichever mutation or job made it. If a rule is broken, nothing
   // is saved. Each `proved require` shows that no mutation can break its rule.
   fn rules(before: State, after: State, edit tx: saved_state.Tx) {
-    State { names, customers, employers } = after
+    State { names, customers, employers, samples, readings } = after
 
     keeps_records = names.all_changes(before.names, (_, _, _) => false)
       and customers.all_changes(before.customers, (_, _, _) => false)
       and employers.all_changes(before.employers, (_, _, _) => false)
+      and samples.all_changes(before.samples, (_, _, _) => false)
+      and readings.all_changes(before.readings, (_, _, _) => false)
     kept_records =
       tx.keeps_rule("only the lab changes its records", roles.is_lab(tx.role) or keeps_records)
     proved require kept_records
+
+    same_customer = samples.all_changes(before.samples, (_, was, now) => {
+      was is none or now is none or was?.owner == now?.owner
+    })
+
+    kept_customer = tx.keeps_rule("a sample stays with its customer", same_customer)
+    proved require kept_customer
+
+    in_pairs = samples.all_changes(
+      before.samples,
+      (id, _, _) => samples.has(id) == readings.has(id),
+    )
+      and readings.all_changes(before.readings, (id, _, _) => samples.has(id) == readings.has(id))
+      and readings.all_new_values(
+        before.readings,
+        stored => stored.owner,
+        owner => owner == lab_owner,
+      )
+    kept_pairs = tx.keeps_rule("every sample has one reading, which the lab owns", in_pairs)
+    proved require kept_pairs
   }
 }

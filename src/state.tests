@@ -6,7 +6,19 @@ fn example() -> State {
   for id in ["north", "south"] { db.customers.insert(id, Customer { name: "{id}" }) }
   for id in ["ines", "ivo"] { db.employers.insert(id, "north") }
   db.employers.insert("sam", "south")
+  for id in ["judged", "fresh"] { put_sample(edit db, id, "north", id) }
   db
+}
+
+fn put_sample(edit db: State, id: Str, customer_id: Str, code: Str) {
+  label = Label { code, shade: "Navy", fabric: "", hue: :blue }
+  sample = Sample { label, recorded_by: "tess", recorded_at: Moment.epoch() }
+  db.samples.put(id, Private(customer_id, sample))
+  put_reading(edit db, id, 1)
+}
+
+fn put_reading(edit db: State, id: Str, reading: Reading, owner: Str = lab_owner) {
+  db.readings.put(id, Private(owner, reading))
 }
 
 table role_of(user_id: Str) -> Role {
@@ -33,4 +45,17 @@ test "only the lab changes its records" {
   expect is_only_for_the_lab(db => db.names.put("ivo", "Ivo"))
   expect is_only_for_the_lab(db => db.customers.put("north", Customer { name: "Mine" }))
   expect is_only_for_the_lab(db => db.employers.put("ines", "south"))
+  expect is_only_for_the_lab(db => put_sample(edit db, "fresh", "north", "N-9"))
+  expect is_only_for_the_lab(db => put_reading(edit db, "fresh", 2))
+}
+
+test "a sample stays with its customer" {
+  expect not is_allowed("max", db => put_sample(edit db, "fresh", "south", "fresh"))
+}
+
+test "every sample has one reading, which the lab owns" {
+  expect not is_allowed("max", db => db.readings.remove("fresh"))
+  expect not is_allowed("max", db => db.samples.remove("fresh"))
+  expect not is_allowed("max", db => put_reading(edit db, "unknown", 2))
+  expect not is_allowed("max", db => put_reading(edit db, "fresh", 1, owner: "north"))
 }

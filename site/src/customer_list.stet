@@ -28,7 +28,9 @@ pub view CustomerList() {
     </Empty>
   }
   <ul class="cards">
-    for customer in all { <li class="card customer"><h2>{customer.name}</h2></li> }
+    for customer in all {
+      <li class="card customer"><h2><a href="/customers/{customer.id}">{customer.name}</a></h2></li>
+    }
   </ul>
 }
 

@@ -1,0 +1,34 @@
+// All that the lab knows about one customer.
+import icons { Icon }
+import ../../src/reports
+import ./layout { Empty, Shell }
+import ./sample_forms { RecordDialog }
+import ./sample_table { SampleTable }
+
+view CustomerScreen(id: Text) at "/customers/{id}" in Shell {
+  live report = await Server.reports.for_customer(id)
+  var is_recording = false
+
+  <title>{@report.customer.name}</title>
+  <main class="flow">
+    <header>
+      <h1>{@report.customer.name}</h1>
+      <button class="primary" on.click={@is_recording = true}>
+        <Icon name={icons.plus}/>"Record samples"
+      </button>
+    </header>
+    if @is_recording {
+      <RecordDialog customer={@report.customer} on.close={@is_recording = false}/>
+    }
+    if @report.samples.is_empty() {
+      <Empty title="No samples yet">
+        "Record some that are close to the target and some that are far from it."
+      </Empty>
+    } else {
+      <section id="samples">
+        <h2>"All samples"</h2>
+        <SampleTable samples={@report.samples}/>
+      </section>
+    }
+  </main>
+}

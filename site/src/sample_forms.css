@@ -1,0 +1,16 @@
+.field-grid { display: grid; grid-template-columns: 1fr 1fr; gap: 1rem }
+
+.hues { display: flex; flex-flow: row wrap; gap: 0.45rem }
+
+.hues input {
+  appearance: none;
+  width: 1.75rem;
+  height: 1.75rem;
+  margin: 0;
+  border: 1px solid var(--input);
+  border-radius: 0.3rem;
+  background-image: none;
+}
+
+.hues input::before, .hues input::after { content: none }
+.hues input:checked { box-shadow: 0 0 0 2px var(--popover), 0 0 0 4px var(--foreground) }

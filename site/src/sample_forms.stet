@@ -1,0 +1,82 @@
+// The forms in which a technician types a sample's details.
+import editing { Draft }
+import widgets/dialog
+import ../../share/color { Hue }
+import ../../src/customers { Customer }
+import ../../src/samples { Details }
+import ./layout { Field }
+
+// This stays open for a run of samples, and starts each with the shade and fabric of the last.
+pub view RecordDialog(customer: Customer, on.close) {
+  var last: Details? = none
+  var draft = Draft<Details>.blank().preset((edit next) => {
+    next.hue.set(@last?.hue else :blue)
+    if @last is some(previous) {
+      next.shade.set(previous.shade)
+      next.fabric.set(previous.fabric)
+    }
+  })
+
+  fn record(details: Details) {
+    _ = await Server.samples.record(customer.id, details)
+    @last = details
+  }
+
+  <dialog.Dialog aria-label="New sample" on.close={on.close()}>
+    <form
+      edits={edit @draft}
+      key={customer.id}
+      on.submit={
+        await record(form)
+        form.reset()
+        Window.focus("code")
+      }
+    >
+      <h2>"New sample for {customer.name}"</h2>
+      <SampleFields details={edit @draft}/>
+      <p role="status" class="success">
+        if @last is some(saved) { "Recorded {saved.code} at ΔE {saved.reading}." }
+      </p>
+      <footer>
+        <button type="button" on.click={on.close()}>"Close"</button>
+        <button class="primary">"Record"</button>
+      </footer>
+    </form>
+  </dialog.Dialog>
+}
+
+view SampleFields(edit details: Draft<Details>) {
+  <div class="field-grid">
+    <Field
+      label="Code on the cloth"
+      id="code"
+      value={edit @details.code}
+      required
+      autocomplete="off"
+      autofocus
+    />
+    <Field
+      label="Reading (ΔE)"
+      value={edit @details.reading}
+      inputmode="decimal"
+      required
+      autocomplete="off"
+      data-never-store=""
+    />
+    <Field label="Target shade" value={edit @details.shade} required/>
+    <Field label="Fabric (optional)" value={edit @details.fabric}/>
+  </div>
+  <fieldset class="hues">
+    <legend>"Color family"</legend>
+    for hue in Hue.all {
+      <input
+        type="radio"
+        aria-label={hue.label}
+        value={hue.name}
+        checked={edit @details.hue}
+        style.background-color={hue.swatch}
+      />
+    }
+  </fieldset>
+  <small class="muted">"Inspectors see all of this but the reading."</small>
+}

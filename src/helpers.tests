@@ -1,0 +1,40 @@
+// What many scenes begin with.
+import test_tabs
+import server/scenarios { TestClient }
+import ../share/color { Reading }
+import ./customers
+import ./people { invited }
+import ./samples { Details }
+import ./reports
+
+// A technician, and the id of the customer that they're working on.
+pub data Bench { tess: TestClient, customer_id: Text }
+
+pub fn Bench.new() -> Bench {
+  (tess, _) = invited("tess", :technician)
+  Bench { customer_id: tess.send(Server.customers.add("North")), tess }
+}
+
+// The same technician, working on a new customer.
+pub fn Bench.other_customer(self, name: Str) -> Bench {
+  Bench { tess: @tess, customer_id: @tess.send(Server.customers.add(name)) }
+}
+
+pub fn Bench.inspector(self, name: Str) -> TestClient { invited(name, :inspector, @customer_id).0 }
+
+pub fn navy(code: Str, reading: Reading) -> Details {
+  Details { code, shade: "Navy", fabric: "Twill", hue: :blue, reading }
+}
+
+// Returns the sample's id.
+pub fn Bench.record(self, code: Str, reading: Reading) -> Text {
+  @tess.send(Server.samples.record(@customer_id, navy(code, reading)))
+}
+
+pub fn Bench.report(self) -> reports.Report {
+  @tess.send(Server.reports.for_customer(@customer_id))
+}
+
+pub fn Bench.open_report(self) -> test_tabs.BrowserTab {
+  @tess.open_tab("/customers/{@customer_id}")
+}
