@@ -3,6 +3,12 @@
 /* Indigo, on neutral grays like those of a viewing booth, so that nothing tints the swatches. */
 @palette { color: #3b4a9e; gray: neutral }
 
+/* Teal and rust can be told apart by people who can't tell green from red. */
+:root {
+  --pass: light-dark(#0e7478, #5cc4c4);
+  --fail: light-dark(#b5481c, #f2946b);
+}
+
 .cards {
   display: grid;
   grid-template-columns: repeat(auto-fill, minmax(min(19rem, 100%), 1fr));

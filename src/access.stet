@@ -3,10 +3,10 @@
 import calls
 import server/backend { User }
 import server/members
-import server/private_rows
+import server/private_rows { Private, Reader }
 import ../share/color { Reading }
 import ./roles
-import ./state { Customer, Sample, State }
+import ./state { Customer, Label, Sample, State, Verdict }
 
 // ## The lab
 
@@ -48,8 +48,46 @@ pub fn Lab.reading(self, db: State, sample_id: Str) -> Reading {
 }
 
 // The lab may look inside any row.
-pub fn Lab.open<T: Copy + Owned>(self, stored: private_rows.Private<T>) -> T {
+pub fn Lab.open<T: Copy + Owned>(self, stored: Private<T>) -> T {
   stored.read(private_rows.read_as(stored.owner)) else panic("a row's owner can read it")
+}
+
+// ## Inspectors
+
+// A caller who inspects for a customer. Their Reader opens that company's rows, and no others.
+pub check Inspector { user_id: Text, reader: Reader }
+
+pub fn inspector(db: State, user: User) -> Inspector {
+  claim succeeds == (not roles.is_lab(user.role) and db.employers.has(user.id))
+  claim if succeeds {
+    result.user_id == user.id and db.employers.get(user.id) == result.reader.owner
+  }
+
+  if not roles.is_lab(user.role) and db.employers.get(user.id) is some(customer_id) {
+    return Inspector { user_id: user.id, reader: private_rows.read_as(customer_id) }
+  }
+
+  fail calls.forbidden("That's only for a customer's inspectors.")
+}
+
+pub fn Inspector.company(self, db: State) -> Text {
+  db.customers.get(@reader.owner)?.name else panic("a customer is never removed")
+}
+
+pub fn Inspector.sample_ids(self, db: State) -> List<Text> {
+  db.samples.all_with_key(it => it.customer, @reader.owner).keys()
+}
+
+// Another company's sample gets the same answer as one that doesn't exist.
+pub fn Inspector.label(self, db: State, sample_id: Str) -> Label {
+  claim succeeds == (db.samples.get(sample_id)?.owner == @reader.owner)
+
+  stored = db.samples.get(sample_id) else fail no_such_sample()
+  stored.read(@reader)?.label else fail no_such_sample()
+}
+
+pub fn Inspector.own_verdict(self, db: State, sample_id: Str) -> Verdict? {
+  db.verdicts.get((sample_id, @user_id))
 }
 
 fn no_such_sample() -> calls.CallError {

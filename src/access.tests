@@ -2,9 +2,11 @@ import server/access_test
 import server/scenarios { anonymous }
 import server/two_worlds
 import ./account { signed_in }
+import ./helpers { give, navy }
 import ./main { play }
 import ./people { invited }
 import ./customers
+import ./samples
 
 // This fails if a user can see or change what's another's, or use what's only for staff. It finds
 // each export by itself, so keep it when you replace the example. If the app is meant to share
@@ -44,6 +46,7 @@ fn set_up_users(name: Str) -> access_test.Customer {
   admin = signed_in("admin")
   company = admin.send(Server.customers.add("{name} mills"))
   (user, _) = invited(name, :inspector, company)
+  give(user, admin.send(Server.samples.record(company, navy("{name}-1", 1.25))), :passed)
   (signed_out, _) = invited("old-{name}", :inspector, company)
   expect signed_out.post("/_calls/sign_out", "").status() == 204
   ((clerk, _), (leaver, leaver_id)) =

@@ -1,8 +1,11 @@
 // What many scenes begin with.
+import calls { Seen }
 import test_tabs
 import server/scenarios { TestClient }
 import ../share/color { Reading }
+import ../share/verdict { Mark }
 import ./customers
+import ./inspection { Cloth }
 import ./people { invited }
 import ./samples { Details }
 import ./reports
@@ -37,4 +40,13 @@ pub fn Bench.report(self) -> reports.Report {
 
 pub fn Bench.open_report(self) -> test_tabs.BrowserTab {
   @tess.open_tab("/customers/{@customer_id}")
+}
+
+pub fn cloth(inspector: TestClient, id: Str) -> Cloth {
+  entries = inspector.send(Server.inspection.worklist()).entries
+  entries.first_where(entry => entry.cloth.id == id)?.cloth else panic("not listed")
+}
+
+pub fn give(inspector: TestClient, id: Str, mark: Mark?) {
+  inspector.send(Server.inspection.judge(Seen.of(cloth(inspector, id)), mark))
 }

@@ -4,6 +4,8 @@ import server/http
 import ./account
 import ./account_mail
 import ./customers
+import ./home
+import ./inspection
 import ./people
 import ./reports
 import ./reset
@@ -21,6 +23,8 @@ pub fn config() -> http.Config {
 pub fn add(edit router: backend.Router) {
   account.add_routes(edit router)
   customers.add_routes(edit router)
+  home.add_routes(edit router)
+  inspection.add_routes(edit router)
   people.add_routes(edit router)
   reports.add_routes(edit router)
   reset.add_routes(edit router)

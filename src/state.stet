@@ -6,6 +6,7 @@ import server/private_rows { Private }
 import server/saved_state
 import server/store
 import ../share/color { Hue, Reading }
+import ../share/verdict { Mark }
 import ./roles { Role }
 
 // A form shows the message that follows each `where`.
@@ -22,6 +23,7 @@ pub type Shade = Text
   where not it.is_blank() and it.char_count() <= 60, "Name the shade in up to 60 characters."
 
 pub type Fabric = Text where it.char_count() <= 60, "Name the fabric in up to 60 characters."
+pub type Remark = Text where it.char_count() <= 200, "Keep the remark to 200 characters."
 
 // Two names or codes are the same if they differ only in case or in extra spaces.
 pub fn spelling_key(text: Str) -> Text { unicode.name_key(text).words().list().join(" ") }
@@ -49,6 +51,8 @@ pub SampleIndexes is store.Indexes<Text, Private<Sample>> {
   }
 }
 
+pub data Verdict { mark: Mark, remark: Remark, given_at: Moment }
+
 // The owner of every reading. No customer has this id.
 pub const lab_owner = "the lab"
 
@@ -65,6 +69,9 @@ pub type State {
 
   // By sample id. These are kept apart, so that nothing that serves an inspector has one in hand.
   pub readings: store.Table<Text, Private<Reading>> = store.Table(),
+
+  // By sample id and inspector id, so nobody has two on one sample.
+  pub verdicts: store.Table<(Text, Text), Verdict> = store.Table(),
 }
 
 pub State is store.Tables
@@ -89,7 +96,7 @@ pub State is saved_state.Stored {
   // This runs after every change, whichever mutation or job made it. If a rule is broken, nothing
   // is saved. Each `proved require` shows that no mutation can break its rule.
   fn rules(before: State, after: State, edit tx: saved_state.Tx) {
-    State { names, customers, employers, samples, readings } = after
+    State { names, customers, employers, samples, readings, verdicts } = after
 
     keeps_records = names.all_changes(before.names, (_, _, _) => false)
       and customers.all_changes(before.customers, (_, _, _) => false)
@@ -119,5 +126,20 @@ pub State is saved_state.Stored {
       )
     kept_pairs = tx.keeps_rule("every sample has one reading, which the lab owns", in_pairs)
     proved require kept_pairs
+
+    only_own = verdicts.all_changes(before.verdicts, (key, _, _) => {
+      key.1 == tx.user_id and not roles.is_lab(tx.role) and after.is_for_employer(key.0, tx.user_id)
+    })
+
+    kept_verdicts = tx.keeps_rule(
+      "inspectors change only their own verdicts, on their own company's samples",
+      only_own,
+    )
+    proved require kept_verdicts
   }
+}
+
+// Whether this sample is for the company that this user inspects for.
+fn State.is_for_employer(self, sample_id: Str, user_id: Str) -> Bool {
+  @samples.get(sample_id) is some(stored) and @employers.get(user_id) == stored.owner
 }

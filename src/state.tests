@@ -7,7 +7,12 @@ fn example() -> State {
   for id in ["ines", "ivo"] { db.employers.insert(id, "north") }
   db.employers.insert("sam", "south")
   for id in ["judged", "fresh"] { put_sample(edit db, id, "north", id) }
+  put_verdict(edit db, "judged", "ines", :passed)
   db
+}
+
+fn put_verdict(edit db: State, sample_id: Str, user_id: Str, mark: Mark) {
+  db.verdicts.put((sample_id, user_id), Verdict { mark, remark: "", given_at: Moment.epoch() })
 }
 
 fn put_sample(edit db: State, id: Str, customer_id: Str, code: Str) {
@@ -58,4 +63,18 @@ test "every sample has one reading, which the lab owns" {
   expect not is_allowed("max", db => db.samples.remove("fresh"))
   expect not is_allowed("max", db => put_reading(edit db, "unknown", 2))
   expect not is_allowed("max", db => put_reading(edit db, "fresh", 1, owner: "north"))
+}
+
+test "inspectors change only their own verdicts, on their own company's samples" {
+  expect is_allowed("ivo", db => put_verdict(edit db, "judged", "ivo", :failed))
+  expect is_allowed("ines", db => db.verdicts.remove(("judged", "ines")))
+  expect not is_allowed("ivo", db => put_verdict(edit db, "unknown", "ivo", :failed))
+  for outsider in ["sam", "tess", "max", "nobody"] {
+    expect not is_allowed(outsider, db => put_verdict(edit db, "judged", outsider, :failed))
+  }
+
+  for other in ["ivo", "tess", "max"] {
+    expect not is_allowed(other, db => put_verdict(edit db, "judged", "ines", :failed))
+    expect not is_allowed(other, db => db.verdicts.remove(("judged", "ines")))
+  }
 }

@@ -4,8 +4,7 @@ import widgets/dialog
 import ../../src/customers
 import ./layout { Empty, Field }
 
-pub view CustomerList() {
-  live listed = Server.customers.list()
+pub view CustomerList(listed: List<customers.Customer>) {
   var is_adding = false
 
   <title>"Customers"</title>
@@ -20,15 +19,13 @@ pub view CustomerList() {
   </header>
   if @is_adding { <NewCustomerDialog on.close={@is_adding = false}/> }
 
-  all = @listed else return
-
-  if all.is_empty() {
+  if listed.is_empty() {
     <Empty title="No customers yet">
       "Add one, record its samples, and invite its inspectors to judge them."
     </Empty>
   }
   <ul class="cards">
-    for customer in all {
+    for customer in listed {
       <li class="card customer"><h2><a href="/customers/{customer.id}">{customer.name}</a></h2></li>
     }
   </ul>

@@ -1,12 +1,16 @@
 // The first screen, which depends on who has signed in.
-import ../../src/account
+import ../../src/home
 import ./customer_list { CustomerList }
 import ./layout { Shell }
+import ./worklist { InspectorHome }
 
-view Home() at "/" in Shell {
-  live me = await Server.account.me()
+view HomeScreen() at "/" in Shell {
+  live contents = await Server.home.contents()
 
   <main class="flow">
-    if @me.is_lab { <CustomerList/> }
+    match @contents {
+      :lab(customers) => <CustomerList listed={customers}/>
+      :inspector(work) => <InspectorHome worklist={work}/>
+    }
   </main>
 }

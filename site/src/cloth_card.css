@@ -1,0 +1,10 @@
+.cloth { --gap: 0.85rem; overflow-wrap: anywhere }
+.heading { --swatch-size: 3.25rem; display: flex; align-items: center; gap: 0.9rem }
+.marks { display: grid; grid-template-columns: 1fr 1fr; gap: 0.5rem }
+.marks button { min-height: 2.75rem }
+.mark-passed { --mark: var(--pass) }
+.mark-failed { --mark: var(--fail) }
+.marks [aria-pressed=true] { border-color: var(--mark); background: var(--mark); color: var(--background) }
+
+/* This is as high before a verdict as after, so that the cards below don't move. */
+.after { display: flex; align-items: center; height: 1.5rem; font-size: 0.875rem }

@@ -1,0 +1,84 @@
+// One sample, with the inspector's verdict and their remark on it.
+import calls
+import editing { Draft }
+import icons { Icon }
+import ../../share/verdict { Mark }
+import ../../src/inspection { Entry }
+import ./sample_parts { Swatch }
+
+pub view ClothCard(entry: Entry, on.press) {
+  live label = entry.cloth.label
+  live decision = calls.deciding_on(entry.cloth)
+  var is_remarking = false
+
+  fn judge(mark: Mark?) {
+    on.press()
+    await Server.inspection.judge(@decision.seen, mark)
+  }
+
+  <li class="card stack cloth" tabindex="-1">
+    <div class="heading">
+      <Swatch hue={@label.hue}/>
+      <hgroup>
+        <h2>{@label.code}</h2>
+        <p>
+          {@label.shade}
+          if not @label.fabric.is_blank() { " · {@label.fabric}" }
+        </p>
+      </hgroup>
+    </div>
+    <div class="marks">
+      for mark in Mark.all {
+        <button
+          class="mark-{mark.name}"
+          aria-label="{mark.label} {@label.code}"
+          aria-pressed={entry.cloth.mark == mark}
+          on.click={await judge(mark)}
+        >
+          <Icon name={if mark is :passed { icons.check } else { icons.x }}/>{mark.label}
+        </button>
+      }
+    </div>
+    if entry.cloth.mark is none {
+      <p class="after muted">"Waiting for your verdict"</p>
+    } else if @is_remarking {
+      <RemarkForm entry={entry} on.close={@is_remarking = false}/>
+    } else {
+      if not entry.remark.is_blank() { <p class="remark">"“{entry.remark}”"</p> }
+      <div class="after row">
+        <button class="link" aria-label="Remark on {@label.code}" on.click={@is_remarking = true}>
+          "Remark"
+        </button>
+        <button class="link end" aria-label="Take back {@label.code}" on.click={await judge(none)}>
+          "Take back"
+        </button>
+      </div>
+    }
+  </li>
+}
+
+view RemarkForm(entry: Entry, on.close) {
+  var draft = Draft.of(entry.remark)
+
+  <form
+    edits={edit @draft}
+    key={entry.cloth.id}
+    on.submit={
+      await Server.inspection.set_remark(entry.cloth.id, form)
+      on.close()
+    }
+  >
+    <div>
+      <input
+        aria-label="What you saw"
+        placeholder="Too red, too dull…"
+        value={edit @draft}
+        autofocus
+      />
+    </div>
+    <footer>
+      <button type="button" on.click={on.close()}>"Cancel"</button>
+      <button class="primary">"Save"</button>
+    </footer>
+  </form>
+}

@@ -1,0 +1,50 @@
+// Samples as an inspector sees them, and their verdicts. Nothing here touches a reading.
+import calls { Edit, Seen }
+import server/backend { Tx, User }
+import ../share/verdict { Mark }
+import ./access { Inspector }
+import ./state { Label, Remark, State, Verdict }
+
+// What an inspector saw when they decided. `mark` is their own, if they've given one.
+pub data Cloth { id: Text, label: Label, mark: Mark? }
+
+pub data Entry { cloth: Cloth, remark: Remark }
+pub data Worklist { company: Text, entries: List<Entry> }
+
+fn entry(db: State, inspector: Inspector, id: Str) -> Entry {
+  own = inspector.own_verdict(db, id)
+  cloth = Cloth { id, label: inspector.label(db, id), mark: own?.mark }
+  Entry { cloth, remark: own?.remark else "" }
+}
+
+// Gives the samples in the order that they were recorded.
+export query worklist(user: User, db: State) -> Worklist {
+  inspector = access.inspector(db, user)
+  entries = inspector.sample_ids(db).map(id => entry(db, inspector, id))
+  Worklist { company: inspector.company(db), entries }
+}
+
+// Gives or changes the caller's verdict. With no mark, it takes that back.
+export mutation judge(user: User, edit db: State, edit tx: Tx, seen: Seen<Cloth>, mark: Mark?) {
+  id = seen.value.id
+  current = entry(db, access.inspector(db, user), id)
+  seen.check_unchanged(current.cloth)
+  if mark is some(given) {
+    db.verdicts.put((id, user.id), Verdict {
+      mark: given,
+      remark: current.remark,
+      given_at: tx.now,
+    })
+  } else {
+    db.verdicts.remove((id, user.id))
+  }
+}
+
+export mutation set_remark(user: User, edit db: State, id: Text, remark: Edit<Remark>) -> Remark {
+  inspector = access.inspector(db, user)
+  _ = inspector.label(db, id)
+  var own = inspector.own_verdict(db, id) else fail calls.invalid("Give your verdict first.")
+  own.remark = remark.over(own.remark)
+  db.verdicts.put((id, user.id), own)
+  own.remark
+}

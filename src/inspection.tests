@@ -1,0 +1,97 @@
+import test_tabs { css }
+import server/scenarios { becomes_true, wait }
+import ./helpers { Bench, cloth, give }
+import ./main { play }
+import ./people { id_of }
+
+with scenarios
+
+test "an inspector gives a verdict, remarks on it, changes it and takes it back" with test_tabs {
+  play(() => {
+    bench = Bench()
+    (ines, id, _) = (bench.inspector("ines"), bench.record("N-1", 7.31), bench.record("N-2", 1))
+    tab = ines.open_tab("/")
+    tab.click("Fail N-1")
+    expect cloth(ines, id).mark == :failed
+    expect tab.texts(css(".cloth h2")) == ["N-1", "N-2"]
+    tab.click("Remark on N-1")
+    tab.type("What you saw", "Too red")
+    tab.click("Save")
+
+    tab.click("Judged (1)")
+    expect tab.texts(css(".cloth h2")) == ["N-1"]
+    tab.click("Pass N-1")
+    expect tab.texts(css("[aria-pressed=true]")) == ["Pass"] and tab.is_visible("“Too red”")
+    tab.click("Take back N-1")
+    expect tab.is_visible("To judge (2)") and cloth(ines, id).mark is none
+    expect not tab.received_text().contains("7.31")
+  })
+}
+
+test "an inspector's list has their company's samples, and no colleague's verdict" with test_tabs {
+  play(() => {
+    bench = Bench()
+    tab = bench.inspector("ines").open_tab("/")
+    _ = bench.other_customer("South").record("S-1", 1)
+    expect tab.is_visible("Nothing to judge")
+    give(bench.inspector("ivo"), bench.record("N-1", 1), :failed)
+    expect becomes_true(15s, () => tab.texts(css(".cloth h2")) == ["N-1"])
+    expect tab.is_visible("Samples for North") and tab.is_visible("Judged (0)")
+  })
+}
+
+test "a long list is in pages, and a search looks through all of it" with test_tabs {
+  play(() => {
+    bench = Bench()
+    ines = bench.inspector("ines")
+    give(ines, bench.record("OLD-7", 1), :passed)
+    for number in 1..=25 { _ = bench.record("N-{number}", 1) }
+    tab = ines.open_tab("/")
+    expect tab.count(css(".cloth")) == 24
+    tab.click(css("nav button", text: "2"))
+    expect tab.texts(css(".cloth h2")) == ["N-25"]
+    tab.type("Find a sample", "old")
+    expect tab.texts(css(".cloth h2")) == ["OLD-7"]
+  })
+}
+
+test "a verdict is saved and shown, though its reply is lost" with test_tabs {
+  play(() => {
+    bench = Bench()
+    (ines, id) = (bench.inspector("ines"), bench.record("N-1", 1))
+    tab = ines.open_tab("/")
+    tab.set_network(each(:lost_request(1), :lost_reply(1), :repeat(5s)))
+    tab.click("Pass N-1")
+    wait(45s)
+    expect tab.is_visible("Judged (1)") and cloth(ines, id).mark == :passed
+  })
+}
+
+test "neither the lab nor another company's inspector can give a verdict" {
+  play(() => {
+    bench = Bench()
+    (ines, id) = (bench.inspector("ines"), bench.record("N-1", 1))
+    judging = Server.inspection.judge(Seen.of(cloth(ines, id)), :passed)
+    expect bench.tess.send(judging) fails e
+      and e.message == "That's only for a customer's inspectors."
+    expect bench.other_customer("South").inspector("sam").send(judging) fails e
+      and e.kind is :not_found
+    expect ines.send(Server.inspection.set_remark(id, Edit.of("", "Dull"))) fails e
+      and e.message == "Give your verdict first."
+  })
+}
+
+test "an inspector who is moved loses the old company's samples" {
+  play(() => {
+    bench = Bench()
+    (ines, id) = (bench.inspector("ines"), bench.record("N-1", 1))
+    give(ines, id, :passed)
+    seen = Seen.of(cloth(ines, id))
+    south = bench.other_customer("South")
+    bench.tess.send(Server.people.move_inspector(id_of(bench.tess, "ines"), south.customer_id))
+    expect ines.send(Server.inspection.worklist()) == Worklist { company: "South", entries: [] }
+    expect ines.send(Server.inspection.judge(seen, none)) fails e and e.kind is :not_found
+    expect ines.send(Server.inspection.set_remark(id, Edit.of("", "Dull"))) fails e
+      and e.kind is :not_found
+  })
+}
