@@ -4,3 +4,15 @@ pub table Mark | label: Str {
   passed       | "Pass"
   failed       | "Fail"
 }
+
+// How many inspectors have said each thing of one sample.
+pub data Tally { passed: Size, failed: Size }
+
+// This is none for a tie, and for a sample that nobody has judged.
+pub fn Tally.majority(self) -> Mark? {
+  claim (result == :passed) == (@passed > @failed)
+  claim (result == :failed) == (@failed > @passed)
+
+  if @passed == @failed { return none }
+  if @passed > @failed { :passed } else { :failed }
+}

@@ -47,6 +47,11 @@ pub fn Lab.reading(self, db: State, sample_id: Str) -> Reading {
   @open(db.readings.get(sample_id) else fail no_such_sample())
 }
 
+// Gives them by their inspectors' ids.
+pub fn Lab.verdicts(self, db: State, sample_id: Str) -> Map<Text, Verdict> {
+  Map.of(db.verdicts.all().under(sample_id).to_list(), ((key, given)) => (key.1, given))
+}
+
 // The lab may look inside any row.
 pub fn Lab.open<T: Copy + Owned>(self, stored: Private<T>) -> T {
   stored.read(private_rows.read_as(stored.owner)) else panic("a row's owner can read it")

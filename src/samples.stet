@@ -3,13 +3,14 @@ import calls
 import server/backend { Tx, User }
 import server/private_rows { Private }
 import ../share/color { Hue, Reading }
+import ../share/verdict { Tally }
 import ./access { Lab }
-import ./state { Code, Fabric, Label, Sample, Shade, State, lab_owner, spelling_key }
+import ./state { Code, Fabric, Label, Sample, Shade, State, Verdict, lab_owner, spelling_key }
 
 // What a technician types.
 pub data Details { code: Code, shade: Shade, fabric: Fabric, hue: Hue, reading: Reading }
 
-pub data LabSample { key id: Text, details: Details, recorded_at: Moment }
+pub data LabSample { key id: Text, details: Details, tally: Tally, recorded_at: Moment }
 
 fn Details.label(self) -> Label {
   Label { code: @code, shade: @shade, fabric: @fabric, hue: @hue }
@@ -21,7 +22,15 @@ pub fn describe(db: State, lab: Lab, id: Str) -> LabSample {
   LabSample {
     id,
     details: Details { code, shade, fabric, hue, reading: lab.reading(db, id) },
+    tally: tally(lab.verdicts(db, id)),
     recorded_at: sample.recorded_at,
+  }
+}
+
+fn tally(verdicts: Map<Text, Verdict>) -> Tally {
+  Tally {
+    passed: verdicts.count((_, given) => given.mark is :passed),
+    failed: verdicts.count((_, given) => given.mark is :failed),
   }
 }
 
