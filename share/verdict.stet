@@ -16,3 +16,13 @@ pub fn Tally.majority(self) -> Mark? {
   if @passed == @failed { return none }
   if @passed > @failed { :passed } else { :failed }
 }
+
+pub fn Tally.is_tied(self) -> Bool { @passed == @failed and @passed > 0 }
+
+pub fn Tally.outcome(self) -> Text {
+  match @majority() {
+    some(:passed) => "Passed"
+    some(:failed) => "Failed"
+    none => if @is_tied() { "Tied" } else { "Not judged" }
+  }
+}

@@ -18,6 +18,8 @@
 }
 
 .sample-name { display: inline-flex; align-items: center; gap: 0.6rem; font-weight: 600 }
+.badge.passed { color: var(--pass); background: color-mix(in srgb, var(--pass) 10%, transparent) }
+.badge.failed { color: var(--fail); background: color-mix(in srgb, var(--fail) 10%, transparent) }
 .optional-field { display: contents }
 
 .sign-in { width: 100%; max-width: 24rem; margin-inline: auto }

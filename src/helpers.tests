@@ -50,3 +50,23 @@ pub fn cloth(inspector: TestClient, id: Str) -> Cloth {
 pub fn give(inspector: TestClient, id: Str, mark: Mark?) {
   inspector.send(Server.inspection.judge(Seen.of(cloth(inspector, id)), mark))
 }
+
+// Cutoffs of 1.00 and 1.60 each get two samples wrong, and none does better. So the answer is 1.00,
+// with C and G on the wrong side. Each + is a pass, and each - a fail.
+pub fn worked_example() -> Bench {
+  rows: [(Str, Reading, Str)] = [
+    ("G", 1.6, "++-"), ("A", 0.3, "+"), ("B", 0.3, "++"), ("C", 0.7, "+--"), ("D", 0.9, "+"),
+    ("E", 1, "+"), ("F", 1.3, "-"), ("H", 2, "--"), ("I", 1.1, "+-"), ("J", 0.5, ""), ("K", 9, ""),
+  ]
+
+  bench = Bench()
+  panel = ["ines", "ivo", "isa"].map(name => bench.inspector(name))
+  for (code, reading, signs) in rows {
+    id = bench.record(code, reading)
+    for i, sign in signs.bytes {
+      give(panel[i], id, if sign == '+' { :passed } else { :failed })
+    }
+  }
+
+  bench
+}

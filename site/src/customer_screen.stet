@@ -1,6 +1,7 @@
 // All that the lab knows about one customer.
 import icons { Icon }
 import ../../src/reports
+import ./findings { Figures, WrongSide }
 import ./layout { Empty, Shell }
 import ./sample_forms { RecordDialog }
 import ./sample_table { SampleTable }
@@ -25,9 +26,11 @@ view CustomerScreen(id: Text) at "/customers/{id}" in Shell {
         "Record some that are close to the target and some that are far from it."
       </Empty>
     } else {
+      <Figures samples={@report.samples} cutoff={@report.cutoff}/>
+      if @report.cutoff is some(best) { <WrongSide samples={@report.samples} cutoff={best}/> }
       <section id="samples">
         <h2>"All samples"</h2>
-        <SampleTable samples={@report.samples}/>
+        <SampleTable samples={@report.samples} cutoff={@report.cutoff}/>
       </section>
     }
   </main>

@@ -1,6 +1,31 @@
 // Small views that show a sample in the same way on every screen.
 import ../../share/color { Hue }
+import ../../share/cutoff { Point }
+import ../../share/verdict { Tally }
+import ../../src/samples { LabSample }
+
+pub fn point_of(sample: LabSample) -> Point {
+  Point { reading: sample.details.reading, tally: sample.tally }
+}
+
+pub fn tally_text(tally: Tally) -> Text {
+  "{tally.passed.with_noun("pass", "passes")}, {tally.failed.with_noun("fail", "fails")}"
+}
 
 pub view Swatch(hue: Hue) {
   <span class="swatch" role="img" aria-label={hue.label} style.background-color={hue.swatch}></span>
+}
+
+pub view SampleName(code: Str, hue: Hue) {
+  <span class="sample-name"><Swatch hue={hue}/>{code}</span>
+}
+
+pub view Outcome(tally: Tally) {
+  <span
+    class="badge outcome"
+    class.passed={tally.majority() == :passed}
+    class.failed={tally.majority() == :failed}
+  >
+    {tally.outcome()}
+  </span>
 }

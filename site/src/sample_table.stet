@@ -3,8 +3,9 @@ import fields
 import locale
 import extra/data_table { DataTable }
 import ../../share/color { Hue, Reading }
+import ../../share/verdict { Tally }
 import ../../src/samples { Details, LabSample }
-import ./sample_parts { Swatch }
+import ./sample_parts { Outcome, SampleName, point_of }
 
 data Row {
   id: Text,
@@ -13,23 +14,40 @@ data Row {
   fabric: Text,
   hue: Hue,
   reading: Reading,
+  tally: Tally,
+  outcome: Text,
+  is_wrong: Bool,
   recorded_at: Moment,
 }
 
 Row is fields.Fields
 
-fn Row.new(sample: LabSample) -> Row {
+fn Row.new(sample: LabSample, cutoff: Reading?) -> Row {
   Details { code, shade, fabric, hue, reading } = sample.details
-  Row { id: sample.id, code, shade, fabric, hue, reading, recorded_at: sample.recorded_at }
+  Row {
+    id: sample.id,
+    code,
+    shade,
+    fabric,
+    hue,
+    reading,
+    tally: sample.tally,
+    outcome: sample.tally.outcome(),
+    is_wrong: cutoff is some(line) and point_of(sample).disagrees_with(line),
+    recorded_at: sample.recorded_at,
+  }
 }
 
-pub view SampleTable(samples: List<LabSample>) {
-  live rows = samples.map(sample => Row(sample))
+pub view SampleTable(samples: List<LabSample>, cutoff: Reading?) {
+  live rows = samples.map(sample => Row(sample, cutoff))
   live columns = [
     data_table.column("code", "Code"),
     data_table.column("shade", "Shade", filter: true),
     data_table.column("fabric", "Fabric", cell_class: "wide-only"),
     data_table.column("reading", "Reading"),
+    data_table.column("tally.passed", "Passes"),
+    data_table.column("tally.failed", "Fails"),
+    data_table.column("outcome", "Majority", filter: true),
     data_table.column("recorded_at", "Recorded", cell_class: "wide-only"),
   ]
   live table = data_table.table(@rows, row => row.id, @columns, default_sort: "-recorded_at")
@@ -37,7 +55,13 @@ pub view SampleTable(samples: List<LabSample>) {
   <DataTable table={@table} label="All samples">
     view cell(row, field) {
       match field {
-        "code" => <span class="sample-name"><Swatch hue={row.hue}/>{row.code}</span>
+        "code" => <SampleName code={row.code} hue={row.hue}/>
+        "outcome" => {
+          <Outcome tally={row.tally}/>
+          if row.is_wrong {
+            " " <span class="badge warning wrong-side">"Wrong side"</span>
+          }
+        }
         "recorded_at" => "{locale.moment_date(row.recorded_at)}"
         else => "{@table.cell_text(row, field)}"
       }

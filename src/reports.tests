@@ -1,0 +1,102 @@
+// These scenes read back what the lab is shown, and compare it with answers worked out by hand.
+import calls { Seen }
+import tasks
+import test_tabs { css }
+import server/scenarios { becomes_true, kill, start }
+import ./helpers { Bench, cloth, give, worked_example }
+import ./main { play }
+import ./people { id_of }
+import ./inspection
+import ../share/verdict
+
+with scenarios
+
+test "the report has the cutoff, the samples on its wrong side, and every sample" with test_tabs {
+  play(() => {
+    tab = worked_example().open_report()
+    expect tab.texts(css(".stats dd")) == [
+      "ΔE 1.00",
+      "Passes at or under it",
+      "6 of 8",
+      "2 on the wrong side",
+      "8",
+      "5 passed, 3 failed",
+      "3",
+      "1 tied, 2 not judged",
+    ]
+    expect tab.texts(css("#let-through :is(.sample-name, small, .distance, strong)"))
+      == ["C", "Navy · 1 pass, 2 fails", "0.30 under", "0.70"]
+    expect tab.texts(css("#held-back :is(.sample-name, small, .distance, strong)"))
+      == ["G", "Navy · 2 passes, 1 fail", "0.60 over", "1.60"]
+
+    tab.click("Reading")
+    expect tab.texts(css("#samples .sample-name")).join("") == "ABJCDEIFGHK"
+    expect tab.texts(css("#samples .outcome")).join(", ")
+      == "Passed, Passed, Not judged, Failed, Passed, Passed, Tied, Failed, Passed, Failed, Not judged"
+    expect tab.texts(css("#samples tr:has(.wrong-side) .sample-name")) == ["C", "G"]
+  })
+}
+
+test "an open report follows the verdicts, and says when they're too few" with test_tabs {
+  play(() => {
+    bench = Bench()
+    (ines, ivo) = (bench.inspector("ines"), bench.inspector("ivo"))
+    (near, far) = (bench.record("N-1", 0.8), bench.record("N-2", 2))
+    tab = bench.open_report()
+    expect tab.is_visible("None yet") and tab.count(css(".alert")) == 0
+    give(ines, near, :passed)
+    expect becomes_true(15s, () => tab.is_visible("ΔE 0.80"))
+    expect tab.has_text(css(".alert"), "Nothing has failed yet")
+    give(ivo, near, :failed)
+    expect becomes_true(15s, () => tab.is_visible("None yet"))
+    give(ivo, far, :failed)
+    expect becomes_true(15s, () => tab.is_visible("ΔE 0.00"))
+    expect tab.has_text(css(".alert"), "Nothing has passed yet")
+    give(ivo, near, none)
+    expect becomes_true(15s, () => tab.is_visible("2 of 2"))
+    expect tab.has_text(css(".alert"), "rests on few samples")
+  })
+}
+
+test "verdicts stay with their customer when an inspector moves or leaves" {
+  play(() => {
+    north = Bench()
+    south = north.other_customer("South")
+    (ines, ines_id) = (north.inspector("ines"), id_of(north.tess, "ines"))
+    give(ines, north.record("N-1", 0.8), :passed)
+    north.tess.send(Server.people.move_inspector(ines_id, south.customer_id))
+    give(ines, south.record("S-1", 2.5), :passed)
+    north.tess.send(Server.people.set_disabled(ines_id, true))
+    expect north.report().cutoff == 0.8 and south.report().cutoff == 2.5
+  })
+}
+
+test "when several inspectors judge a sample at once, each is counted" {
+  play(() => {
+    simulate(only: [], () => {
+      bench = Bench()
+      panel = ["ines", "ivo", "isa"].map(name => bench.inspector(name))
+      seen = Seen.of(cloth(panel[0], bench.record("N-1", 1)))
+      _ = tasks.map_index(3, i => {
+        panel[i].post_call(Server.inspection.judge(seen, if i == 0 { :failed } else { :passed }))
+      })
+
+      expect bench.report().samples[0].tally == verdict.Tally { passed: 2, failed: 1 }
+    })
+  })
+}
+
+test "a verdict counts once, through crashes, disk failures and a restart" {
+  play(() => {
+    bench = Bench()
+    (ines, id) = (bench.inspector("ines"), bench.record("N-1", 1.4))
+    judging = Server.inspection.judge(Seen.of(cloth(ines, id)), :passed)
+    same_call = ines.with_header("idempotency-key", "first-verdict")
+    _ = simulate(() => same_call.post_call(judging))
+    same_call.send(judging)
+    kill()
+    start([])
+    expect bench.report().samples[0].tally == verdict.Tally { passed: 1, failed: 0 }
+    expect bench.report().cutoff == 1.4
+  })
+}
