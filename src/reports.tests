@@ -37,6 +37,30 @@ test "the report has the cutoff, the samples on its wrong side, and every sample
   })
 }
 
+test "the chart puts each decided sample at its reading, and the line at the cutoff"
+    with test_tabs {
+  play(() => {
+    tab = worked_example().open_report()
+    expect tab.texts(css(".tick")) == ["0.00", "0.50", "1.00", "1.50", "2.00", "2.50"]
+    expect tab.count(css(".lane.passed .dot")) == 5 and tab.count(css(".lane.failed .dot")) == 3
+    expect tab.texts(css(".lane.passed h3")) == ["Passed by eye"]
+    expect tab.name_of(css(".lane.passed .wrong")) == "G: ΔE 1.60, 2 passes, 1 fail"
+    expect tab.name_of(css(".lane.failed .wrong")) == "C: ΔE 0.70, 1 pass, 2 fails"
+    expect has_style(tab, ".lane.passed .wrong", "left: 64%")
+    expect has_style(tab, ".lane.failed .wrong", "left: 28%")
+    expect has_style(tab, ".cutoff", "width: 40%") and tab.is_visible("≤ 1.00")
+
+    // The counts are 5, 3, 4, 3, 2, 3, 2 and 3, and each is drawn that far up from 5.
+    expect tab.attribute(css(".curve svg"), "viewBox") == "0 0 250 5"
+    expect tab.attribute(css(".curve polyline"), "points")
+      == "0,0 30,0 30,2 70,2 70,1 90,1 90,2 100,2 100,3 130,3 130,2 160,2 160,3 200,3 200,2 250,2"
+  })
+}
+
+fn has_style(tab: test_tabs.BrowserTab, selector: Str, style: Str) -> Bool {
+  tab.attribute(css(selector), "style") is some(styles) and styles.contains(style)
+}
+
 test "an open report follows the verdicts, and says when they're too few" with test_tabs {
   play(() => {
     bench = Bench()

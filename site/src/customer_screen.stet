@@ -1,6 +1,7 @@
 // All that the lab knows about one customer.
 import icons { Icon }
 import ../../src/reports
+import ./chart { Chart }
 import ./findings { Figures, WrongSide }
 import ./layout { Empty, Shell }
 import ./sample_forms { RecordDialog }
@@ -27,7 +28,10 @@ view CustomerScreen(id: Text) at "/customers/{id}" in Shell {
       </Empty>
     } else {
       <Figures samples={@report.samples} cutoff={@report.cutoff}/>
-      if @report.cutoff is some(best) { <WrongSide samples={@report.samples} cutoff={best}/> }
+      if @report.cutoff is some(best) {
+        <Chart samples={@report.samples} line={best}/>
+        <WrongSide samples={@report.samples} cutoff={best}/>
+      }
       <section id="samples">
         <h2>"All samples"</h2>
         <SampleTable samples={@report.samples} cutoff={@report.cutoff}/>
