@@ -9,6 +9,9 @@
   --fail: light-dark(#b5481c, #f2946b);
 }
 
+h1 { font-family: "Iowan Old Style", Charter, Georgia, serif; font-size: 2.1rem }
+main > header > input[type=search] { width: min(18rem, 100%) }
+
 .cards {
   display: grid;
   grid-template-columns: repeat(auto-fill, minmax(min(19rem, 100%), 1fr));
@@ -17,7 +20,14 @@
   list-style: none;
 }
 
-.sample-name { display: inline-flex; align-items: center; gap: 0.6rem; font-weight: 600 }
+.sample-name {
+  display: inline-flex;
+  align-items: center;
+  gap: 0.6rem;
+  font-weight: 600;
+  vertical-align: middle;
+}
+
 .badge.passed { color: var(--pass); background: color-mix(in srgb, var(--pass) 10%, transparent) }
 .badge.failed { color: var(--fail); background: color-mix(in srgb, var(--fail) 10%, transparent) }
 .optional-field { display: contents }

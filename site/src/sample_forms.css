@@ -1,10 +1,10 @@
 .field-grid { display: grid; grid-template-columns: 1fr 1fr; gap: 1rem }
 
-.hues { display: flex; flex-flow: row wrap; gap: 0.45rem }
+.hues { display: grid; grid-template-columns: repeat(6, 1fr); gap: 0.5rem }
 
 .hues input {
   appearance: none;
-  width: 1.75rem;
+  width: 100%;
   height: 1.75rem;
   margin: 0;
   border: 1px solid var(--input);
