@@ -7,7 +7,7 @@ import ./verdict { Tally }
 pub data Point { reading: Reading, tally: Tally }
 
 // A cutoff may be any reading from 0.00 to 99.99. In hundredths, it's below this.
-const cutoff_count = 10_000
+pub const cutoff_count = 10_000
 
 // The definition that the code below is proved against. The cutoff is in hundredths.
 spec fn is_wrong(point: Point, cutoff: Int) -> Bool {

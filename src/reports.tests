@@ -61,6 +61,25 @@ fn has_style(tab: test_tabs.BrowserTab, selector: Str, style: Str) -> Bool {
   tab.attribute(css(selector), "style") is some(styles) and styles.contains(style)
 }
 
+test "trying another cutoff moves the line and the lists, but not the answer" with test_tabs {
+  play(() => {
+    tab = worked_example().open_report()
+    tab.type("Try another cutoff", "1.6")
+    expect tab.is_visible("1.60 gets 2 samples wrong. So does 1.00, which is stricter.")
+    expect tab.texts(css("#let-through .sample-name")) == ["C", "F"]
+    expect tab.has_text(css("#held-back"), "There are none.")
+    expect has_style(tab, ".cutoff", "width: 64%") and tab.is_visible("ΔE 1.00")
+
+    tab.type("Move the line", "70")
+    expect tab.is_visible("0.70 gets 4 samples wrong, 2 more than 1.00.")
+    expect tab.texts(css("#let-through .distance")) == ["on the line"]
+    expect tab.texts(css("#held-back .sample-name")) == ["G", "E", "D"]
+    expect tab.count(css(".lane .wrong")) == 4
+    tab.click("Back to 1.00")
+    expect tab.is_visible("On the wrong side of 1.00")
+  })
+}
+
 test "an open report follows the verdicts, and says when they're too few" with test_tabs {
   play(() => {
     bench = Bench()

@@ -1,10 +1,10 @@
 .chart { margin: 0; padding: 2rem 1.75rem 0; print-color-adjust: exact; break-inside: avoid }
-.plot { position: relative; margin-bottom: 2rem }
+.plot { position: relative; margin-bottom: 2.4rem }
 
 h3 { position: relative; z-index: 1; margin: 0; padding: 0.35rem 0.6rem; color: var(--mark); font-size: 0.8125rem; pointer-events: none }
 
 .tick { position: absolute; inset-block: 0; border-left: 1px solid var(--border) }
-.tick span { position: absolute; top: 100%; translate: -50% 0.35rem }
+.tick span { position: absolute; top: 100%; translate: -50% 0.7rem }
 .tick span, .graph span, figcaption { color: var(--muted-foreground); font-size: 0.75rem }
 
 .lane { position: relative; display: flex; height: 8rem }
@@ -52,6 +52,37 @@ h3 { position: relative; z-index: 1; margin: 0; padding: 0.35rem 0.6rem; color: 
   font-size: 0.8125rem;
   font-weight: 600;
   white-space: nowrap;
+}
+
+/* Only the slider's handle shows. It overhangs by half of that, so the handle sits on the line. */
+input {
+  --handle: 1.25rem;
+  position: absolute;
+  top: 100%;
+  left: calc(var(--handle) / -2);
+  width: calc(100% + var(--handle));
+  max-width: none;
+  height: var(--handle);
+  min-height: 0;
+  margin: 0;
+  appearance: none;
+  background: none;
+  translate: 0 -50%;
+  cursor: ew-resize;
+}
+
+input::-webkit-slider-runnable-track { height: var(--handle); background: none; box-shadow: none }
+input::-moz-range-track { background: none }
+input::-moz-range-thumb { background: var(--primary-text) }
+
+input::-webkit-slider-thumb {
+  width: var(--handle);
+  height: var(--handle);
+  margin: 0;
+  border: 4px solid var(--primary-text);
+  border-radius: 50%;
+  appearance: none;
+  background: var(--background);
 }
 
 .curve, figcaption { --mark: var(--muted-foreground) }

@@ -11,9 +11,10 @@ const dot_width = 1.5       // as a percentage of the chart's width
 const row_height = 14.0     // as a percentage of a lane's height
 const tallest_stack = 56.0  // Rows overlap to stay under this.
 
-pub view Chart(samples: List<LabSample>, line: Reading) {
+// The scale goes by `best`, so that it holds still while `line` is dragged.
+pub view Chart(samples: List<LabSample>, best: Reading, line: Reading, on.move: Reading?) {
   live decided = samples.filter(sample => sample.tally.majority() is not none)
-  live axis = Scale.fitting(@decided.map(sample => sample.details.reading), line)
+  live axis = Scale.fitting(@decided.map(sample => sample.details.reading), best)
   live strays = @decided.count(sample => not @axis.has(sample.details.reading))
 
   <figure class="chart" aria-label="Majority verdicts by reading">
@@ -31,6 +32,15 @@ pub view Chart(samples: List<LabSample>, line: Reading) {
       }
       <Curve samples={@decided} axis={@axis}/>
       <div class="cutoff" style.width="{@axis.position(line)}%"><span>"≤ {line}"</span></div>
+      <input
+        type="range"
+        aria-label="Move the line"
+        aria-valuetext="{line}"
+        min="0"
+        max={min(@axis.end, cutoff.cutoff_count - 1)}
+        value={line.units}
+        on.input={on.move(Reading.of(DeltaE.units(value)))}
+      />
     </div>
     <figcaption>
       <span>"Reading (ΔE from the target)"</span>

@@ -1,8 +1,8 @@
 // All that the lab knows about one customer.
 import icons { Icon }
 import ../../src/reports
-import ./chart { Chart }
-import ./findings { Figures, WrongSide }
+import ./explorer { Explorer }
+import ./findings { Figures }
 import ./layout { Empty, Shell }
 import ./sample_forms { RecordDialog }
 import ./sample_table { SampleTable }
@@ -29,8 +29,7 @@ view CustomerScreen(id: Text) at "/customers/{id}" in Shell {
     } else {
       <Figures samples={@report.samples} cutoff={@report.cutoff}/>
       if @report.cutoff is some(best) {
-        <Chart samples={@report.samples} line={best}/>
-        <WrongSide samples={@report.samples} cutoff={best}/>
+        <Explorer samples={@report.samples} best={best}/>
       }
       <section id="samples">
         <h2>"All samples"</h2>

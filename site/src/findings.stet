@@ -11,6 +11,10 @@ fn count_with(samples: [LabSample], majority: Mark) -> Int {
   samples.count(sample => sample.tally.majority() == majority)
 }
 
+pub fn count_wrong(samples: [LabSample], cutoff: Reading) -> Int {
+  samples.count(sample => point_of(sample).disagrees_with(cutoff))
+}
+
 pub view Figures(samples: List<LabSample>, cutoff: Reading?) {
   live decided = samples.count(sample => sample.tally.majority() is not none)
   live tied = samples.count(sample => sample.tally.is_tied())
@@ -18,7 +22,7 @@ pub view Figures(samples: List<LabSample>, cutoff: Reading?) {
 
   <dl class="stats">
     if cutoff is some(line) {
-      wrong = samples.count(sample => point_of(sample).disagrees_with(line))
+      wrong = count_wrong(samples, line)
       <div><dt>"Best cutoff"</dt><dd>"ΔE {line}"</dd><dd>"Passes at or under it"</dd></div>
       <div>
         <dt>"Agrees with the eye"</dt>
