@@ -28,6 +28,7 @@ main > header > input[type=search] { width: min(18rem, 100%) }
   vertical-align: middle;
 }
 
+.sample-name:not(:hover) { color: inherit; text-decoration: none }
 .badge.passed { color: var(--pass); background: color-mix(in srgb, var(--pass) 10%, transparent) }
 .badge.failed { color: var(--fail); background: color-mix(in srgb, var(--fail) 10%, transparent) }
 .optional-field { display: contents }

@@ -43,6 +43,10 @@ pub fn Lab.sample(self, db: State, id: Str) -> Sample {
   @open(db.samples.get(id) else fail no_such_sample())
 }
 
+pub fn Lab.customer_of(self, db: State, sample_id: Str) -> Text {
+  db.samples.get(sample_id)?.owner else fail no_such_sample()
+}
+
 pub fn Lab.reading(self, db: State, sample_id: Str) -> Reading {
   @open(db.readings.get(sample_id) else fail no_such_sample())
 }

@@ -1,16 +1,27 @@
 // Samples as the lab sees them, with their readings.
-import calls
+import calls { Edit }
 import server/backend { Tx, User }
 import server/private_rows { Private }
 import ../share/color { Hue, Reading }
-import ../share/verdict { Tally }
+import ../share/verdict { Mark, Tally }
 import ./access { Lab }
+import ./account
+import ./customers { Customer }
 import ./state { Code, Fabric, Label, Sample, Shade, State, Verdict, lab_owner, spelling_key }
 
 // What a technician types.
 pub data Details { code: Code, shade: Shade, fabric: Fabric, hue: Hue, reading: Reading }
 
 pub data LabSample { key id: Text, details: Details, tally: Tally, recorded_at: Moment }
+
+pub data Opinion { key inspector_id: Text, name: Text, mark: Mark, remark: Text, given_at: Moment }
+
+pub data SamplePage {
+  sample: LabSample,
+  customer: Customer,
+  recorded_by: Text,
+  opinions: List<Opinion>,
+}
 
 fn Details.label(self) -> Label {
   Label { code: @code, shade: @shade, fabric: @fabric, hue: @hue }
@@ -34,6 +45,22 @@ fn tally(verdicts: Map<Text, Verdict>) -> Tally {
   }
 }
 
+export query one(user: User, db: State, id: Text) -> SamplePage {
+  lab = access.lab(user)
+  customer_id = lab.customer_of(db, id)
+  SamplePage {
+    sample: describe(db, lab, id),
+    customer: Customer { id: customer_id, name: lab.customer(db, customer_id).name },
+    recorded_by: account.name_of(db, lab.sample(db, id).recorded_by),
+    opinions: lab.verdicts(db, id).map((inspector_id, given) => opinion(db, inspector_id, given)),
+  }
+}
+
+fn opinion(db: State, inspector_id: Str, given: Verdict) -> Opinion {
+  Verdict { mark, remark, given_at } = given
+  Opinion { inspector_id, name: account.name_of(db, inspector_id), mark, remark, given_at }
+}
+
 // Returns the new sample's id.
 export mutation record(
   user: User,
@@ -49,6 +76,21 @@ export mutation record(
   db.samples.insert(id, Private(customer_id, sample))
   db.readings.insert(id, Private(lab_owner, details.reading))
   id
+}
+
+export mutation correct(user: User, edit db: State, id: Text, change: Edit<Details>) -> Details {
+  lab = access.lab(user)
+  saved = describe(db, lab, id).details
+  details = change.over(saved)
+  if details.code != saved.code and db.is_judged(id) {
+    fail calls.invalid("It has been judged as {saved.code}, so it keeps that code.", field: "code")
+  }
+
+  customer_id = lab.customer_of(db, id)
+  check_code_is_free(db, customer_id, id, details.code)
+  db.samples.put(id, Private(customer_id, Sample { ..lab.sample(db, id), label: details.label() }))
+  db.readings.put(id, Private(lab_owner, details.reading))
+  details
 }
 
 fn check_code_is_free(db: State, customer_id: Str, id: Str, code: Str) {

@@ -1,9 +1,10 @@
 import tasks
 import test_tabs { BrowserTab, css }
 import server/scenarios { wait }
-import ./helpers { Bench, navy }
+import ./helpers { Bench, cloth, give, navy }
 import ./main { play }
 import ./reports
+import ./inspection
 
 with scenarios
 
@@ -89,5 +90,71 @@ test "an inspector can't record a sample, or open their own company's report" {
       and e.message == "That's only for the lab's staff."
     expect ines.send(Server.reports.for_customer(bench.customer_id)) fails e
       and e.kind is :forbidden
+  })
+}
+
+test "a sample's screen has its reading, and who said what" with test_tabs {
+  play(() => {
+    bench = Bench()
+    (ines, id) = (bench.inspector("ines"), bench.record("N-1", 0.85))
+    give(ines, id, :failed)
+    _ = ines.send(Server.inspection.set_remark(id, Edit.of("", "Too red")))
+    give(bench.inspector("ivo"), id, :passed)
+    tab = bench.open_report()
+    tab.click(css(".sample-name"))
+    expect tab.texts(css(".stats dd"))
+      == ["ΔE 0.85", "From the target", "Tied", "1 pass, 1 fail", "Mar 1, 2027", "By tess"]
+    expect tab.texts(css("#verdicts :is(strong, p, .badge)"))
+      == ["ines", "“Too red”", "Fail", "ivo", "Pass"]
+  })
+}
+
+fn begin_correction(bench: Bench, id: Str) -> BrowserTab {
+  tab = bench.tess.open_tab("/samples/{id}")
+  tab.click("Correct")
+  tab
+}
+
+test "a judged sample's reading can be corrected, but not its code" with test_tabs {
+  play(() => {
+    bench = Bench()
+    id = bench.record("N-1", 8.5)
+    give(bench.inspector("ines"), id, :passed)
+    tab = begin_correction(bench, id)
+    tab.type("Code on the cloth", "N-2")
+    tab.type("Reading (ΔE)", "0.85")
+    tab.click("Save")
+    expect tab.is_visible("It has been judged as N-1, so it keeps that code.")
+    tab.type("Code on the cloth", "N-1")
+    tab.click("Save")
+    expect tab.is_visible("ΔE 0.85") and bench.report().cutoff == 0.85
+  })
+}
+
+test "a correction doesn't overwrite a colleague's, or take another sample's code" with test_tabs {
+  play(() => {
+    bench = Bench()
+    (id, _) = (bench.record("N-1", 1), bench.record("N-2", 1))
+    tab = begin_correction(bench, id)
+    tab.type("Reading (ΔE)", "3")
+    _ = bench.tess.send(Server.samples.correct(id, Edit.of(navy("N-1", 1), navy("N-1", 2))))
+    tab.click("Save")
+    expect tab.has_text(css("dialog"), "while you were editing")
+    expect bench.report().samples[0].details.reading == 2
+
+    renaming = Server.samples.correct(id, Edit.of(navy("N-1", 2), navy("n-2", 2)))
+    expect bench.tess.send(renaming) fails e and e.message.contains("already has a sample")
+  })
+}
+
+test "a verdict is refused if the sample's code has changed since the inspector saw it" {
+  play(() => {
+    bench = Bench()
+    (ines, id) = (bench.inspector("ines"), bench.record("N-1", 1))
+    judging = Server.inspection.judge(calls.Seen.of(cloth(ines, id)), :passed)
+    renaming = Server.samples.correct(id, Edit.of(navy("N-1", 1), navy("N-7", 1)))
+    expect ines.send(renaming) fails e and e.kind is :forbidden
+    _ = bench.tess.send(renaming)
+    expect ines.send(judging) fails e and e.code == "changed_elsewhere"
   })
 }

@@ -136,6 +136,15 @@ pub State is saved_state.Stored {
       only_own,
     )
     proved require kept_verdicts
+
+    same_code = samples.all_changes(before.samples, (id, was, now) => {
+      (some(earlier), some(later)) = (was, now) else return true
+      reader = private_rows.read_as(earlier.owner)
+      earlier.read(reader)?.label.code == later.read(reader)?.label.code or not after.is_judged(id)
+    })
+
+    kept_code = tx.keeps_rule("a sample keeps its code while it has verdicts", same_code)
+    proved require kept_code
   }
 }
 
@@ -143,3 +152,5 @@ pub State is saved_state.Stored {
 fn State.is_for_employer(self, sample_id: Str, user_id: Str) -> Bool {
   @samples.get(sample_id) is some(stored) and @employers.get(user_id) == stored.owner
 }
+
+pub fn State.is_judged(self, sample_id: Str) -> Bool { @verdicts.count_under(sample_id) > 0 }

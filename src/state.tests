@@ -78,3 +78,8 @@ test "inspectors change only their own verdicts, on their own company's samples"
     expect not is_allowed(other, db => db.verdicts.remove(("judged", "ines")))
   }
 }
+
+test "a sample keeps its code while it has verdicts" {
+  expect is_allowed("max", db => put_sample(edit db, "fresh", "north", "N-9"))
+  expect not is_allowed("max", db => put_sample(edit db, "judged", "north", "N-9"))
+}

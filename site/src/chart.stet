@@ -62,15 +62,17 @@ view Lane(mark: Mark, samples: List<LabSample>, axis: Scale, line: Reading) {
     </h3>
     for i, sample in @in_order key sample.id {
       from_axis = row_height + F64(@rows[i]) * @rise
-      <span
+      // The keyboard skips the dots, since the table below has the same links.
+      <a
+        href="/samples/{sample.id}"
+        tabindex="-1"
         class="dot"
         class.wrong={point_of(sample).disagrees_with(line)}
         style.left="{axis.position(sample.details.reading)}%"
         style.top="{if mark is :passed { 100.0 - from_axis } else { from_axis }}%"
-        role="img"
         aria-label={summary(sample)}
         data-tip={summary(sample)}
-      ></span>
+      ></a>
     }
   </div>
 }

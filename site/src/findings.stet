@@ -2,7 +2,7 @@
 import ../../share/color { Reading }
 import ../../share/verdict { Mark }
 import ../../src/samples { LabSample }
-import ./sample_parts { SampleName, point_of, tally_text }
+import ./sample_parts { SampleLink, point_of, tally_text }
 
 // With fewer samples than this, one more verdict can move the cutoff a long way.
 const few_samples = 10
@@ -87,7 +87,7 @@ view Misses(samples: List<LabSample>, cutoff: Reading) {
     for sample in samples {
       <li>
         <div>
-          <SampleName code={sample.details.code} hue={sample.details.hue}/>
+          <SampleLink id={sample.id} code={sample.details.code} hue={sample.details.hue}/>
           <small>"{sample.details.shade} · {tally_text(sample.tally)}"</small>
         </div>
         <span class="muted distance">{distance(sample.details.reading, cutoff)}</span>

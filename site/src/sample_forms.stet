@@ -3,7 +3,7 @@ import editing { Draft }
 import widgets/dialog
 import ../../share/color { Hue }
 import ../../src/customers { Customer }
-import ../../src/samples { Details }
+import ../../src/samples { Details, LabSample }
 import ./layout { Field }
 
 // This stays open for a run of samples, and starts each with the shade and fabric of the last.
@@ -40,6 +40,28 @@ pub view RecordDialog(customer: Customer, on.close) {
       <footer>
         <button type="button" on.click={on.close()}>"Close"</button>
         <button class="primary">"Record"</button>
+      </footer>
+    </form>
+  </dialog.Dialog>
+}
+
+pub view CorrectDialog(sample: LabSample, on.close) {
+  var draft = Draft.of(sample.details)
+
+  <dialog.Dialog aria-label="Correct this sample" on.close={on.close()}>
+    <form
+      edits={edit @draft}
+      key={sample.id}
+      on.submit={
+        await Server.samples.correct(sample.id, form)
+        on.close()
+      }
+    >
+      <h2>"Correct {sample.details.code}"</h2>
+      <SampleFields details={edit @draft}/>
+      <footer>
+        <button type="button" on.click={on.close()}>"Cancel"</button>
+        <button class="primary">"Save"</button>
       </footer>
     </form>
   </dialog.Dialog>

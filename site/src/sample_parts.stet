@@ -16,8 +16,8 @@ pub view Swatch(hue: Hue) {
   <span class="swatch" role="img" aria-label={hue.label} style.background-color={hue.swatch}></span>
 }
 
-pub view SampleName(code: Str, hue: Hue) {
-  <span class="sample-name"><Swatch hue={hue}/>{code}</span>
+pub view SampleLink(id: Str, code: Str, hue: Hue) {
+  <a class="sample-name" href="/samples/{id}"><Swatch hue={hue}/>{code}</a>
 }
 
 pub view Outcome(tally: Tally) {

@@ -5,7 +5,7 @@ import extra/data_table { DataTable }
 import ../../share/color { Hue, Reading }
 import ../../share/verdict { Tally }
 import ../../src/samples { Details, LabSample }
-import ./sample_parts { Outcome, SampleName, point_of }
+import ./sample_parts { Outcome, SampleLink, point_of }
 
 data Row {
   id: Text,
@@ -55,7 +55,7 @@ pub view SampleTable(samples: List<LabSample>, cutoff: Reading?) {
   <DataTable table={@table} label="All samples">
     view cell(row, field) {
       match field {
-        "code" => <SampleName code={row.code} hue={row.hue}/>
+        "code" => <SampleLink id={row.id} code={row.code} hue={row.hue}/>
         "outcome" => {
           <Outcome tally={row.tally}/>
           if row.is_wrong {
