@@ -56,6 +56,10 @@ pub fn Lab.verdicts(self, db: State, sample_id: Str) -> Map<Text, Verdict> {
   Map.of(db.verdicts.all().under(sample_id).to_list(), ((key, given)) => (key.1, given))
 }
 
+pub fn Lab.may_delete(self, db: State, sample_id: Str) -> Bool {
+  @is_manager or not db.is_judged(sample_id)
+}
+
 // The lab may look inside any row.
 pub fn Lab.open<T: Copy + Owned>(self, stored: Private<T>) -> T {
   stored.read(private_rows.read_as(stored.owner)) else panic("a row's owner can read it")

@@ -1,5 +1,5 @@
 // Samples as the lab sees them, with their readings.
-import calls { Edit }
+import calls { Edit, Seen }
 import server/backend { Tx, User }
 import server/private_rows { Private }
 import ../share/color { Hue, Reading }
@@ -21,6 +21,7 @@ pub data SamplePage {
   customer: Customer,
   recorded_by: Text,
   opinions: List<Opinion>,
+  may_delete: Bool,
 }
 
 fn Details.label(self) -> Label {
@@ -53,6 +54,7 @@ export query one(user: User, db: State, id: Text) -> SamplePage {
     customer: Customer { id: customer_id, name: lab.customer(db, customer_id).name },
     recorded_by: account.name_of(db, lab.sample(db, id).recorded_by),
     opinions: lab.verdicts(db, id).map((inspector_id, given) => opinion(db, inspector_id, given)),
+    may_delete: lab.may_delete(db, id),
   }
 }
 
@@ -91,6 +93,19 @@ export mutation correct(user: User, edit db: State, id: Text, change: Edit<Detai
   db.samples.put(id, Private(customer_id, Sample { ..lab.sample(db, id), label: details.label() }))
   db.readings.put(id, Private(lab_owner, details.reading))
   details
+}
+
+// `seen` has the tally, so this is refused if a verdict has come in meanwhile.
+export mutation delete(user: User, edit db: State, seen: Seen<LabSample>) {
+  (lab, id) = (access.lab(user), seen.value.id)
+  seen.check_unchanged(describe(db, lab, id))
+  if not lab.may_delete(db, id) {
+    fail calls.forbidden("Only a manager can delete a sample that has been judged.")
+  }
+
+  _ = db.verdicts.remove_range(:under(id))
+  db.readings.remove(id)
+  db.samples.remove(id)
 }
 
 fn check_code_is_free(db: State, customer_id: Str, id: Str, code: Str) {

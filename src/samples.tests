@@ -151,10 +151,47 @@ test "a verdict is refused if the sample's code has changed since the inspector 
   play(() => {
     bench = Bench()
     (ines, id) = (bench.inspector("ines"), bench.record("N-1", 1))
-    judging = Server.inspection.judge(calls.Seen.of(cloth(ines, id)), :passed)
+    judging = Server.inspection.judge(Seen.of(cloth(ines, id)), :passed)
     renaming = Server.samples.correct(id, Edit.of(navy("N-1", 1), navy("N-7", 1)))
     expect ines.send(renaming) fails e and e.kind is :forbidden
     _ = bench.tess.send(renaming)
     expect ines.send(judging) fails e and e.code == "changed_elsewhere"
+  })
+}
+
+test "a technician can't delete a judged sample, but a manager can" with test_tabs {
+  play(() => {
+    bench = Bench()
+    (ines, near, far) = (bench.inspector("ines"), bench.record("N-1", 1), bench.record("N-2", 2))
+    for id in [near, copy far] { give(ines, id, :passed) }
+    expect not bench.tess.open_tab("/samples/{far}").is_visible("Delete")
+    deleting = Server.samples.delete(Seen.of(bench.report().samples[1]))
+    expect bench.tess.send(deleting) fails e and e.message.contains("Only a manager can delete")
+
+    tab = account.signed_in("admin").open_tab("/samples/{far}")
+    tab.click("Delete")
+    tab.click("Delete it")
+    expect tab.address() == "/customers/{bench.customer_id}" and tab.is_visible("ΔE 1.00")
+    expect ines.send(Server.inspection.worklist()).entries.size == 1
+  })
+}
+
+test "when a deletion and a verdict race, just one of them is saved" {
+  play(() => {
+    simulate(only: [], () => {
+      bench = Bench()
+      (admin, ines) = (account.signed_in("admin"), bench.inspector("ines"))
+      judging = Server.inspection.judge(Seen.of(cloth(ines, bench.record("N-1", 1))), :passed)
+      deleting = Server.samples.delete(Seen.of(bench.report().samples[0]))
+      first = each(0, 1)
+      replies = tasks.map_index(2, i => if i == first {
+        ines.post_call(judging)
+      } else {
+        admin.post_call(deleting)
+      })
+
+      expect replies.count(reply => reply.status() == 200) == 1
+      expect bench.report().samples.is_empty() == (replies[first].status() != 200)
+    })
   })
 }

@@ -96,61 +96,85 @@ pub State is saved_state.Stored {
   // This runs after every change, whichever mutation or job made it. If a rule is broken, nothing
   // is saved. Each `proved require` shows that no mutation can break its rule.
   fn rules(before: State, after: State, edit tx: saved_state.Tx) {
-    State { names, customers, employers, samples, readings, verdicts } = after
+    // A new table won't compile until it's listed here. Give it a rule below.
+    State { names: _, customers: _, employers: _, samples: _, readings: _, verdicts: _ } = after
 
-    keeps_records = names.all_changes(before.names, (_, _, _) => false)
-      and customers.all_changes(before.customers, (_, _, _) => false)
-      and employers.all_changes(before.employers, (_, _, _) => false)
-      and samples.all_changes(before.samples, (_, _, _) => false)
-      and readings.all_changes(before.readings, (_, _, _) => false)
-    kept_records =
-      tx.keeps_rule("only the lab changes its records", roles.is_lab(tx.role) or keeps_records)
+    kept_records = tx.keeps_rule(
+      "only the lab changes its records",
+      roles.is_lab(tx.role) or has_same_records(before, after),
+    )
     proved require kept_records
 
-    same_customer = samples.all_changes(before.samples, (_, was, now) => {
-      was is none or now is none or was?.owner == now?.owner
-    })
+    kept_customers =
+      tx.keeps_rule("a sample stays with its customer", keeps_customers(before, after))
+    proved require kept_customers
 
-    kept_customer = tx.keeps_rule("a sample stays with its customer", same_customer)
-    proved require kept_customer
-
-    in_pairs = samples.all_changes(
-      before.samples,
-      (id, _, _) => samples.has(id) == readings.has(id),
+    kept_readings = tx.keeps_rule(
+      "every sample has one reading, which the lab owns",
+      keeps_readings(before, after),
     )
-      and readings.all_changes(before.readings, (id, _, _) => samples.has(id) == readings.has(id))
-      and readings.all_new_values(
-        before.readings,
-        stored => stored.owner,
-        owner => owner == lab_owner,
-      )
-    kept_pairs = tx.keeps_rule("every sample has one reading, which the lab owns", in_pairs)
-    proved require kept_pairs
-
-    only_own = verdicts.all_changes(before.verdicts, (key, _, _) => {
-      key.1 == tx.user_id and not roles.is_lab(tx.role) and after.is_for_employer(key.0, tx.user_id)
-    })
+    proved require kept_readings
 
     kept_verdicts = tx.keeps_rule(
       "inspectors change only their own verdicts, on their own company's samples",
-      only_own,
+      changes_only_own_verdicts(before, after, tx.user_id, tx.role),
     )
     proved require kept_verdicts
 
-    same_code = samples.all_changes(before.samples, (id, was, now) => {
+    kept_deletions = tx.keeps_rule(
+      "only a manager deletes a judged sample, and its verdicts go too",
+      deletes_properly(before, after, tx.role),
+    )
+    proved require kept_deletions
+
+    // This one looks inside the rows, which main.stet allows here and not in a helper.
+    keeps_codes = after.samples.all_changes(before.samples, (id, was, now) => {
       (some(earlier), some(later)) = (was, now) else return true
       reader = private_rows.read_as(earlier.owner)
       earlier.read(reader)?.label.code == later.read(reader)?.label.code or not after.is_judged(id)
     })
 
-    kept_code = tx.keeps_rule("a sample keeps its code while it has verdicts", same_code)
-    proved require kept_code
+    kept_codes = tx.keeps_rule("a sample keeps its code while it has verdicts", keeps_codes)
+    proved require kept_codes
   }
 }
 
-// Whether this sample is for the company that this user inspects for.
-fn State.is_for_employer(self, sample_id: Str, user_id: Str) -> Bool {
-  @samples.get(sample_id) is some(stored) and @employers.get(user_id) == stored.owner
+pub fn State.is_judged(self, sample_id: Str) -> Bool { @verdicts.count_under(sample_id) > 0 }
+
+fn has_same_records(before: State, after: State) -> Bool {
+  after.names.all_changes(before.names, (_, _, _) => false)
+    and after.customers.all_changes(before.customers, (_, _, _) => false)
+    and after.employers.all_changes(before.employers, (_, _, _) => false)
+    and after.samples.all_changes(before.samples, (_, _, _) => false)
+    and after.readings.all_changes(before.readings, (_, _, _) => false)
 }
 
-pub fn State.is_judged(self, sample_id: Str) -> Bool { @verdicts.count_under(sample_id) > 0 }
+fn keeps_customers(before: State, after: State) -> Bool {
+  after.samples.all_changes(before.samples, (_, was, now) => {
+    was is none or now is none or was?.owner == now?.owner
+  })
+}
+
+fn keeps_readings(before: State, after: State) -> Bool {
+  State { samples, readings, .. } = after
+  samples.all_changes(before.samples, (id, _, _) => samples.has(id) == readings.has(id))
+    and readings.all_changes(before.readings, (id, _, _) => samples.has(id) == readings.has(id))
+    and readings.all_new_values(before.readings, row => row.owner, owner => owner == lab_owner)
+}
+
+fn changes_only_own_verdicts(before: State, after: State, user_id: Str, rank: Int) -> Bool {
+  after.verdicts.all_changes(before.verdicts, (key, _, now) => {
+    (sample_id, inspector_id) = key
+    sample = after.samples.get(sample_id) else return now is none  // See `deletes_properly`.
+    inspector_id == user_id
+      and not roles.is_lab(rank)
+      and after.employers.get(user_id) == sample.owner
+  })
+}
+
+fn deletes_properly(before: State, after: State, rank: Int) -> Bool {
+  after.samples.all_changes(before.samples, (id, _, now) => {
+    if now is not none { return true }
+    not after.is_judged(id) and (roles.is_manager(rank) or not before.is_judged(id))
+  })
+}

@@ -83,3 +83,16 @@ test "a sample keeps its code while it has verdicts" {
   expect is_allowed("max", db => put_sample(edit db, "fresh", "north", "N-9"))
   expect not is_allowed("max", db => put_sample(edit db, "judged", "north", "N-9"))
 }
+
+fn delete_sample(edit db: State, id: Str, leaves_verdicts: Bool = false) {
+  db.samples.remove(id)
+  db.readings.remove(id)
+  if not leaves_verdicts { db.verdicts.remove((id, "ines")) }
+}
+
+test "only a manager deletes a judged sample, and its verdicts go too" {
+  expect is_only_for_the_lab(db => delete_sample(edit db, "fresh"))
+  expect is_allowed("max", db => delete_sample(edit db, "judged"))
+  expect not is_allowed("tess", db => delete_sample(edit db, "judged"))
+  expect not is_allowed("max", db => delete_sample(edit db, "judged", leaves_verdicts: true))
+}

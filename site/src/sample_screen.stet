@@ -1,8 +1,11 @@
 // One sample as the lab sees it, with each inspector's verdict.
 import avatar { Avatar }
+import calls
 import icons { Icon }
 import locale
-import ../../src/samples { Opinion, SamplePage }
+import router
+import widgets/dialog
+import ../../src/samples { LabSample, Opinion, SamplePage }
 import ./layout { Empty, Shell }
 import ./sample_forms { CorrectDialog }
 import ./sample_parts { Swatch, tally_text }
@@ -27,6 +30,9 @@ view SampleScreen(id: Text) at "/samples/{id}" in Shell {
         </p>
       </hgroup>
       <button on.click={@is_correcting = true}><Icon name={icons.pencil}/>"Correct"</button>
+      if @page.may_delete {
+        <DeleteButton sample={@page.sample} customer_id={@page.customer.id}/>
+      }
     </header>
     if @is_correcting {
       <CorrectDialog sample={@page.sample} on.close={@is_correcting = false}/>
@@ -42,6 +48,21 @@ view SampleScreen(id: Text) at "/samples/{id}" in Shell {
       </ul>
     </section>
   </main>
+}
+
+view DeleteButton(sample: LabSample, customer_id: Str) {
+  live decision = calls.deciding_on(sample)
+
+  fn delete() {
+    question = "Delete {sample.details.code}?"
+    detail = "Its reading and any verdicts go with it, and can't be brought back."
+    if await dialog.confirm(question, detail: detail, accept: "Delete it", is_destructive: true) {
+      await Server.samples.delete(@decision.seen)
+      router.replace("/customers/{customer_id}")
+    }
+  }
+
+  <button class="ghost" on.click={await delete()}><Icon name={icons.trash}/>"Delete"</button>
 }
 
 view Facts(page: SamplePage) {
