@@ -101,6 +101,23 @@ test "an open report follows the verdicts, and says when they're too few" with t
   })
 }
 
+test "the first screen has each customer's own cutoff, on a shared scale" with test_tabs {
+  play(() => {
+    north = worked_example()
+    south = north.other_customer("South")
+    give(south.inspector("sam"), south.record("S-1", 2.25), :passed)
+    _ = north.other_customer("West").record("W-1", 1)
+    tab = north.tess.open_tab("/")
+    expect tab.texts(css(".customer :is(h2, strong, .badge, p)")) == [
+      "North", "ΔE 1.00", "2 on the wrong side", "Agrees with 6 of 8 majority verdicts",
+      "South", "ΔE 2.25", "Agrees with 1 of 1 majority verdicts",
+      "West", "No cutoff yet", "1 sample waiting for a majority",
+    ]
+    expect has_style(tab, ".customer:nth-child(1) .bar span", "width: 40%")
+    expect has_style(tab, ".customer:nth-child(2) .bar span", "width: 90%")
+  })
+}
+
 test "verdicts stay with their customer when an inspector moves or leaves" {
   play(() => {
     north = Bench()

@@ -2,9 +2,13 @@
 import icons { Icon }
 import widgets/dialog
 import ../../src/customers
+import ../../src/reports { Summary }
 import ./layout { Empty, Field }
+import ./scale { Scale }
 
-pub view CustomerList(listed: List<customers.Customer>) {
+pub view CustomerList(listed: List<Summary>) {
+  // The cards share a scale, so that their bars can be compared.
+  live axis = Scale.past(listed.filter_map(summary => summary.cutoff).max() else 1.99)
   var is_adding = false
 
   <title>"Customers"</title>
@@ -25,10 +29,36 @@ pub view CustomerList(listed: List<customers.Customer>) {
     </Empty>
   }
   <ul class="cards">
-    for customer in listed {
-      <li class="card customer"><h2><a href="/customers/{customer.id}">{customer.name}</a></h2></li>
-    }
+    for summary in listed key summary.customer.id { <CustomerCard summary={summary} axis={@axis}/> }
   </ul>
+}
+
+view CustomerCard(summary: Summary, axis: Scale) {
+  <li class="card stack customer">
+    <h2><a href="/customers/{summary.customer.id}">{summary.customer.name}</a></h2>
+    if summary.cutoff is some(line) {
+      <div class="row">
+        <strong>"ΔE {line}"</strong>
+        if summary.wrong > 0 {
+          <span class="badge warning end">"{summary.wrong} on the wrong side"</span>
+        }
+      </div>
+      <div class="bar decided"><span style.width="{axis.position(line)}%"></span></div>
+      <p class="muted">
+        "Agrees with {summary.decided - summary.wrong} of {summary.decided} majority verdicts"
+      </p>
+    } else {
+      <strong class="muted">"No cutoff yet"</strong>
+      <div class="bar"></div>
+      <p class="muted">
+        if summary.recorded == 0 {
+          "No samples recorded"
+        } else {
+          "{summary.recorded.with_noun("sample", "samples")} waiting for a majority"
+        }
+      </p>
+    }
+  </li>
 }
 
 view NewCustomerDialog(on.close) {
