@@ -118,6 +118,19 @@ test "the first screen has each customer's own cutoff, on a shared scale" with t
   })
 }
 
+test "the spreadsheet has each sample, and says which are on the wrong side" with test_tabs {
+  play(() => {
+    tab = worked_example().open_report()
+    tab.click("More")
+    tab.click("Download as CSV")
+    file = copy tab.downloads()[0]
+    lines = file.text().replace(`"`, "").lines().map(line => Text(line.trim()))
+    expect file.name == "North samples.csv" and lines.size == 12
+    expect lines[1] == "G,Navy,Twill,1.60,2,1,Passed,1.00,yes"
+    expect lines[9] == "I,Navy,Twill,1.10,1,1,Tied,1.00,"
+  })
+}
+
 test "verdicts stay with their customer when an inspector moves or leaves" {
   play(() => {
     north = Bench()

@@ -1,11 +1,13 @@
 // All that the lab knows about one customer.
 import icons { Icon }
-import ../../src/reports
+import widgets/menus
+import ../../src/reports { Report }
 import ./explorer { Explorer }
 import ./findings { Figures }
 import ./layout { Empty, Shell }
 import ./sample_forms { RecordDialog }
 import ./sample_table { SampleTable }
+import ./spreadsheet
 
 view CustomerScreen(id: Text) at "/customers/{id}" in Shell {
   live report = await Server.reports.for_customer(id)
@@ -18,6 +20,7 @@ view CustomerScreen(id: Text) at "/customers/{id}" in Shell {
       <button class="primary" on.click={@is_recording = true}>
         <Icon name={icons.plus}/>"Record samples"
       </button>
+      <CustomerMenu report={@report}/>
     </header>
     if @is_recording {
       <RecordDialog customer={@report.customer} on.close={@is_recording = false}/>
@@ -37,4 +40,11 @@ view CustomerScreen(id: Text) at "/customers/{id}" in Shell {
       </section>
     }
   </main>
+}
+
+view CustomerMenu(report: Report) {
+  <menus.Menu aria-label="More" class="icon">
+    view label() { <Icon name={icons.ellipsis}/> }
+    <menus.MenuItem on.click={spreadsheet.download(report)}>"Download as CSV"</menus.MenuItem>
+  </menus.Menu>
 }
