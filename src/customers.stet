@@ -1,5 +1,5 @@
 // The companies that the lab dyes for.
-import calls
+import calls { Edit }
 import unicode
 import server/backend { Tx, User }
 import ./access
@@ -21,6 +21,18 @@ export mutation add(user: User, edit db: State, edit tx: Tx, name: CustomerName)
   check_name_is_free(db, id, name)
   db.customers.insert(id, state.Customer { name })
   id
+}
+
+export mutation rename(
+  user: User,
+  edit db: State,
+  id: Text,
+  name: Edit<CustomerName>,
+) -> CustomerName {
+  new_name = name.over(access.lab(user).customer(db, id).name)
+  check_name_is_free(db, id, new_name)
+  db.customers.put(id, state.Customer { name: new_name })
+  new_name
 }
 
 fn check_name_is_free(db: State, id: Str, name: Str) {

@@ -1,6 +1,7 @@
 import test_tabs { css }
 import server/scenarios { anonymous }
 import ./account { signed_in }
+import ./helpers { Bench }
 import ./main { play }
 import ./people { invited }
 
@@ -29,5 +30,33 @@ test "only the lab lists or adds customers" with scenarios {
     expect ines.send(Server.customers.add("Mine")) fails e and e.kind is :forbidden
     expect anonymous().send(Server.customers.list()) fails e and e.kind is :signed_out
     expect not signed_in("admin").send(Server.customers.list()).any(it => it.name == "Mine")
+  })
+}
+
+test "a customer can be renamed, but not to another's name" with scenarios, test_tabs {
+  play(() => {
+    tab = Bench().other_customer("South").open_report()
+    tab.click("More")
+    tab.click("Rename")
+    tab.type("Company name", "north")
+    tab.click("Save")
+    expect tab.is_visible("There's already a customer with that name.")
+    tab.type("Company name", "SOUTH")
+    tab.click("Save")
+    expect tab.texts(css("h1")) == ["SOUTH"]
+  })
+}
+
+test "an inspector who is invited from a customer's screen works for it" with scenarios, test_tabs {
+  play(() => {
+    south = Bench().other_customer("South")
+    tab = south.open_report()
+    tab.click("More")
+    tab.click("Invite an inspector")
+    tab.type("Their name", "Sam")
+    tab.type("Their email", "sam@example.com")
+    tab.click("Invite")
+    expect south.tess.send(Server.people.list())
+      .any(it => it.name == "Sam" and it.company == "South")
   })
 }

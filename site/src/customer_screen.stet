@@ -1,13 +1,12 @@
 // All that the lab knows about one customer.
 import icons { Icon }
-import widgets/menus
-import ../../src/reports { Report }
+import ../../src/reports
+import ./customer_menu { CustomerMenu }
 import ./explorer { Explorer }
 import ./findings { Figures }
 import ./layout { Empty, Shell }
 import ./sample_forms { RecordDialog }
 import ./sample_table { SampleTable }
-import ./spreadsheet
 
 view CustomerScreen(id: Text) at "/customers/{id}" in Shell {
   live report = await Server.reports.for_customer(id)
@@ -40,11 +39,4 @@ view CustomerScreen(id: Text) at "/customers/{id}" in Shell {
       </section>
     }
   </main>
-}
-
-view CustomerMenu(report: Report) {
-  <menus.Menu aria-label="More" class="icon">
-    view label() { <Icon name={icons.ellipsis}/> }
-    <menus.MenuItem on.click={spreadsheet.download(report)}>"Download as CSV"</menus.MenuItem>
-  </menus.Menu>
 }

@@ -34,7 +34,11 @@ pub view InviteDialog(companies: List<Customer>, may_invite_staff: Bool, on.clos
         if @role is :inspector {
           <label>
             "Their company"
-            <select name="customer_id" required>
+            <select
+              name="customer_id"
+              value={if companies is [only] { only.id } else { "" }}
+              required
+            >
               <option value="">
                 if companies.is_empty() { "Add a customer first" } else { "Choose…" }
               </option>
