@@ -59,8 +59,11 @@ test "a technician invites an inspector, moves them, and withdraws it" with scen
     expect not tab.is_visible("Their role")
     tab.type("Their company", "South")
     tab.click("Invite")
-    expect tab.has_text(css("tbody tr:last-child"), "South")
-    choose(tab, "ines", "Move to North")
+    expect tab.has_text(css("tbody tr:first-child"), "South")
+    choose(tab, "ines", "Move to")
+    tab.click("North")
+    expect person(tess, "ines").company == "South"
+    tab.click("Move")
     expect person(tess, "ines").company == "North"
     choose(tab, "ines", "Withdraw the invitation")
     expect not tab.is_visible("ines@example.com")

@@ -1,6 +1,7 @@
 // The lab's list of accounts. For anyone else the query is refused, and they get the error page.
 import icons { Icon }
 import extra/data_table { DataTable }
+import widgets/dialog
 import widgets/menus
 import ../../src/account
 import ../../src/customers { Customer }
@@ -20,8 +21,7 @@ view PeopleScreen() at "/people" in Shell {
     data_table.column("status", "Status"),
     data_table.actions_column("Actions"),
   ]
-  live table =
-    data_table.table(@everyone, person => person.id, @columns, default_sort: "-role,company,name")
+  live table = data_table.table(@everyone, person => person.id, @columns, default_sort: "company")
   var is_inviting = false
 
   <title>"People"</title>
@@ -66,13 +66,23 @@ view PersonMenu(person: Person, companies: List<Customer>) {
   live is_manager = person.role is :manager
   live is_disabled = person.status is :disabled
 
+  fn move_to(company: Customer) {
+    detail =
+      "They'll see its samples in place of {person.company}'s. Their past verdicts still count."
+    if await dialog.confirm(
+      "Move {person.name} to {company.name}?",
+      detail: detail,
+      accept: "Move",
+    ) {
+      await Server.people.move_inspector(person.id, company.id)
+    }
+  }
+
   <menus.Menu aria-label="Change {person.email}" class="ghost icon">
     view label() { <Icon name={icons.ellipsis}/> }
     if person.role is :inspector {
-      for company in companies if some(company.id) != person.customer_id {
-        <menus.MenuItem on.click={await Server.people.move_inspector(person.id, company.id)}>
-          "Move to {company.name}"
-        </menus.MenuItem>
+      if companies.size > 1 {
+        <MoveMenu person={person} companies={companies} on.pick={await move_to(value)}/>
       }
     } else {
       <menus.MenuItem on.click={await Server.people.set_manager(person.id, not @is_manager)}>
@@ -89,4 +99,13 @@ view PersonMenu(person: Person, companies: List<Customer>) {
       </menus.MenuItem>
     }
   </menus.Menu>
+}
+
+view MoveMenu(person: Person, companies: List<Customer>, on.pick: Customer) {
+  <menus.Submenu>
+    view label() { "Move to" }
+    for company in companies if some(company.id) != person.customer_id {
+      <menus.MenuItem on.click={on.pick(company)}>{company.name}</menus.MenuItem>
+    }
+  </menus.Submenu>
 }
