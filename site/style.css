@@ -3,10 +3,14 @@
 /* Indigo, on neutral grays like those of a viewing booth, so that nothing tints the swatches. */
 @palette { color: #3b4a9e; gray: neutral }
 
-/* Teal and rust can be told apart by people who can't tell green from red. */
 :root {
+  /* Teal and rust can be told apart by people who can't tell green from red. */
   --pass: light-dark(#0e7478, #5cc4c4);
   --fail: light-dark(#b5481c, #f2946b);
+
+  /* These make a box look like a scrap of cloth that was cut with pinking shears. */
+  --twill: repeating-linear-gradient(135deg, #fff2 0 1px, #0001 1px 3px);
+  --pinked-edge: conic-gradient(from -45deg at bottom, #000 90deg, #0000 0) 0 0 / 20% 100%;
 }
 
 h1 { font-family: "Iowan Old Style", Charter, Georgia, serif; font-size: 2.1rem }
