@@ -1,4 +1,4 @@
-.chart { margin: 0; padding: 2rem 1.75rem 0; print-color-adjust: exact; break-inside: avoid }
+.chart { margin: 0; padding: 2rem 1.75rem 1.25rem; print-color-adjust: exact; break-inside: avoid }
 .plot { position: relative; margin-bottom: 2.4rem }
 
 h3 { position: relative; z-index: 1; margin: 0; padding: 0.35rem 0.6rem; color: var(--mark); font-size: 0.8125rem; pointer-events: none }

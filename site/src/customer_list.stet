@@ -1,6 +1,7 @@
 // The lab's first screen, with a card for each customer.
 import icons { Icon }
 import widgets/dialog
+import ../../share/color { Reading }
 import ../../src/customers
 import ../../src/reports { Summary }
 import ./layout { Empty, Field }
@@ -43,13 +44,12 @@ view CustomerCard(summary: Summary, axis: Scale) {
           <span class="badge warning end">"{summary.wrong} on the wrong side"</span>
         }
       </div>
-      <div class="bar decided"><span style.width="{axis.position(line)}%"></span></div>
+      <Ruler line={line} axis={axis}/>
       <p class="muted">
         "Agrees with {summary.decided - summary.wrong} of {summary.decided} majority verdicts"
       </p>
     } else {
       <strong class="muted">"No cutoff yet"</strong>
-      <div class="bar"></div>
       <p class="muted">
         if summary.recorded == 0 {
           "No samples recorded"
@@ -59,6 +59,15 @@ view CustomerCard(summary: Summary, axis: Scale) {
       </p>
     }
   </li>
+}
+
+view Ruler(line: Reading, axis: Scale) {
+  <div aria-hidden="true">
+    <div class="bar"><span style.width="{axis.position(line)}%"></span></div>
+    <div class="ticks muted">
+      for tick in axis.ticks() key tick.units { <span>"{tick}"</span> }
+    </div>
+  </div>
 }
 
 view NewCustomerDialog(on.close) {
