@@ -1,37 +1,86 @@
 import server/access_test
-import server/scenarios { anonymous }
+import server/scenarios { TestClient, anonymous }
 import server/two_worlds
 import ./account { signed_in }
-import ./helpers { give, navy }
+import ./helpers { Bench, cloth, give, navy }
 import ./main { play }
 import ./people { invited }
 import ./customers
 import ./samples
+import ./inspection
 
-// This fails if a user can see or change what's another's, or use what's only for staff. It finds
-// each export by itself, so keep it when you replace the example. If the app is meant to share
-// something, list that here.
+// This fails if an inspector can see or change what's another company's, or use what's only for the
+// lab. It finds each export by itself.
 test "each route keeps users apart" with scenarios {
   set_time_limit(5m)
   access_test.run(play, set_up_users, [:shared("/_calls/reset/*")])
 }
 
-// The test above lets a `:shared` route send anything. This one plays a scene twice, changing only
-// a secret, and fails if any route then sends an outsider something different. Copy it for each
-// thing that your app hides, such as a private title or a bid.
-test "only staff can tell what a member's email address is" with scenarios {
+// Each of the next tests plays a scene twice, changing only a secret, and fails if any route then
+// sends an outsider something different.
+test "nothing that an inspector reads or does tells them a reading or a cutoff" with scenarios {
   set_time_limit(5m)
   two_worlds.run(play, worlds => {
-    admin = signed_in("admin")
-    north = admin.send(Server.customers.add("North"))
-    (bo, _) = invited("bo", :inspector, north)
+    north = Bench()
+    ines = north.inspector("ines")
     _ = worlds.secretly_either(
-      owner: admin,
-      outsiders: [bo, anonymous()],
-      () => admin.post_call(Server.people.invite(:inspector, "Ann", "ann@example.com", north)),
-      () => admin.post_call(Server.people.invite(:inspector, "Ann", "amy@example.com", north)),
+      owner: north.tess,
+      outsiders: [copy ines, anonymous()],
+      () => north.tess.post_call(Server.samples.record(north.customer_id, navy("N-1", 0.35))),
+      () => north.tess.post_call(Server.samples.record(north.customer_id, navy("N-1", 4.75))),
     )
+    _ = north.record("N-2", 1)
+    send_writes(ines, north.customer_id)
   })
+}
+
+test "an inspector can't tell what a colleague's verdict is" with scenarios {
+  set_time_limit(5m)
+  two_worlds.run(play, worlds => {
+    north = Bench()
+    (ines, ivo) = (north.inspector("ines"), north.inspector("ivo"))
+    seen = calls.Seen.of(cloth(ivo, north.record("N-1", 1)))
+    _ = worlds.secretly(
+      owner: ivo,
+      outsiders: [copy ines],
+      () => ivo.post_call(Server.inspection.judge(seen, :failed)),
+    )
+    send_writes(ines, north.customer_id)
+  })
+}
+
+test "only the lab can tell what someone's email address is" with scenarios {
+  set_time_limit(5m)
+  two_worlds.run(play, worlds => {
+    north = Bench()
+    (bo, _) = (north.inspector("bo"), north.record("N-1", 1))
+    Bench { tess, customer_id } = north
+    _ = worlds.secretly_either(
+      owner: tess,
+      outsiders: [copy bo, anonymous()],
+      () => tess.post_call(Server.people.invite(:inspector, "Ann", "ann@example.com", customer_id)),
+      () => tess.post_call(Server.people.invite(:inspector, "Ann", "amy@example.com", customer_id)),
+    )
+    send_writes(bo, customer_id)
+  })
+}
+
+// Sends the writes for which two_worlds can't make up arguments.
+fn send_writes(inspector: TestClient, customer_id: Str) {
+  for entry in inspector.send(Server.inspection.worklist()).entries {
+    give(inspector, entry.cloth.id, :passed)
+    _ = inspector.send(Server.inspection.set_remark(entry.cloth.id, calls.Edit.of("", "Close")))
+
+    // An edit says what it began from, so its refusal mustn't confirm a guess at the reading.
+    guess = navy(entry.cloth.label.code, 0.35)
+    correcting = Server.samples.correct(entry.cloth.id, calls.Edit.of(guess, guess))
+    expect inspector.send(correcting) fails e and e.kind is :forbidden
+  }
+
+  renaming = Server.customers.rename(customer_id, calls.Edit.of("North", "Mine"))
+  expect inspector.send(renaming) fails e and e.kind is :forbidden
+  expect inspector.send(Server.people.move_inspector("someone", customer_id)) fails e
+    and e.kind is :forbidden
 }
 
 // List what a lower role may use after `except`, so that a route that's added later is refused too.
@@ -46,11 +95,11 @@ fn set_up_users(name: Str) -> access_test.Customer {
   admin = signed_in("admin")
   company = admin.send(Server.customers.add("{name} mills"))
   (user, _) = invited(name, :inspector, company)
-  give(user, admin.send(Server.samples.record(company, navy("{name}-1", 1.25))), :passed)
   (signed_out, _) = invited("old-{name}", :inspector, company)
   expect signed_out.post("/_calls/sign_out", "").status() == 204
   ((clerk, _), (leaver, leaver_id)) =
     (invited("clerk-{name}", :technician), invited("left-{name}", :technician))
+  give(user, admin.send(Server.samples.record(company, navy("{name}-1", 1.25))), :passed)
   access_test.Customer {
     people: [user],
     staff: [copy admin, copy clerk],  // They may see every user's data.

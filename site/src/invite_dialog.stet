@@ -12,6 +12,7 @@ pub view InviteDialog(companies: List<Customer>, may_invite_staff: Bool, on.clos
   <dialog.Dialog aria-label="Invitation" on.close={on.close()}>
     <form
       on.submit={
+        // allow(unchecked-edit): the company is only a suggestion, and replaces nothing.
         await Server.people.invite(@role, form)
         toasts.show("The invitation is on its way.", kind: :success)
         on.close()
