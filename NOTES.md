@@ -4,7 +4,7 @@
 - **Does a reading that's exactly on the cutoff pass?** Here it does, so "strictest" means lowest.
 - **What if it's best to pass nothing?** A cutoff is a reading, so the strictest is 0.00. A sample that reads 0.00 and was failed is then on the wrong side of every cutoff.
 - **Is one verdict a majority?** Here it is. A majority is of the verdicts given so far, and nobody waits for the other inspectors.
-- **Do the verdicts of an inspector who has left still count?** Here they do, since the cloth hasn't changed.
+- **Do the verdicts of an inspector who has left or been moved still count?** Here they do, since the cloth hasn't changed.
 
 ## Rules that always hold
 Who may see and do what:
@@ -32,4 +32,8 @@ The cutoff:
 - A reading is a color difference (ΔE) from 0.00 to 99.99, with at most two decimals. It's never rounded.
 - A customer has no cutoff until one of its samples has a majority.
 - Codes, and customers' names, are compared without regard to case or extra spaces.
-- An inspector may change or take back their verdict at any time.
+- An inspector may change or take back their verdict at any time. Their remark stays when they change it, and goes when they take it back.
+- A reading can be corrected after its sample has been judged, and the verdicts stay.
+- The lab is warned if a cutoff rests on fewer than ten samples, or if nothing has passed or nothing has failed.
+- A stray reading that would squash the chart is drawn just past its right edge, and still counts.
+- A customer can be renamed, but not deleted.
