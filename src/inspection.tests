@@ -1,8 +1,9 @@
 import test_tabs { css }
 import server/scenarios { becomes_true, wait }
-import ./helpers { Bench, cloth, give }
+import ./helpers { Bench, cloth, give, navy }
 import ./main { play }
 import ./people { id_of }
+import ./samples
 
 with scenarios
 
@@ -64,6 +65,20 @@ test "a verdict is saved and shown, though its reply is lost" with test_tabs {
     tab.click("Pass N-1")
     wait(45s)
     expect tab.is_visible("Judged (1)") and cloth(ines, id).mark == :passed
+  })
+}
+
+test "a press is stopped once if the lab has just changed the card" with test_tabs {
+  play(() => {
+    bench = Bench()
+    (ines, id) = (bench.inspector("ines"), bench.record("N-1", 1))
+    tab = ines.open_tab("/")
+    _ = bench.tess.send(Server.samples.correct(id, Edit.of(navy("N-1", 1), navy("N-7", 1))))
+    expect becomes_true(15s, () => tab.is_visible("N-7"))
+    tab.click("Pass N-7")
+    expect tab.has_text(css("body"), "has changed since") and cloth(ines, id).mark is none
+    tab.click("Pass N-7")
+    expect cloth(ines, id).mark == :passed
   })
 }
 

@@ -34,6 +34,10 @@ test "the report has the cutoff, the samples on its wrong side, and every sample
     expect tab.texts(css("#samples .outcome")).join(", ")
       == "Passed, Passed, Not judged, Failed, Passed, Passed, Tied, Failed, Passed, Failed, Not judged"
     expect tab.texts(css("#samples tr:has(.wrong-side) .sample-name")) == ["C", "G"]
+    expect tab.texts(css("#samples thead th")).join(" | ")
+      == "Code | Shade | Fabric | Reading | Passes | Fails | Majority | Recorded"
+    expect tab.texts(css("#samples tbody tr:first-child > *")).join(" | ")
+      == "A | Navy | Twill | 0.30 | 1 | 0 | Passed | Mar 1, 2027"
   })
 }
 
@@ -48,6 +52,8 @@ test "the chart puts each decided sample at its reading, and the line at the cut
     expect tab.name_of(css(".lane.failed .wrong")) == "C: ΔE 0.70, 1 pass, 2 fails"
     expect has_style(tab, ".lane.passed .wrong", "left: 64%")
     expect has_style(tab, ".lane.failed .wrong", "left: 28%")
+    expect has_style(tab, ".lane.passed .wrong", "top: 86%")
+    expect has_style(tab, ".lane.failed .wrong", "top: 14%")
     expect has_style(tab, ".cutoff", "width: 40%") and tab.is_visible("≤ 1.00")
 
     // The counts are 5, 3, 4, 3, 2, 3, 2 and 3, and each is drawn that far up from 5.
