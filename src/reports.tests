@@ -152,10 +152,10 @@ test "verdicts stay with their customer when an inspector moves or leaves" {
 
 test "when several inspectors judge a sample at once, each is counted" {
   play(() => {
+    bench = Bench()
+    panel = ["ines", "ivo", "isa"].map(name => bench.inspector(name))
+    seen = Seen.of(cloth(panel[0], bench.record("N-1", 1)))
     simulate(only: [], () => {
-      bench = Bench()
-      panel = ["ines", "ivo", "isa"].map(name => bench.inspector(name))
-      seen = Seen.of(cloth(panel[0], bench.record("N-1", 1)))
       _ = tasks.map_index(3, i => {
         panel[i].post_call(Server.inspection.judge(seen, if i == 0 { :failed } else { :passed }))
       })

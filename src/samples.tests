@@ -72,9 +72,9 @@ test "a sample is recorded once, whatever the network does" with test_tabs {
 
 test "of three calls that record the same code at once, one succeeds" {
   play(() => {
+    bench = Bench()
+    recording = Server.samples.record(bench.customer_id, navy("N-1", 1))
     simulate(only: [], () => {
-      bench = Bench()
-      recording = Server.samples.record(bench.customer_id, navy("N-1", 1))
       replies = tasks.map_index(3, _ => bench.tess.post_call(recording))
       expect replies.count(reply => reply.status() == 200) == 1
       expect bench.report().samples.size == 1
@@ -178,12 +178,12 @@ test "a technician can't delete a judged sample, but a manager can" with test_ta
 
 test "when a deletion and a verdict race, just one of them is saved" {
   play(() => {
+    bench = Bench()
+    (admin, ines) = (account.signed_in("admin"), bench.inspector("ines"))
+    judging = Server.inspection.judge(Seen.of(cloth(ines, bench.record("N-1", 1))), :passed)
+    deleting = Server.samples.delete(Seen.of(bench.report().samples[0]))
+    first = each(0, 1)
     simulate(only: [], () => {
-      bench = Bench()
-      (admin, ines) = (account.signed_in("admin"), bench.inspector("ines"))
-      judging = Server.inspection.judge(Seen.of(cloth(ines, bench.record("N-1", 1))), :passed)
-      deleting = Server.samples.delete(Seen.of(bench.report().samples[0]))
-      first = each(0, 1)
       replies = tasks.map_index(2, i => if i == first {
         ines.post_call(judging)
       } else {
