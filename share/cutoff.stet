@@ -18,7 +18,7 @@ spec fn is_wrong(point: Point, cutoff: Int) -> Bool {
   }
 }
 
-spec fn disagreements(points: [Point], cutoff: Int) -> Int {
+pub spec fn disagreements(points: [Point], cutoff: Int) -> Int {
   points.count(point => is_wrong(point, cutoff))
 }
 

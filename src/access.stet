@@ -5,6 +5,7 @@ import server/backend { User }
 import server/members
 import server/private_rows { Private, Reader }
 import ../share/color { Reading }
+import ./facts
 import ./roles
 import ./state { Customer, Label, Sample, State, Verdict }
 
@@ -36,7 +37,11 @@ pub fn Lab.may_change_account(self, member: members.Member) -> Bool {
 
 // Gives them in the order that they were recorded.
 pub fn Lab.sample_ids(self, db: State, customer_id: Str) -> List<Text> {
-  db.samples.all_with_key(it => it.customer, customer_id).keys()
+  claim result == facts.sample_ids(db, customer_id)
+
+  ids = db.samples.all_with_key(it => it.customer, customer_id).keys()
+  proof same_members_sorted(ids, facts.sample_ids(db, customer_id), (a, b) => a < b)
+  ids
 }
 
 pub fn Lab.sample(self, db: State, id: Str) -> Sample {
@@ -53,7 +58,15 @@ pub fn Lab.reading(self, db: State, sample_id: Str) -> Reading {
 
 // Gives them by their inspectors' ids.
 pub fn Lab.verdicts(self, db: State, sample_id: Str) -> Map<Text, Verdict> {
-  Map.of(db.verdicts.all().under(sample_id).to_list(), ((key, given)) => (key.1, given))
+  claim result.values() == facts.verdicts(db, sample_id)
+
+  rows = db.verdicts.all().under(sample_id).to_list()
+  proof same_members_sorted(
+    rows,
+    db.verdicts.entries().filter(row => row.0.0 == sample_id),
+    (a, b) => a.0 < b.0,
+  )
+  Map.of(rows, ((key, given)) => (key.1, given))
 }
 
 pub fn Lab.may_delete(self, db: State, sample_id: Str) -> Bool {

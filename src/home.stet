@@ -8,6 +8,10 @@ import ./state { State }
 pub type Home = lab(List<Summary>) | inspector(Worklist)
 
 export query contents(user: User, db: State) -> Home {
+  claim if succeeds and roles.is_lab(user.role) {
+    result is :lab(listed) and reports.covers_every_customer(listed, db)
+  }
+
   if roles.is_lab(user.role) {
     :lab(reports.summaries(user, db))
   } else {

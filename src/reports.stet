@@ -4,37 +4,103 @@ import ../share/color { Reading }
 import ../share/cutoff { Point }
 import ./access
 import ./customers { Customer }
+import ./facts
+import ./roles
 import ./samples { LabSample }
 import ./state { State }
 
 // The samples are in the order that they were recorded.
 pub data Report { customer: Customer, samples: List<LabSample>, cutoff: Reading? }
 
+// It has each of the customer's samples once, and no others, and the best cutoff for those.
+spec fn Report.is_as_saved(self, db: State) -> Bool {
+  are_as_saved(@samples, db, facts.sample_ids(db, @customer.id))
+    and facts.is_best_cutoff(db, @customer.id, @cutoff)
+}
+
+spec fn are_as_saved(described: [LabSample], db: State, ids: [Text]) -> Bool {
+  described.size == ids.size
+    and every i, sample in described { sample.id == ids[i] and sample.is_as_saved(db) }
+}
+
 export query for_customer(user: User, db: State, id: Text) -> Report {
+  claim if succeeds { result.customer.id == id and result.is_as_saved(db) }
+
+  // The lab is never refused. That every sample has a reading is one of `State.rules`.
+  claim if facts.sample_ids(db, id).all(sample_id => db.readings.has(sample_id)) {
+    succeeds == (roles.is_lab(user.role) and db.customers.has(id))
+  }
+
   lab = access.lab(user)
   customer = Customer { id, name: lab.customer(db, id).name }
+  prove facts.sample_ids(db, id).all(sample_id => db.samples.has(sample_id))
   described = lab.sample_ids(db, id).map(sample_id => samples.describe(db, lab, sample_id))
-  Report { customer, samples: described, cutoff: cutoff.best(points_of(described)) }
+  points = points_of(described)
+  prove every line in 0..10_000 {
+    cutoff.disagreements(points, line) == facts.disagreements(db, id, line)
+  } by {
+    counts_agree(points, db, facts.sample_ids(db, id), line)
+  }
+
+  Report { customer, samples: described, cutoff: cutoff.best(points) }
 }
 
 fn points_of(described: [LabSample]) -> List<Point> {
   described.map(sample => Point { reading: sample.details.reading, tally: sample.tally })
 }
 
+// If each point is a saved sample's, then counting the points is the same as counting the samples.
+proof fn counts_agree(points: [Point], db: State, ids: [Text], line: Int) {
+  require points.size == ids.size
+  require every i, point in points {
+    facts.reading(db, ids[i]) == point.reading
+      and facts.votes(db, ids[i], :passed) == point.tally.passed
+      and facts.votes(db, ids[i], :failed) == point.tally.failed
+  }
+
+  claim cutoff.disagreements(points, line) == ids.count(id => facts.is_on_wrong_side(db, id, line))
+  claim points.count(point => point.tally.majority() is not none)
+    == ids.count(id => facts.has_majority(db, id))
+
+  if ids.size > 0 { counts_agree(points[1..], db, ids[1..], line) }
+}
+
 // `decided` counts the samples that have a majority, and `wrong` those on the cutoff's wrong side.
 pub data Summary { customer: Customer, cutoff: Reading?, recorded: Int, decided: Int, wrong: Int }
 
-pub fn summaries(user: User, db: State) -> List<Summary> {
-  customers.list(user, db).map(customer => for_customer(user, db, customer.id).summary())
+spec fn Summary.is_as_saved(self, db: State) -> Bool {
+  ids = facts.sample_ids(db, @customer.id)
+  wrong = if @cutoff is some(line) { facts.disagreements(db, @customer.id, line.units) } else { 0 }
+  facts.is_best_cutoff(db, @customer.id, @cutoff)
+    and @recorded == ids.size
+    and @decided == ids.count(id => facts.has_majority(db, id))
+    and @wrong == wrong
 }
 
-fn Report.summary(self) -> Summary {
-  points = points_of(@samples)
+// No customer is left out, and each one's figures are its own.
+pub spec fn covers_every_customer(listed: [Summary], db: State) -> Bool {
+  listed.all(summary => summary.is_as_saved(db)) and every id: Text {
+    db.customers.has(id) == listed.any(summary => summary.customer.id == id)
+  }
+}
+
+pub fn summaries(user: User, db: State) -> List<Summary> {
+  claim if succeeds { covers_every_customer(result, db) }
+
+  customers.list(user, db).map(customer => summary_for(user, db, customer.id))
+}
+
+fn summary_for(user: User, db: State, id: Text) -> Summary {
+  claim if succeeds { result.customer.id == id and result.is_as_saved(db) }
+
+  report = for_customer(user, db, id)
+  points = points_of(report.samples)
+  proof counts_agree(points, db, facts.sample_ids(db, id), report.cutoff?.units else 0)
   Summary {
-    customer: @customer,
-    cutoff: @cutoff,
+    customer: report.customer,
+    cutoff: report.cutoff,
     recorded: points.size,
     decided: points.count(point => point.tally.majority() is not none),
-    wrong: points.count(point => @cutoff is some(line) and point.disagrees_with(line)),
+    wrong: points.count(point => report.cutoff is some(line) and point.disagrees_with(line)),
   }
 }

@@ -7,6 +7,7 @@ import ../share/verdict { Mark, Tally }
 import ./access { Lab }
 import ./account
 import ./customers { Customer }
+import ./facts
 import ./state { Code, Fabric, Label, Sample, Shade, State, Verdict, lab_owner, spelling_key }
 
 // What a technician types.
@@ -28,7 +29,19 @@ fn Details.label(self) -> Label {
   Label { code: @code, shade: @shade, fabric: @fabric, hue: @hue }
 }
 
+// It has its own label and reading, and each of its own verdicts is counted once.
+pub spec fn LabSample.is_as_saved(self, db: State) -> Bool {
+  Details { code, shade, fabric, hue, reading } = @details
+  facts.label(db, @id) == Label { code, shade, fabric, hue }
+    and facts.reading(db, @id) == reading
+    and facts.votes(db, @id, :passed) == @tally.passed
+    and facts.votes(db, @id, :failed) == @tally.failed
+}
+
 pub fn describe(db: State, lab: Lab, id: Str) -> LabSample {
+  claim succeeds == (db.samples.has(id) and db.readings.has(id))
+  claim if succeeds { result.id == id and result.is_as_saved(db) }
+
   sample = lab.sample(db, id)
   Label { code, shade, fabric, hue } = sample.label
   LabSample {
@@ -47,6 +60,8 @@ fn tally(verdicts: Map<Text, Verdict>) -> Tally {
 }
 
 export query one(user: User, db: State, id: Text) -> SamplePage {
+  claim if succeeds { result.sample.id == id and result.sample.is_as_saved(db) }
+
   lab = access.lab(user)
   customer_id = lab.customer_of(db, id)
   SamplePage {
@@ -81,6 +96,10 @@ export mutation record(
 }
 
 export mutation correct(user: User, edit db: State, id: Text, change: Edit<Details>) -> Details {
+  claim if succeeds and db.verdicts.count_in(:under(id)) > 0 {
+    facts.label(db, id)?.code == facts.label(old db, id)?.code
+  }
+
   lab = access.lab(user)
   saved = describe(db, lab, id).details
   details = change.over(saved)

@@ -1,0 +1,59 @@
+// What the saved tables say, in the plainest terms. Only claims use these. They go through whole
+// tables, and share no index, walk or helper with the code that they judge.
+import server/private_rows
+import ../share/color { Reading }
+import ../share/verdict { Mark }
+import ./state { Label, State, Verdict }
+
+// ## Samples and verdicts
+
+// Ids sort in the order that they were made.
+pub spec fn sample_ids(db: State, customer_id: Str) -> [Text] {
+  db.samples.entries().filter(row => row.1.owner == customer_id).map(row => row.0)
+}
+
+pub spec fn label(db: State, sample_id: Str) -> Label? {
+  stored = try db.samples.row(sample_id)
+  stored.read(private_rows.read_as(stored.owner))?.label
+}
+
+pub spec fn reading(db: State, sample_id: Str) -> Reading? {
+  stored = try db.readings.row(sample_id)
+  stored.read(private_rows.read_as(stored.owner))
+}
+
+pub spec fn verdicts(db: State, sample_id: Str) -> [Verdict] {
+  db.verdicts.entries().filter(row => row.0.0 == sample_id).map(row => row.1)
+}
+
+pub spec fn votes(db: State, sample_id: Str, mark: Mark) -> Int {
+  verdicts(db, sample_id).count(given => given.mark == mark)
+}
+
+// ## The cutoff
+
+pub spec fn has_majority(db: State, sample_id: Str) -> Bool {
+  votes(db, sample_id, :passed) != votes(db, sample_id, :failed)
+}
+
+// The cutoff is in hundredths.
+pub spec fn is_on_wrong_side(db: State, sample_id: Str, cutoff: Int) -> Bool {
+  measured = reading(db, sample_id) else return false
+  lead = votes(db, sample_id, :passed) - votes(db, sample_id, :failed)
+  if measured.units <= cutoff { lead < 0 } else { lead > 0 }
+}
+
+pub spec fn disagreements(db: State, customer_id: Str, cutoff: Int) -> Int {
+  sample_ids(db, customer_id).count(id => is_on_wrong_side(db, id, cutoff))
+}
+
+// SPEC.md's rule: no cutoff disagrees with fewer majorities, and a stricter one disagrees with
+// more.
+pub spec fn is_best_cutoff(db: State, customer_id: Str, cutoff: Reading?) -> Bool {
+  is_decided = sample_ids(db, customer_id).any(id => has_majority(db, id))
+  found = cutoff else return not is_decided
+  fewest = disagreements(db, customer_id, found.units)
+  is_decided
+    and (every other in 0..10_000 { fewest <= disagreements(db, customer_id, other) })
+    and (every stricter in 0..found.units { fewest < disagreements(db, customer_id, stricter) })
+}
