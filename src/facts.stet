@@ -1,9 +1,19 @@
 // What the saved tables say, in the plainest terms. Only claims use these. They go through whole
-// tables, and share no index, walk or helper with the code that they judge.
+// tables, and share no index or walk with the code that they judge.
+import server/backend { User }
 import server/private_rows
 import ../share/color { Reading }
 import ../share/verdict { Mark }
+import ./roles
 import ./state { Label, State, Verdict }
+
+// ## People
+
+// Whether someone is an inspector of the customer that a sample belongs to.
+pub spec fn inspects(db: State, user: User, sample_id: Str) -> Bool {
+  sample = db.samples.row(sample_id) else return false
+  not roles.is_lab(user.role) and db.employers.row(user.id) == sample.owner
+}
 
 // ## Samples and verdicts
 

@@ -3,6 +3,7 @@ import calls { Edit, Seen }
 import server/backend { Tx, User }
 import ../share/verdict { Mark }
 import ./access { Inspector }
+import ./facts
 import ./state { Label, Remark, State, Verdict }
 
 // What an inspector saw when they decided. `mark` is their own, if they've given one.
@@ -10,6 +11,11 @@ pub data Cloth { id: Text, label: Label, mark: Mark? }
 
 pub data Entry { cloth: Cloth, remark: Remark }
 pub data Worklist { company: Text, entries: List<Entry> }
+
+// It has the sample's own label, and the mark that this inspector gave it.
+spec fn Cloth.is_as_saved(self, db: State, user: User) -> Bool {
+  facts.label(db, @id) == @label and db.verdicts.row((@id, user.id))?.mark == @mark
+}
 
 fn entry(db: State, inspector: Inspector, id: Str) -> Entry {
   own = inspector.own_verdict(db, id)
@@ -26,6 +32,11 @@ export query worklist(user: User, db: State) -> Worklist {
 
 // Gives or changes the caller's verdict. With no mark, it takes that back.
 export mutation judge(user: User, edit db: State, edit tx: Tx, seen: Seen<Cloth>, mark: Mark?) {
+  spec own = (seen.value.id, user.id)
+  claim succeeds == (facts.inspects(old db, user, own.0) and seen.value.is_as_saved(old db, user))
+  claim if succeeds { db.verdicts.row(own)?.mark == mark }
+  claim if succeeds { db.verdicts.differs_only_at(old db.verdicts, own) }
+
   id = seen.value.id
   current = entry(db, access.inspector(db, user), id)
   seen.check_unchanged(current.cloth)
@@ -41,6 +52,15 @@ export mutation judge(user: User, edit db: State, edit tx: Tx, seen: Seen<Cloth>
 }
 
 export mutation set_remark(user: User, edit db: State, id: Text, remark: Edit<Remark>) -> Remark {
+  spec key = (id, user.id)
+  claim if succeeds {
+    (old db).verdicts.row(key) is some(given)
+      and result == remark.over(given.remark)
+      and db.verdicts.row(key) == Verdict { ..given, remark: result }
+  }
+
+  claim if succeeds { db.verdicts.differs_only_at(old db.verdicts, key) }
+
   inspector = access.inspector(db, user)
   _ = inspector.label(db, id)
   var own = inspector.own_verdict(db, id) else fail calls.invalid("Give your verdict first.")

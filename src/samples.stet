@@ -29,11 +29,14 @@ fn Details.label(self) -> Label {
   Label { code: @code, shade: @shade, fabric: @fabric, hue: @hue }
 }
 
+spec fn Details.are_saved(self, db: State, id: Str) -> Bool {
+  facts.label(db, id) == Label { code: @code, shade: @shade, fabric: @fabric, hue: @hue }
+    and facts.reading(db, id) == @reading
+}
+
 // It has its own label and reading, and each of its own verdicts is counted once.
 pub spec fn LabSample.is_as_saved(self, db: State) -> Bool {
-  Details { code, shade, fabric, hue, reading } = @details
-  facts.label(db, @id) == Label { code, shade, fabric, hue }
-    and facts.reading(db, @id) == reading
+  @details.are_saved(db, @id)
     and facts.votes(db, @id, :passed) == @tally.passed
     and facts.votes(db, @id, :failed) == @tally.failed
 }
@@ -78,6 +81,12 @@ fn opinion(db: State, inspector_id: Str, given: Verdict) -> Opinion {
   Opinion { inspector_id, name: account.name_of(db, inspector_id), mark, remark, given_at }
 }
 
+// Every other sample is left as it was, and so is its reading.
+spec fn changes_only(id: Str, before: State, after: State) -> Bool {
+  after.samples.differs_only_at(before.samples, id)
+    and after.readings.differs_only_at(before.readings, id)
+}
+
 // Returns the new sample's id.
 export mutation record(
   user: User,
@@ -86,6 +95,14 @@ export mutation record(
   customer_id: Text,
   details: Details,
 ) -> Text {
+  claim if succeeds {
+    db.samples.row(result)?.owner == customer_id and details.are_saved(db, result)
+  }
+
+  claim if succeeds {
+    changes_only(result, old db, db) and not (old db).samples.has(result)
+  }
+
   _ = access.lab(user).customer(db, customer_id)
   id = tx.new_id()
   check_code_is_free(db, customer_id, id, details.code)
@@ -96,6 +113,11 @@ export mutation record(
 }
 
 export mutation correct(user: User, edit db: State, id: Text, change: Edit<Details>) -> Details {
+  claim if succeeds {
+    result == change.over(describe(old db, access.lab(user), id).details)
+  }
+
+  claim if succeeds { result.are_saved(db, id) and changes_only(id, old db, db) }
   claim if succeeds and db.verdicts.count_in(:under(id)) > 0 {
     facts.label(db, id)?.code == facts.label(old db, id)?.code
   }
@@ -116,6 +138,10 @@ export mutation correct(user: User, edit db: State, id: Text, change: Edit<Detai
 
 // `seen` has the tally, so this is refused if a verdict has come in meanwhile.
 export mutation delete(user: User, edit db: State, seen: Seen<LabSample>) {
+  claim if succeeds {
+    not db.samples.has(seen.value.id) and changes_only(seen.value.id, old db, db)
+  }
+
   (lab, id) = (access.lab(user), seen.value.id)
   seen.check_unchanged(describe(db, lab, id))
   if not lab.may_delete(db, id) {
