@@ -35,13 +35,8 @@ pub fn Lab.may_change_account(self, member: members.Member) -> Bool {
   member.id != @user_id and (@is_manager or not roles.is_lab(member.role))
 }
 
-// Gives them in the order that they were recorded.
 pub fn Lab.sample_ids(self, db: State, customer_id: Str) -> List<Text> {
-  claim result == facts.sample_ids(db, customer_id)
-
-  ids = db.samples.all_with_key(it => it.customer, customer_id).keys()
-  proof same_members_sorted(ids, facts.sample_ids(db, customer_id), (a, b) => a < b)
-  ids
+  samples_of(db, customer_id)
 }
 
 pub fn Lab.sample(self, db: State, id: Str) -> Sample {
@@ -100,9 +95,7 @@ pub fn Inspector.company(self, db: State) -> Text {
   db.customers.get(@reader.owner)?.name else panic("a customer is never removed")
 }
 
-pub fn Inspector.sample_ids(self, db: State) -> List<Text> {
-  db.samples.all_with_key(it => it.customer, @reader.owner).keys()
-}
+pub fn Inspector.sample_ids(self, db: State) -> List<Text> { samples_of(db, @reader.owner) }
 
 // Another company's sample gets the same answer as one that doesn't exist.
 pub fn Inspector.label(self, db: State, sample_id: Str) -> Label {
@@ -114,6 +107,17 @@ pub fn Inspector.label(self, db: State, sample_id: Str) -> Label {
 
 pub fn Inspector.own_verdict(self, db: State, sample_id: Str) -> Verdict? {
   db.verdicts.get((sample_id, @user_id))
+}
+
+// ## Both
+
+// Gives their ids in the order that they were recorded.
+fn samples_of(db: State, customer_id: Str) -> List<Text> {
+  claim result == facts.sample_ids(db, customer_id)
+
+  ids = db.samples.all_with_key(it => it.customer, customer_id).keys()
+  proof same_members_sorted(ids, facts.sample_ids(db, customer_id), (a, b) => a < b)
+  ids
 }
 
 fn no_such_sample() -> calls.CallError {

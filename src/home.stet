@@ -12,6 +12,10 @@ export query contents(user: User, db: State) -> Home {
     result is :lab(listed) and reports.covers_every_customer(listed, db)
   }
 
+  claim if succeeds and not roles.is_lab(user.role) {
+    result is :inspector(worklist) and worklist.belongs_to(db, user)
+  }
+
   if roles.is_lab(user.role) {
     :lab(reports.summaries(user, db))
   } else {

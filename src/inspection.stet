@@ -4,6 +4,7 @@ import server/backend { Tx, User }
 import ../share/verdict { Mark }
 import ./access { Inspector }
 import ./facts
+import ./roles
 import ./state { Label, Remark, State, Verdict }
 
 // What an inspector saw when they decided. `mark` is their own, if they've given one.
@@ -17,6 +18,17 @@ spec fn Cloth.is_as_saved(self, db: State, user: User) -> Bool {
   facts.label(db, @id) == @label and db.verdicts.row((@id, user.id))?.mark == @mark
 }
 
+// It has each of their company's samples once, and no others, with their own verdict and remark.
+pub spec fn Worklist.belongs_to(self, db: State, user: User) -> Bool {
+  customer_id = db.employers.row(user.id) else return false
+  db.customers.row(customer_id)?.name == @company
+    and @entries.map(listed => listed.cloth.id) == facts.sample_ids(db, customer_id)
+    and every listed in @entries {
+      listed.cloth.is_as_saved(db, user)
+        and listed.remark == (db.verdicts.row((listed.cloth.id, user.id))?.remark else "")
+    }
+}
+
 fn entry(db: State, inspector: Inspector, id: Str) -> Entry {
   own = inspector.own_verdict(db, id)
   cloth = Cloth { id, label: inspector.label(db, id), mark: own?.mark }
@@ -25,6 +37,9 @@ fn entry(db: State, inspector: Inspector, id: Str) -> Entry {
 
 // Gives the samples in the order that they were recorded.
 export query worklist(user: User, db: State) -> Worklist {
+  claim succeeds == (not roles.is_lab(user.role) and db.employers.has(user.id))
+  claim if succeeds { result.belongs_to(db, user) }
+
   inspector = access.inspector(db, user)
   entries = inspector.sample_ids(db).map(id => entry(db, inspector, id))
   Worklist { company: inspector.company(db), entries }
