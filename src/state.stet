@@ -136,6 +136,17 @@ pub State is saved_state.Stored {
 
     kept_codes = tx.keeps_rule("a sample keeps its code while it has verdicts", keeps_codes)
     proved require kept_codes
+
+    // These two are checked and not proved, since a proof can't see what server/members does.
+    tx.guard_rule(
+      "a role is an inspector's just if its holder works for a customer",
+      gives_fitting_roles(after, tx.members),
+    )
+
+    tx.guard_rule(
+      "nobody who has joined crosses between the lab and a customer",
+      keeps_sides(before, after, tx.members),
+    )
   }
 }
 
@@ -176,5 +187,18 @@ fn deletes_properly(before: State, after: State, rank: Int) -> Bool {
   after.samples.all_changes(before.samples, (id, _, now) => {
     if now is not none { return true }
     not after.is_judged(id) and (roles.is_manager(rank) or not before.is_judged(id))
+  })
+}
+
+fn gives_fitting_roles(after: State, accounts: members.Members) -> Bool {
+  accounts.new_roles().all(given => roles.is_lab(given.role) != after.employers.has(given.id))
+}
+
+// Someone who hasn't accepted their invitation has seen nothing, so they may still change sides.
+fn keeps_sides(before: State, after: State, accounts: members.Members) -> Bool {
+  after.employers.all_changes(before.employers, (id, was, now) => {
+    if was is not none and now is not none { return true }
+    member = accounts.get(id) else return now is none
+    member.invited and roles.is_lab(member.role) == (now is none)
   })
 }

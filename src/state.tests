@@ -1,5 +1,6 @@
 // These tests break each rule on purpose. The mutations never do, so nothing else would notice if a
 // rule were weakened or removed.
+import server/scenarios
 
 fn example() -> State {
   var db = State {}
@@ -95,4 +96,54 @@ test "only a manager deletes a judged sample, and its verdicts go too" {
   expect is_allowed("max", db => delete_sample(edit db, "judged"))
   expect not is_allowed("tess", db => delete_sample(edit db, "judged"))
   expect not is_allowed("max", db => delete_sample(edit db, "judged", leaves_verdicts: true))
+}
+
+// The example with one more person in it, and a manager's change that's about to be made to them.
+type Account { id: Text, before: State, after: State, tx: saved_state.Tx }
+
+fn Account.new(employer: Text?, has_joined: Bool) -> Account {
+  var tx = saved_state.fake_tx("max", Moment.epoch(), Role.manager.rank()), db = example()
+  password = if has_joined {
+    with saved_state.Store = database.open(store_options) {
+      members.hash_password("a-password", database)
+    }
+  } else {
+    members.no_password()
+  }
+
+  id = copy members.add_account(edit tx, "pat@example.com", password, database).id
+  if employer is some(customer_id) { db.employers.insert(id, customer_id) }
+  Account { id, after: copy db, before: db, tx }
+}
+
+// Returns whether the rules let them be given this employer, and this role if there is one.
+fn Account.may_become(take self, role: Role?, employer: Text?) -> Bool {
+  if role is some(given) {
+    members.set_role(edit @tx, @id, given.rank(), members.allowed_by_app(), database)
+  }
+
+  if employer is some(customer_id) {
+    @after.employers.put(@id, customer_id)
+  } else {
+    @after.employers.remove(@id)
+  }
+
+  saved_state.run_rules(@before, @after, edit @tx)
+  @tx.broken_rule is none
+}
+
+test "a role is an inspector's just if its holder works for a customer" with scenarios {
+  has_joined = each(false, true)
+  expect Account(none, has_joined).may_become(:manager, none)
+  expect Account("north", has_joined).may_become(:inspector, "south")
+  expect not Account(none, has_joined).may_become(:inspector, none)
+  expect not Account("north", has_joined).may_become(:technician, "north")
+  expect not Account("north", has_joined).may_become(none, none)
+}
+
+test "nobody who has joined crosses between the lab and a customer" with scenarios {
+  has_joined = each(false, true)
+  expect Account("north", has_joined).may_become(:technician, none) == not has_joined
+  expect Account(none, has_joined).may_become(:inspector, "north") == not has_joined
+  expect not is_allowed("max", db => db.employers.put("nobody", "north"))
 }
