@@ -1,11 +1,15 @@
+import tasks
 import test_tabs { BrowserTab, css }
 import server/scenarios { TestClient, anonymous, checkpoint }
 import ./account { mailed_code, signed_in }
+import ./helpers { Bench }
 import ./main { play }
 import ./people
 import ./reset
 import ./roles { Role }
 import ./customers
+import ./reports
+import ./inspection
 
 // Returns someone whom the first manager has invited, and their account's id.
 pub fn invited(name: Str, role: Role, customer_id: Text? = none) -> (TestClient, Text) {
@@ -105,5 +109,164 @@ test "a manager can disable another, even the first, but not themselves" with sc
     ann.send(Server.people.set_disabled(id_of(ann, "admin"), true))
     expect first.send(Server.people.list()) fails e and e.kind is :signed_out
     expect ann.send(Server.people.set_disabled(ann_id, true)) fails e and e.kind is :forbidden
+  })
+}
+
+// ## Crossing between the lab and a customer
+
+// Returns the code in their link.
+fn invite_pat(
+  staff: TestClient,
+  role: Role,
+  customer_id: Str,
+  email: Str = "pat@example.com",
+) -> Text {
+  since = checkpoint()
+  staff.send(Server.people.invite(role, "Pat", email, customer_id))
+  mailed_code("pat", since)
+}
+
+fn accept(code: Str) {
+  anonymous().send(Server.reset.set_password(code, "a-password"))
+}
+
+// Signs Pat in, and tries one thing that only the lab may do, and one that only an inspector may.
+fn expect_pat_to_be(role: Role, customer_id: Str) {
+  pat = signed_in("pat")
+  statuses = (
+    pat.post_call(Server.reports.for_customer(customer_id)).status(),
+    pat.post_call(Server.inspection.worklist()).status(),
+  )
+  expect statuses == if role is :inspector { (403, 200) } else { (200, 403) }
+}
+
+test "a disabled account can't be brought back on the other side" with scenarios {
+  (role, other) =
+    each((Role.inspector, Role.technician), (:technician, :inspector), (:manager, :inspector))
+  play(() => {
+    admin = signed_in("admin")
+    north = admin.send(Server.customers.add("North"))
+    (_, id) = invited("pat", role, north)
+    admin.send(Server.people.set_disabled(id, true))
+    for email in ["pat@example.com", "PAT@Example.com"] {
+      expect invite_pat(admin, other, north, email) fails e and e.code == "taken"
+    }
+
+    expect admin.send(Server.people.withdraw(id)) fails e and e.code == "in_use"
+    if role is :inspector {
+      expect admin.send(Server.people.set_manager(id, false)) fails e and e.kind is :invalid
+    } else {
+      expect admin.send(Server.people.move_inspector(id, north)) fails e and e.kind is :invalid
+    }
+
+    admin.send(Server.people.set_disabled(id, false))
+    expect_pat_to_be(role, north)
+  })
+}
+
+test "an invitation that's sent again has the new role, and ends the old link" with scenarios {
+  (first, second) = (each(Role.all), each(Role.all))
+  play(() => {
+    admin = signed_in("admin")
+    north = admin.send(Server.customers.add("North"))
+    (old_code, new_code) = (invite_pat(admin, first, north), invite_pat(admin, second, north))
+    expect accept(old_code) fails e and e.code == "bad-link"
+    accept(new_code)
+    expect_pat_to_be(second, north)
+    expect person(admin, "pat").role == second
+    expect invite_pat(admin, first, north) fails e and e.code == "taken"
+  })
+}
+
+test "when accepting races with a new invitation, just one of them is saved" with scenarios {
+  play(() => {
+    admin = signed_in("admin")
+    north = admin.send(Server.customers.add("North"))
+    accepting = Server.reset.set_password(invite_pat(admin, :technician, north), "a-password")
+    inviting = Server.people.invite(:inspector, "Pat", "pat@example.com", north)
+    simulate(only: [], () => {
+      (accepted, resent) = tasks.all(
+        () => anonymous().post_call(accepting).status() == 200,
+        () => admin.post_call(inviting).status() == 200,
+      )
+
+      pat = person(admin, "pat")
+      expect accepted != resent
+      expect (pat.status, pat.role)
+        == if accepted { (:active, :technician) } else { (:invited, :inspector) }
+    })
+  })
+}
+
+// What may be done to Pat's account, and whether a manager does it or a technician.
+type Action = invite(Role) | accept | withdraw | set_disabled(Bool) | set_manager(Bool) | move
+type History = List<(Action, Bool)> where it.size <= 6
+
+// A plain model of that account.
+data Pat { role: Role, has_joined: Bool = false, is_disabled: Bool = false, has_link: Bool = true }
+type Refused {}
+
+fn after_action(account: Pat?, action: Action, is_by_manager: Bool) -> Pat? {
+  involves_lab = (account is some(pat) and pat.role != :inspector)
+    or (action is :invite(role) and role != :inspector)
+  if involves_lab and not is_by_manager and action is not :accept { fail Refused {} }
+
+  match (action, account) {
+    (:invite(role), none) => Pat { role }
+    (:invite(role), some(pat)) if not pat.has_joined and not pat.is_disabled => Pat { role }
+    (:accept, some(pat)) if pat.has_link => Pat { ..pat, has_joined: true, has_link: false }
+    (:withdraw, some(pat)) if not pat.has_joined => none
+    (:set_disabled(is_disabled), some(pat)) => Pat {
+      ..pat,
+      is_disabled,
+      has_link: pat.has_link and not is_disabled,
+    }
+    (:set_manager(is_manager), some(pat)) if pat.role != :inspector => Pat {
+      ..pat,
+      role: if is_manager { :manager } else { :technician },
+    }
+    (:move, some(pat)) if pat.role is :inspector => pat
+    else => fail Refused {}
+  }
+}
+
+test "whatever is done to an account, it stays on the side that it joined" (
+  first: Role,
+  earlier: History,
+  later: History,
+) with scenarios {
+  set_time_limit(5m)
+  play(() => {
+    (Bench { tess, customer_id }, admin) = (Bench(), signed_in("admin"))
+    var code = invite_pat(admin, first, customer_id), id = id_of(admin, "pat")
+    var model: Pat? = Pat { role: first }, joined_as: Role? = none
+    for (action, is_by_manager) in earlier + [(Action.accept, false)] + later {
+      staff = if is_by_manager { admin } else { tess }
+      var is_refused = false, should_be_refused = false
+      {
+        match action {
+          :invite(role) => (code, id) = (invite_pat(staff, role, customer_id), id_of(admin, "pat"))
+          :accept => accept(code)
+          :withdraw => staff.send(Server.people.withdraw(id))
+          :set_disabled(is_disabled) => staff.send(Server.people.set_disabled(id, is_disabled))
+          :set_manager(is_manager) => staff.send(Server.people.set_manager(id, is_manager))
+          :move => staff.send(Server.people.move_inspector(id, customer_id))
+        }
+      } catch e {
+        expect e.kind is :invalid | :forbidden | :not_found
+        is_refused = true
+      }
+
+      { model = after_action(model, action, is_by_manager) } catch _ { should_be_refused = true }
+      expect is_refused == should_be_refused
+      listed = admin.send(Server.people.list()).filter(it => it.id == id)
+      expect listed.first()?.role == model?.role
+      expect listed.all(it => (it.role is :inspector) == (it.company == "North"))
+      if model is some(pat) and pat.has_joined and not pat.is_disabled {
+        side = joined_as else pat.role
+        expect_pat_to_be(side, customer_id)
+        joined_as = side
+      }
+    }
   })
 }
