@@ -1,5 +1,6 @@
 // These scenes read back what the lab is shown, and compare it with answers worked out by hand.
 import calls { Seen }
+import csv
 import tasks
 import test_tabs { css }
 import server/scenarios { becomes_true, kill, start }
@@ -134,6 +135,27 @@ test "the spreadsheet has each sample, and says which are on the wrong side" wit
     expect file.name == "North samples.csv" and lines.size == 12
     expect lines[1] == "G,Navy,Twill,1.60,2,1,Passed,1.00,yes"
     expect lines[9] == "I,Navy,Twill,1.10,1,1,Tied,1.00,"
+  })
+}
+
+test "typed text stays in its own cell of the spreadsheet, and can't run as a formula"
+    with test_tabs {
+  play(() => {
+    bench = Bench()
+    details = samples.Details {
+      code: "=1+1",
+      shade: `Écru, "raw"`,
+      fabric: "3-1",
+      hue: :white,
+      reading: 1,
+    }
+
+    _ = bench.tess.send(Server.samples.record(bench.customer_id, details))
+    tab = bench.open_report()
+    tab.click("More")
+    tab.click("Download as CSV")
+    expect csv.rows(tab.downloads()[0].text(), ',')[1].join("|")
+      == `'=1+1|Écru, "raw"|'3-1|1.00|0|0|Not judged||`
   })
 }
 
