@@ -49,6 +49,21 @@ test "an inspector can't tell what a colleague's verdict is" with scenarios {
   })
 }
 
+test "an inspector can't tell that another company has a sample, even by its code" with scenarios {
+  set_time_limit(5m)
+  two_worlds.run(play, worlds => {
+    north = Bench()
+    (ines, south) = (north.inspector("ines"), north.other_customer("South"))
+    _ = worlds.secretly(
+      owner: north.tess,
+      outsiders: [copy ines],
+      () => south.tess.post_call(Server.samples.record(south.customer_id, navy("A-1", 2))),
+    )
+    _ = north.record("A-1", 1)
+    send_writes(ines, north.customer_id)
+  })
+}
+
 test "only the lab can tell what someone's email address is" with scenarios {
   set_time_limit(5m)
   two_worlds.run(play, worlds => {
