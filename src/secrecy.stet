@@ -7,7 +7,6 @@ import server/private_rows { Private }
 import server/store
 import ../share/color { Reading }
 import ../share/verdict { Mark }
-import ./access
 import ./account
 import ./customers
 import ./facts

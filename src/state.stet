@@ -109,6 +109,12 @@ pub State is saved_state.Stored {
       tx.keeps_rule("a sample stays with its customer", keeps_customers(before, after))
     proved require kept_customers
 
+    kept_companies = tx.keeps_rule(
+      "a customer is never deleted, and each sample and inspector has one",
+      keeps_companies(before, after),
+    )
+    proved require kept_companies
+
     kept_readings = tx.keeps_rule(
       "every sample has one reading, which the lab owns",
       keeps_readings(before, after),
@@ -164,6 +170,13 @@ fn keeps_customers(before: State, after: State) -> Bool {
   after.samples.all_changes(before.samples, (_, was, now) => {
     was is none or now is none or was?.owner == now?.owner
   })
+}
+
+fn keeps_companies(before: State, after: State) -> Bool {
+  State { customers, samples, employers, .. } = after
+  customers.all_changes(before.customers, (_, _, now) => now is not none)
+    and samples.all_new_values(before.samples, row => row.owner, id => customers.has(id))
+    and employers.all_new_values(before.employers, id => id, id => customers.has(id))
 }
 
 fn keeps_readings(before: State, after: State) -> Bool {

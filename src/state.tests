@@ -59,6 +59,13 @@ test "a sample stays with its customer" {
   expect not is_allowed("max", db => put_sample(edit db, "fresh", "south", "fresh"))
 }
 
+test "a customer is never deleted, and each sample and inspector has one" {
+  expect not is_allowed("max", db => db.customers.remove("south"))
+  expect not is_allowed("max", db => put_sample(edit db, "new", "west", "W-1"))
+  expect not is_allowed("max", db => db.employers.put("ines", "west"))
+  expect is_allowed("max", db => put_sample(edit db, "new", "south", "S-1"))
+}
+
 test "every sample has one reading, which the lab owns" {
   expect not is_allowed("max", db => db.readings.remove("fresh"))
   expect not is_allowed("max", db => db.samples.remove("fresh"))
