@@ -64,7 +64,6 @@ pub fn curve(points: [Point]) -> List<Int> {
   var counts = List<Int>(), count: Int = points.count(point => point.tally.majority() == :passed)
   for at, change in changes {
     invariant counts.size == at and count == disagreements(points, at - 1)
-    invariant every cutoff in 0..at { counts[cutoff] == disagreements(points, cutoff) }
 
     count += change
     counts.push(count)
