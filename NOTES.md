@@ -13,7 +13,7 @@ Who may see and do what:
 - A **technician** sees every customer, sample, reading and verdict. They add customers, record and correct samples, and invite, move and disable inspectors.
 - A **manager** does all that, looks after the lab's own accounts, and may delete a sample that has been judged.
 - Anyone else sees only the sign-in form. Nobody joins without an invitation.
-- Nobody who has been in the lab becomes an inspector, since they have seen the readings. Nor does an inspector join the lab.
+- Nobody who has been in the lab becomes an inspector, since they have seen the readings. Nor does an inspector join the lab. That goes for a disabled account too.
 
 Samples and verdicts:
 - Only the lab changes customers, samples, readings and whom an inspector works for.
@@ -36,4 +36,5 @@ The cutoff:
 - A reading can be corrected after its sample has been judged, and the verdicts stay.
 - The lab is warned if a cutoff rests on fewer than ten samples, or if nothing has passed or nothing has failed.
 - A stray reading that would squash the chart is drawn just past its right edge, and still counts.
+- Until an invitation is accepted, a manager can send it again with any role, since its holder has seen nothing. The old link then stops working.
 - A customer can be renamed, but not deleted.

@@ -6,27 +6,36 @@ A web app for a fabric lab. Technicians record dyed samples, each with an instru
 
 Open http://127.0.0.1:8081 and sign in, as the lab's first manager. Add a customer, record a few samples, and invite an inspector. Their link is printed in the terminal, so open it in a private window. That command and `stet test` need Node 22.15 or later.
 
-NOTES.md has the rules and the open questions. To read the code, start with share/cutoff.stet, src/state.stet (the data and its rules) and src/access.stet (who may see what). The page is in site/src/.
+NOTES.md has the rules and the open questions. To read the code, start with share/cutoff.stet, src/state.stet (the data and its rules) and src/access.stet (who may see what). The claims are written in the terms of src/facts.stet. The page is in site/src/.
 
 ## What's proved and what's tested
-| Rule | How we know |
+| What's proved | Where the proof stops |
 |-|-|
-| No cutoff from 0.00 to 99.99 disagrees with fewer majority verdicts, and every stricter one disagrees with more. Tied samples don't count. There's a cutoff whenever some sample has a majority | Proved for any readings and counts of verdicts. Gathering a customer's samples and counting their verdicts is only tested |
-| A cutoff above 0.00 is never higher than the highest reading that a majority has passed | The same |
-| Only the lab changes customers, samples, readings and whom an inspector works for | Proved for every mutation |
-| A sample has one reading, stays with its customer, and keeps its code while it has verdicts | Proved for every mutation |
-| Only an inspector of a sample's own company gives it a verdict. Nobody else changes that, unless a manager deletes the sample | Proved for every mutation |
-| What an inspector's list of samples is sent doesn't depend on any reading | Proved, in src/secrecy.stet. That no other call gives one away is only tested, by comparing replies under two different readings |
-| Inspectors can't see another company's samples or a colleague's verdict | Tested, on every route |
-| Codes are unique, nobody moves between the lab and a customer, and each allowed change is saved as it was asked for | Tested, with races, lost replies and crashes for samples and verdicts |
-| The figures, the chart, the lists and the spreadsheet are right | Tested, against an example that was worked out by hand |
+| The cutoff that the lab is sent is the best for that customer's saved samples. None from 0.00 to 99.99 disagrees with fewer majority verdicts, and every stricter one disagrees with more. Tied samples don't count, and there's a cutoff whenever some sample has a majority | At what the server sends. Drawing it is only tested |
+| A report has each of the customer's samples once, and no others, each with its own reading, and with each verdict counted once. The first screen has every customer, with its own cutoff and counts. The lab is never refused a customer's report | Customers' names and order, that the first screen opens, and the list of who said what on a sample's screen are only tested |
+| A cutoff above 0.00 is never higher than the highest reading that a majority has passed | It's a claim on the search, in share/cutoff.stet |
+| An inspector's list has all of their company's samples and no others, with only their own verdicts and remarks | At what the server sends |
+| No reply or refusal to an inspector depends on a reading, a colleague's verdict or another company. That covers their list, their account's details, any run of verdicts and remarks, and the lab's calls about customers, samples and reports, which always refuse them | It covers the calls that are listed in src/secrecy.stet, and takes the samples' ids as given. The ids, and the calls about people and passwords, are only tested. Nothing checks how long a reply takes |
+| A sample, a correction, a verdict and a remark are each saved as they were sent. A verdict is accepted whenever its inspector may give it and saw the sample as it is | That the other changes are accepted is only tested |
+| Only the lab changes customers, samples, readings and whom an inspector works for. A customer is never deleted | These last three rows hold of every change. Rows that another release saved aren't checked |
+| A sample has one reading, stays with its customer, and keeps its code while it has verdicts | |
+| Only an inspector of a sample's own company gives it a verdict. Nobody else changes that, unless a manager deletes the sample | |
 
-The proofs trust Stet's store and sign-in. Nothing stops a technician from typing a reading into a shade's name, or inviting a second address of their own as an inspector. Any manager can demote or disable another.
+**Checked at run time,** on every change, and tested:
+- Nobody who has accepted an invitation crosses between the lab and a customer. That goes by account, so it also rests on there being no way to delete one and invite its address again, which is only tested. The tests try disabled accounts, repeated invitations, a race with accepting, and drawn histories of an account.
+- Codes and customers' names are unique.
+
+**Only tested:**
+- The page. Its figures, chart, wrong-side lists and spreadsheet are compared with an example that was worked out by hand, and with a plain model, on drawn samples and on a customer with 2,000.
+- Who may invite, promote or disable whom.
+- Races, lost replies and crashes, for samples and verdicts.
+
+The proofs trust Stet's store and sign-in, and say nothing of a call that panics. Nothing stops a technician from typing a reading into a shade's name, or inviting a second address of their own as an inspector. Any manager can demote or disable another.
 
 ## The page's parts
 It uses Stet's look, data table, dialogs, menus, tabs, toasts, tooltips and icons. Stet has no chart, so that's our own. A company is chosen with a plain select and not the combobox, since the list is short. The shortcuts widget is left out so that a stray key can't give a verdict.
 
-A customer's screen loads all of its samples at once. The server is tested with 5,000.
+A customer's screen loads all of its samples at once. The server is tested with 5,000, and the page with 2,000.
 
 ## Putting it online
 Stet's pages are experimental, and `stet doc KNOWN.pages` lists their known bugs.
