@@ -1,9 +1,11 @@
 // Codes and customers' names that look the same on the screen are the same.
+import calls { Edit }
 import test_tabs { css }
 import server/scenarios
-import ./helpers { Bench }
+import ./helpers { Bench, navy }
 import ./main { play }
 import ./customers
+import ./samples
 
 with scenarios
 
@@ -24,5 +26,61 @@ test "a code that was recorded with two spaces is found as it's shown" with test
     tab = bench.inspector("ines").open_tab("/")
     tab.type("Find a sample", "Lot 7")
     expect tab.count(css(".cloth")) == 1
+  })
+}
+
+// What may be pasted where a person would type one space.
+table Gap     | text: Str {
+  space       | " "
+  tab         | "\t"
+  no_break    | "\u{a0}"
+  thin        | "\u{2009}"
+  narrow      | "\u{202f}"
+  ideographic | "\u{3000}"
+}
+
+// What may be pasted where a person sees nothing.
+table Hidden     | text: Str {
+  nothing        | ""
+  soft_hyphen    | "\u{ad}"
+  zero_width     | "\u{200b}"
+  direction_mark | "\u{200e}"
+  word_joiner    | "\u{2060}"
+  byte_order     | "\u{feff}"
+}
+
+// A way to write "Lot 7" that nobody could tell from another, apart from its case.
+data Spelling { is_upper: Bool, edge: Gap?, gap: Gap, extra: Gap?, hidden: (Hidden, Hidden) }
+
+fn Spelling.text(self) -> Text {
+  (edge, extra) = (@edge?.text else "", @extra?.text else "")
+  rest = if @is_upper { "OT" } else { "ot" }
+  "{edge}L{@hidden.0.text}{rest}{@gap.text}{@hidden.1.text}{extra}7{edge}{@hidden.0.text}"
+}
+
+test "no call saves a second spelling of a code or a name" (first: Spelling, second: Spelling) {
+  set_time_limit(2m)
+  play(() => {
+    bench = Bench()
+    (other, twin) = (bench.record("Lot7", 1), second.text())
+    _ = (bench.record(first.text(), 1), bench.other_customer(first.text()))
+    correcting = Server.samples.correct(other, Edit.of(navy("Lot7", 1), navy(twin, 1)))
+    renaming = Server.customers.rename(bench.customer_id, Edit.of("North", twin))
+    expect bench.record(twin, 1) fails e and e.field == "code"
+    expect bench.tess.send(correcting) fails e and e.field == "code"
+    expect bench.other_customer(twin) fails e and e.field == "name"
+    expect bench.tess.send(renaming) fails e and e.field == "name"
+  })
+}
+
+test "any spelling of a code finds its sample" (saved: Spelling, sought: Spelling) with test_tabs {
+  set_time_limit(2m)
+  play(() => {
+    bench = Bench()
+    _ = (bench.record(saved.text(), 1), bench.record("Lot 8", 1))
+    (worklist, report) = (bench.inspector("ines").open_tab("/"), bench.open_report())
+    worklist.paste("Find a sample", sought.text())
+    report.type("Search", "Lot 7")
+    expect worklist.count(css(".cloth")) == 1 and report.count(css("#samples .sample-name")) == 1
   })
 }
