@@ -31,7 +31,7 @@ The cutoff:
 ## Other rules
 - A reading is a color difference (ΔE) from 0.00 to 99.99, with at most two decimals. It's never rounded.
 - A customer has no cutoff until one of its samples has a majority.
-- Codes, and customers' names, are compared without regard to case or extra spaces.
+- Codes, and customers' names, are compared without regard to case, extra spaces, the kind of space, or invisible characters.
 - An inspector may change or take back their verdict at any time. Their remark stays when they change it, and goes when they take it back.
 - A reading can be corrected after its sample has been judged, and the verdicts stay.
 - The lab is warned if a cutoff rests on fewer than ten samples, or if nothing has passed or nothing has failed.

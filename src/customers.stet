@@ -1,9 +1,9 @@
 // The companies that the lab dyes for.
 import calls { Edit }
-import unicode
 import server/backend { Tx, User }
+import ../share/spelling { spelling_key }
 import ./access
-import ./state { CustomerName, State, spelling_key }
+import ./state { CustomerName, State }
 
 pub data Customer { key id: Text, name: CustomerName }
 
@@ -11,7 +11,7 @@ pub data Customer { key id: Text, name: CustomerName }
 export query list(user: User, db: State) -> List<Customer> {
   lab = access.lab(user)
   customers = lab.customer_ids(db).map(id => Customer { id, name: lab.customer(db, id).name })
-  customers.sorted_by(customer => unicode.name_key(customer.name))
+  customers.sorted_by(customer => spelling_key(customer.name))
 }
 
 // Returns the new customer's id.

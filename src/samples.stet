@@ -3,12 +3,13 @@ import calls { Edit, Seen }
 import server/backend { Tx, User }
 import server/private_rows { Private }
 import ../share/color { Hue, Reading }
+import ../share/spelling { spelling_key }
 import ../share/verdict { Mark, Tally }
 import ./access { Lab }
 import ./account
 import ./customers { Customer }
 import ./facts
-import ./state { Code, Fabric, Label, Sample, Shade, State, Verdict, lab_owner, spelling_key }
+import ./state { Code, Fabric, Label, Sample, Shade, State, Verdict, lab_owner }
 
 // What a technician types.
 pub data Details { code: Code, shade: Shade, fabric: Fabric, hue: Hue, reading: Reading }

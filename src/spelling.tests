@@ -77,7 +77,7 @@ test "any spelling of a code finds its sample" (saved: Spelling, sought: Spellin
   set_time_limit(2m)
   play(() => {
     bench = Bench()
-    _ = (bench.record(saved.text(), 1), bench.record("Lot 8", 1))
+    _ = (bench.record(saved.text(), 1), bench.record("Roll 8", 1))
     (worklist, report) = (bench.inspector("ines").open_tab("/"), bench.open_report())
     worklist.paste("Find a sample", sought.text())
     report.type("Search", "Lot 7")

@@ -1,11 +1,11 @@
 // What the server saves, and the rules that it follows. Rows are held in memory, and each change is
 // synced to a log on disk before the reply is sent.
-import unicode
 import server/members
 import server/private_rows { Private }
 import server/saved_state
 import server/store
 import ../share/color { Hue, Reading }
+import ../share/spelling { spelling_key }
 import ../share/verdict { Mark }
 import ./roles { Role }
 
@@ -24,9 +24,6 @@ pub type Shade = Text
 
 pub type Fabric = Text where it.char_count() <= 60, "Name the fabric in up to 60 characters."
 pub type Remark = Text where it.char_count() <= 200, "Keep the remark to 200 characters."
-
-// Two names or codes are the same if they differ only in case or in extra spaces.
-pub fn spelling_key(text: Str) -> Text { unicode.name_key(text).words().list().join(" ") }
 
 pub data Customer { name: CustomerName }
 pub data CustomerIndexes { name: store.Index<Text> }

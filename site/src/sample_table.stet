@@ -3,6 +3,7 @@ import fields
 import locale
 import extra/data_table { DataTable }
 import ../../share/color { Hue, Reading }
+import ../../share/spelling { tidy }
 import ../../share/verdict { Tally }
 import ../../src/samples { Details, LabSample }
 import ./sample_parts { Outcome, SampleLink, point_of }
@@ -26,7 +27,7 @@ fn Row.new(sample: LabSample, cutoff: Reading?) -> Row {
   Details { code, shade, fabric, hue, reading } = sample.details
   Row {
     id: sample.id,
-    code,
+    code: tidy(code),  // so that a search finds it as it's shown
     shade,
     fabric,
     hue,

@@ -2,6 +2,7 @@
 import text_search
 import extra/data_table/pagination { Pagination }
 import widgets/tabs
+import ../../share/spelling { tidy }
 import ../../src/inspection { Entry, Worklist }
 import ./cloth_card { ClothCard }
 import ./layout { Empty }
@@ -17,7 +18,7 @@ fn pile_of(entry: Entry) -> Pile {
 
 fn is_match(entry: Entry, search: Str) -> Bool {
   label = entry.cloth.label
-  text_search.contains("{label.code} {label.shade} {label.fabric}", search.trim())
+  text_search.contains(tidy("{label.code} {label.shade} {label.fabric}"), tidy(search))
 }
 
 pub view InspectorHome(worklist: Worklist) {
