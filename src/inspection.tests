@@ -68,6 +68,19 @@ test "a verdict is saved and shown, though its reply is lost" with test_tabs {
   })
 }
 
+test "a slip that's put right at once isn't kept, though the network is slow" with test_tabs {
+  play(() => {
+    bench = Bench()
+    (ines, id) = (bench.inspector("ines"), bench.record("N-1", 1))
+    tab = ines.open_tab("/")
+    tab.set_network(:late_request(1s))
+    tab.click("Pass N-1")
+    tab.click("Fail N-1")
+    wait(10s)
+    expect cloth(ines, id).mark == :failed and not tab.has_text(css("body"), "has changed")
+  })
+}
+
 test "a press is stopped once if the lab has just changed the card" with test_tabs {
   play(() => {
     bench = Bench()
