@@ -81,6 +81,44 @@ test "a slip that's put right at once isn't kept, though the network is slow" wi
   })
 }
 
+// A button, the tenths of a second that its call is held up, and those until the next press.
+type Presses = List<(Mark?, u8, u8)> where it.size <= 5
+
+test "the verdict that's saved is the last one pressed" (presses: Presses) with test_tabs {
+  set_time_limit(2m)
+  play(() => {
+    bench = Bench()
+    (ines, id) = (bench.inspector("ines"), bench.record("N-1", 1))
+    tab = ines.open_tab("/")
+    var last: Mark? = none
+    for (mark, delay, pause) in presses {
+      button = Text("{mark?.label else "Take back"} N-1")
+      if not tab.is_visible(button) { continue }
+      tab.set_network(:late_request(100ms * Int(delay % 30)), optional: true)
+      tab.click(button)
+      wait(100ms * Int(pause % 10))
+      last = mark
+    }
+
+    wait(20s)
+    expect cloth(ines, id).mark == last and not tab.has_text(css("body"), "has changed")
+  })
+}
+
+test "a press that waits for an earlier one doesn't go to other cloth" with test_tabs {
+  play(() => {
+    bench = Bench()
+    (ines, id) = (bench.inspector("ines"), bench.record("N-1", 1))
+    tab = ines.open_tab("/")
+    tab.set_network(:late_request(2s))
+    tab.click("Pass N-1")
+    tab.click("Fail N-1")
+    _ = bench.tess.send(Server.samples.correct(id, Edit.of(navy("N-1", 1), navy("N-7", 1))))
+    wait(10s)
+    expect cloth(ines, id).mark is none and tab.has_text(css("body"), "has changed since")
+  })
+}
+
 test "a press is stopped once if the lab has just changed the card" with test_tabs {
   play(() => {
     bench = Bench()
