@@ -126,7 +126,7 @@ test "a press is stopped once if the lab has just changed the card" with test_ta
     tab = ines.open_tab("/")
     _ = bench.tess.send(Server.samples.correct(id, Edit.of(navy("N-1", 1), navy("N-7", 1))))
     expect becomes_true(15s, () => tab.is_visible("N-7"))
-    tab.click("Pass N-7")
+    if each(false, true) { tab.double_click("Pass N-7") } else { tab.click("Pass N-7") }
     expect tab.has_text(css("body"), "has changed since") and cloth(ines, id).mark is none
     tab.click("Pass N-7")
     expect cloth(ines, id).mark == :passed

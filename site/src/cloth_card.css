@@ -2,6 +2,7 @@
 .heading { --swatch-size: 3.25rem; display: flex; align-items: center; gap: 0.9rem }
 .marks { display: grid; grid-template-columns: 1fr 1fr; gap: 0.5rem }
 .marks button { min-height: 2.75rem }
+.marks[aria-busy=true] { opacity: 0.6 }
 .mark-passed { --mark: var(--pass) }
 .mark-failed { --mark: var(--fail) }
 .marks [aria-pressed=true] { border-color: var(--mark); background: var(--mark); color: var(--background) }

@@ -1,19 +1,30 @@
 // One sample, with the inspector's verdict and their remark on it.
-import calls
+import calls { Seen }
 import editing { Draft }
 import icons { Icon }
 import ../../share/verdict { Mark }
-import ../../src/inspection { Entry }
+import ../../src/inspection { Cloth, Entry }
 import ./sample_parts { Swatch }
 
 pub view ClothCard(entry: Entry, on.press) {
   live label = entry.cloth.label
   live decision = calls.deciding_on(entry.cloth)
   var is_remarking = false
+  var last_pressed: Mark? = none
 
+  // A press that comes before the last one is answered starts from the verdict which that will save.
   fn judge(mark: Mark?) {
     on.press()
-    await Server.inspection.judge(@decision.seen, mark)
+    expected = Cloth { ..entry.cloth, mark: @last_pressed }
+    save(if save.running { Seen.of(expected) } else { @decision.seen }, mark)
+    @last_pressed = mark
+  }
+
+  // The page sends these in order, and drops the second half of a double click.
+  action save(seen: Seen<Cloth>, mark: Mark?) {
+    overlap if running
+
+    await Server.inspection.judge(seen, mark)
   }
 
   <li class="card stack cloth" tabindex="-1">
@@ -27,13 +38,13 @@ pub view ClothCard(entry: Entry, on.press) {
         </p>
       </hgroup>
     </div>
-    <div class="marks">
+    <div class="marks" aria-busy={save.running}>
       for mark in Mark.all {
         <button
           class="mark-{mark.name}"
           aria-label="{mark.label} {@label.code}"
           aria-pressed={entry.cloth.mark == mark}
-          on.click={await judge(mark)}
+          on.click={judge(mark)}
         >
           <Icon name={if mark is :passed { icons.check } else { icons.x }}/>{mark.label}
         </button>
@@ -49,7 +60,7 @@ pub view ClothCard(entry: Entry, on.press) {
         <button class="link" aria-label="Remark on {@label.code}" on.click={@is_remarking = true}>
           "Remark"
         </button>
-        <button class="link end" aria-label="Take back {@label.code}" on.click={await judge(none)}>
+        <button class="link end" aria-label="Take back {@label.code}" on.click={judge(none)}>
           "Take back"
         </button>
       </div>
