@@ -51,6 +51,12 @@ pub fn give(inspector: TestClient, id: Str, mark: Mark?) {
   inspector.send(Server.inspection.judge(Seen.of(cloth(inspector, id)), mark))
 }
 
+pub fn click_beside_dialog(tab: test_tabs.BrowserTab) {
+  tab.point_at(test_tabs.css("dialog[open]"), -50.0, -20.0)
+  tab.pointer_down()
+  tab.pointer_up()
+}
+
 // Cutoffs of 1.00 and 1.60 each get two samples wrong, and none does better. So the answer is 1.00,
 // with C and G on the wrong side. Each + is a pass, and each - a fail.
 pub fn worked_example() -> Bench {

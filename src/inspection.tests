@@ -29,6 +29,20 @@ test "an inspector gives a verdict, remarks on it, changes it and takes it back"
   })
 }
 
+test "a remark that's being typed is still there after a look at the other pile" with test_tabs {
+  play(() => {
+    bench = Bench()
+    (ines, _) = (bench.inspector("ines"), bench.record("N-1", 1))
+    tab = ines.open_tab("/")
+    tab.click("Fail N-1")
+    tab.click("Remark on N-1")
+    tab.type("What you saw", "Too red")
+    tab.click("Judged (1)")
+    tab.click("Remark on N-1")
+    expect tab.value("What you saw") == "Too red"
+  })
+}
+
 test "an inspector's list has their company's samples, and no colleague's verdict" with test_tabs {
   play(() => {
     bench = Bench()

@@ -1,7 +1,7 @@
 import tasks
 import test_tabs { BrowserTab, css }
 import server/scenarios { wait }
-import ./helpers { Bench, cloth, give, navy }
+import ./helpers { Bench, click_beside_dialog, cloth, give, navy }
 import ./main { play }
 import ./reports
 import ./inspection
@@ -34,6 +34,14 @@ test "a technician records a run of samples, and types the shade only once" with
     expect tab.texts(css("#samples tbody tr > :nth-child(4)")) == ["0.00", "1.20"]
     expect bench.report().samples[1].details
       == Details { code: "N-2", shade: "Moss", fabric: "", hue: :green, reading: 0 }
+  })
+}
+
+test "a click beside the form doesn't throw a half-typed sample away" with test_tabs {
+  play(() => {
+    tab = begin_sample(Bench(), "N-1", "1.2")
+    click_beside_dialog(tab)
+    expect tab.value("Code on the cloth") == "N-1" and tab.value("Reading (ΔE)") == "1.2"
   })
 }
 
