@@ -33,6 +33,7 @@ The cutoff:
 - A customer has no cutoff until one of its samples has a majority.
 - Codes, and customers' names, are compared without regard to case, extra spaces, the kind of space, or invisible characters.
 - An inspector may change or take back their verdict at any time. Their remark stays when they change it, and goes when they take it back.
+- A remark that hasn't been saved stays on the device, for that inspector alone, until they save or discard it. A click outside a dialog doesn't close it.
 - A reading can be corrected after its sample has been judged, and the verdicts stay.
 - The lab is warned if a cutoff rests on fewer than ten samples, or if nothing has passed or nothing has failed.
 - A stray reading that would squash the chart is drawn just past its right edge, and still counts.

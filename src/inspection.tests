@@ -16,7 +16,7 @@ test "an inspector gives a verdict, remarks on it, changes it and takes it back"
     expect cloth(ines, id).mark == :failed
     expect tab.texts(css(".cloth h2")) == ["N-1", "N-2"]
     tab.click("Remark on N-1")
-    tab.type("What you saw", "Too red")
+    tab.type("What you saw on N-1", "Too red")
     tab.click("Save")
 
     tab.click("Judged (1)")
@@ -36,10 +36,10 @@ test "a remark that's being typed is still there after a look at the other pile"
     tab = ines.open_tab("/")
     tab.click("Fail N-1")
     tab.click("Remark on N-1")
-    tab.type("What you saw", "Too red")
+    tab.type("What you saw on N-1", "Too red")
     tab.click("Judged (1)")
     tab.click("Remark on N-1")
-    expect tab.value("What you saw") == "Too red"
+    expect tab.value("What you saw on N-1") == "Too red"
   })
 }
 

@@ -1,6 +1,7 @@
 // What a person has typed stays until they save it or say to drop it. Add each new form here.
 import test_tabs { BrowserTab, css }
 import server/scenarios
+import ./account { sign_in_by_form }
 import ./helpers { Bench, click_beside_dialog, give }
 import ./main { play }
 
@@ -44,12 +45,12 @@ test "each dialog keeps its typing through a click outside, and closes at Escape
 // The card is on the first of two pages.
 fn begin_remark() -> BrowserTab {
   bench = Bench()
-  ines = bench.inspector("ines")
+  (ines, _) = (bench.inspector("ines"), bench.inspector("ivo"))
   for number in 1..=25 { give(ines, bench.record("N-{number}", 1), :failed) }
   tab = ines.open_tab("/")
   tab.click("Judged (25)")
   tab.click("Remark on N-1")
-  tab.type("What you saw", "Too red")
+  tab.type("What you saw on N-1", "Too red")
   tab
 }
 
@@ -70,7 +71,7 @@ test "an unsaved remark is shown while its card is away, and is back in its form
     expect tab.screen().contains("Too red")
     tab.type("Find a sample", "N-1")
     tab.click("Remark on N-1")
-    expect tab.value("What you saw") == "Too red"
+    expect tab.value("What you saw on N-1") == "Too red"
   })
 }
 
@@ -84,6 +85,18 @@ test "a remark that's saved or canceled leaves no draft behind" {
     expect not tab.screen().contains("Too red")
     tab.click("Judged (25)")
     tab.click("Remark on N-1")
-    expect tab.value("What you saw") == kept
+    expect tab.value("What you saw on N-1") == kept
+  })
+}
+
+test "a colleague who signs in on the same device isn't shown an unsaved remark" {
+  set_time_limit(2m)
+  play(() => {
+    tab = begin_remark()
+    tab.click("To judge (0)")
+    tab.click("Your menu")
+    tab.click("Sign out")
+    sign_in_by_form(tab, "ivo", "a-password")
+    expect tab.is_visible("To judge (25)") and not tab.screen().contains("Too red")
   })
 }

@@ -1,5 +1,6 @@
 // One sample, with the inspector's verdict and their remark on it.
 import calls { Seen }
+import drafts
 import editing { Draft }
 import icons { Icon }
 import ../../share/verdict { Mark }
@@ -81,14 +82,15 @@ view RemarkForm(entry: Entry, on.close) {
   >
     <div>
       <input
-        aria-label="What you saw"
+        aria-label="What you saw on {entry.cloth.label.code}"
         placeholder="Too red, too dull…"
         value={edit @draft}
         autofocus
       />
     </div>
+    <drafts.Autosave name="remark {entry.cloth.id}"/>
     <footer>
-      <button type="button" on.click={on.close()}>"Cancel"</button>
+      <button type="button" on.click={form.reset(); on.close()}>"Cancel"</button>
       <button class="primary">"Save"</button>
     </footer>
   </form>

@@ -71,7 +71,7 @@ view Ruler(line: Reading, axis: Scale) {
 }
 
 view NewCustomerDialog(on.close) {
-  <dialog.Dialog aria-label="New customer" on.close={on.close()}>
+  <dialog.AlertDialog aria-label="New customer" on.close={on.close()}>
     <form
       on.submit={
         _ = await Server.customers.add(form)
@@ -85,5 +85,5 @@ view NewCustomerDialog(on.close) {
         <button class="primary">"Add"</button>
       </footer>
     </form>
-  </dialog.Dialog>
+  </dialog.AlertDialog>
 }

@@ -34,7 +34,7 @@ pub view CustomerMenu(report: Report) {
 view RenameDialog(customer: Customer, on.close) {
   var draft = Draft.of(customer.name)
 
-  <dialog.Dialog aria-label="Rename this customer" on.close={on.close()}>
+  <dialog.AlertDialog aria-label="Rename this customer" on.close={on.close()}>
     <form
       edits={edit @draft}
       key={customer.id}
@@ -50,5 +50,5 @@ view RenameDialog(customer: Customer, on.close) {
         <button class="primary">"Save"</button>
       </footer>
     </form>
-  </dialog.Dialog>
+  </dialog.AlertDialog>
 }

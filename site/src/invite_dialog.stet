@@ -9,7 +9,7 @@ import ./layout { Field }
 pub view InviteDialog(companies: List<Customer>, may_invite_staff: Bool, on.close) {
   var role = Role.inspector
 
-  <dialog.Dialog aria-label="Invitation" on.close={on.close()}>
+  <dialog.AlertDialog aria-label="Invitation" on.close={on.close()}>
     <form
       on.submit={
         // allow(unchecked-edit): the company is only a suggestion, and replaces nothing.
@@ -53,5 +53,5 @@ pub view InviteDialog(companies: List<Customer>, may_invite_staff: Bool, on.clos
         <button class="primary">"Invite"</button>
       </footer>
     </form>
-  </dialog.Dialog>
+  </dialog.AlertDialog>
 }

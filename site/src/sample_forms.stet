@@ -22,7 +22,7 @@ pub view RecordDialog(customer: Customer, on.close) {
     @last = details
   }
 
-  <dialog.Dialog aria-label="New sample" on.close={on.close()}>
+  <dialog.AlertDialog aria-label="New sample" on.close={on.close()}>
     <form
       edits={edit @draft}
       key={customer.id}
@@ -42,13 +42,13 @@ pub view RecordDialog(customer: Customer, on.close) {
         <button class="primary">"Record"</button>
       </footer>
     </form>
-  </dialog.Dialog>
+  </dialog.AlertDialog>
 }
 
 pub view CorrectDialog(sample: LabSample, on.close) {
   var draft = Draft.of(sample.details)
 
-  <dialog.Dialog aria-label="Correct this sample" on.close={on.close()}>
+  <dialog.AlertDialog aria-label="Correct this sample" on.close={on.close()}>
     <form
       edits={edit @draft}
       key={sample.id}
@@ -64,7 +64,7 @@ pub view CorrectDialog(sample: LabSample, on.close) {
         <button class="primary">"Save"</button>
       </footer>
     </form>
-  </dialog.Dialog>
+  </dialog.AlertDialog>
 }
 
 view SampleFields(edit details: Draft<Details>) {

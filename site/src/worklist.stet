@@ -1,4 +1,5 @@
 // An inspector's screen, with their company's samples to judge.
+import drafts
 import text_search
 import extra/data_table/pagination { Pagination }
 import widgets/tabs
@@ -49,6 +50,7 @@ pub view InspectorHome(worklist: Worklist) {
       value={edit @search}
     />
   </header>
+  <drafts.UnsavedDrafts/>
   <tabs.Tabs
     id="piles"
     aria-label="Samples"
