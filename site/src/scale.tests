@@ -16,6 +16,10 @@ test "a stray reading is off the scale, unless the cutoff is there" {
   expect Scale.fitting(readings, 45).has(45)
 }
 
+test "one stray among four readings doesn't squash the other three" {
+  expect Scale.fitting([0.5, 1, 1.5, 45], 1).end == 175
+}
+
 test "dots that would touch are stacked" {
   expect rows_for([10.0, 10.0, 11.0, 12.0, 50.0], 2.0) == [0, 1, 2, 0, 0]
 }
