@@ -20,6 +20,23 @@ test "one stray among four readings doesn't squash the other three" {
   expect Scale.fitting([0.5, 1, 1.5, 45], 1).end == 175
 }
 
+// Each stray is from 10.00 up, and comes with three readings of at most 2.55.
+test "a quarter of the readings may be strays" (groups: List<(u8, u8, u8, u8)>) {
+  readings: List<Reading> = groups.flat_map(((a, b, c, stray)) => {
+    [Int(a), Int(b), 1_000 + Int(stray) * 30, Int(c)].map(units => Reading(DeltaE.units(units)))
+  })
+
+  expect Scale.fitting(readings, 1).end <= 300
+}
+
+test "the scale has the cutoff, and at least three quarters of the readings" (
+  readings: List<Reading>,
+  cutoff: Reading,
+) {
+  scale = Scale.fitting(readings, cutoff)
+  expect scale.has(cutoff) and readings.count(it => not scale.has(it)) * 4 <= readings.size
+}
+
 test "dots that would touch are stacked" {
   expect rows_for([10.0, 10.0, 11.0, 12.0, 50.0], 2.0) == [0, 1, 2, 0, 0]
 }
