@@ -36,6 +36,6 @@ The cutoff:
 - A remark that hasn't been saved stays on the device, for that inspector alone, until they save or discard it. A click outside a dialog doesn't close it.
 - A reading can be corrected after its sample has been judged, and the verdicts stay.
 - The lab is warned if a cutoff rests on fewer than ten samples, or if nothing has passed or nothing has failed.
-- A stray reading that would squash the chart is drawn just past its right edge, and still counts.
+- A stray reading that would squash the chart is drawn just past its right edge, and still counts. At most a quarter of the readings are treated as strays.
 - Until an invitation is accepted, a manager can send it again with any role, since its holder has seen nothing. The old link then stops working.
 - A customer can be renamed, but not deleted.

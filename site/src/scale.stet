@@ -20,7 +20,7 @@ pub fn Scale.past(highest: Reading) -> Scale {
 // Returns a scale that has the cutoff, and all but any stray readings that would squash the rest.
 pub fn Scale.fitting(readings: [Reading], cutoff: Reading) -> Scale {
   if readings.is_empty() { return Scale.past(cutoff) }
-  upper_quartile = readings.sorted()[readings.size * 3 / 4]
+  upper_quartile = readings.sorted()[(readings.size * 3).ceil_div(4) - 1]
   limit = max(upper_quartile.units * 3, 300)
   highest = readings.filter(reading => reading.units <= limit).max() else cutoff
   Scale.past(max(highest, cutoff))
