@@ -159,6 +159,17 @@ test "typed text stays in its own cell of the spreadsheet, and can't run as a fo
   })
 }
 
+test "a code such as MAR12 is marked as text, so that it isn't read as a date" with test_tabs {
+  play(() => {
+    bench = Bench()
+    for code in ["MAR12", "N-1"] { _ = bench.record(code, 1) }
+    tab = bench.open_report()
+    tab.click("More")
+    tab.click("Download as CSV")
+    expect csv.rows(tab.downloads()[0].text(), ',')[1..].map(row => row[0]) == ["'MAR12", "N-1"]
+  })
+}
+
 test "verdicts stay with their customer when an inspector moves or leaves" {
   play(() => {
     north = Bench()
