@@ -38,4 +38,5 @@ The cutoff:
 - The lab is warned if a cutoff rests on fewer than ten samples, or if nothing has passed or nothing has failed.
 - A stray reading that would squash the chart is drawn just past its right edge, and still counts. At most a quarter of the readings are treated as strays.
 - Until an invitation is accepted, a manager can send it again with any role, since its holder has seen nothing. The old link then stops working.
+- In the spreadsheet, a cell that could be read as a formula, a number or an English date, such as MAR12, begins with an apostrophe.
 - A customer can be renamed, but not deleted.

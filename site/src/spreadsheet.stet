@@ -11,14 +11,14 @@ pub fn download(report: Report) {
 }
 
 fn sheet_for(report: Report) -> csv.Writer {
-  var sheet = csv.Writer.for_people(',', [:words, :words, :words])
+  var sheet = csv.Writer.for_people(',')
   sheet.write_row([
     "Code", "Shade", "Fabric", "Reading", "Passes", "Fails", "Majority", "Cutoff", "Wrong side",
   ])
   for sample in report.samples {
     (details, tally) = (sample.details, sample.tally)
     is_wrong = report.cutoff is some(line) and point_of(sample).disagrees_with(line)
-    sheet.write_row([
+    cells: List<Text> = [
       details.code,
       details.shade,
       details.fabric,
@@ -28,8 +28,26 @@ fn sheet_for(report: Report) -> csv.Writer {
       tally.outcome(),
       report.cutoff?.text() else "",
       if is_wrong { "yes" } else { "" },
-    ])
+    ]
+
+    // There are no nulls, but only this call lets each row have its own formats.
+    sheet.write_row_with_nulls(cells, cells.map(_ => false), kinds: cells[..3].map(format_for))
   }
 
   sheet
+}
+
+const months: [Str] = [
+  "january", "february", "march", "april", "may", "june", "july", "august", "september", "october",
+  "november", "december",
+]
+
+// :words lets a spreadsheet read MAR12 as a date, and :codes puts an apostrophe before any cell that
+// has a digit. So that's kept for the cells that need it.
+fn format_for(typed: Str) -> csv.ColumnFormat {
+  lower = typed.lower_ascii()
+  letters = lower.bytes.filter(byte => byte is 'a'..='z')
+  is_month = letters.size >= 3 and months.any(month => month.bytes.starts_with(letters))
+  is_time = lower.words().list() is [_, "a" | "p" | "am" | "pm"] and letters.size <= 2
+  if is_month or is_time { :codes } else { :words }
 }
