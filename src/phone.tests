@@ -1,8 +1,11 @@
 // Screens at a phone's width. These run in Chromium, since they need a layout.
+import calls { Edit }
 import test_tabs { BrowserTab, css }
 import server/scenarios
-import ./helpers { Bench }
+import ./helpers { Bench, give }
+import ./inspection
 import ./main { play }
+import ./samples { Details }
 
 with scenarios, test_tabs
 
@@ -15,5 +18,21 @@ test "a long code can be read on its sample's screen" {
   play(() => {
     bench = Bench()
     expect fits_phone(bench.tess.open_tab("/samples/{bench.record("PO2027004418NAVY0012", 1)}"))
+  })
+}
+
+test "each screen fits, with the longest words that are accepted" {
+  set_time_limit(2m)
+  play(() => {
+    bench = Bench().other_customer("W".repeat(80))
+    ines = bench.inspector("w".repeat(60))
+    (code, words) = ("W".repeat(24), "W".repeat(60))
+    details = Details { code, shade: words, fabric: words, hue: :red, reading: 0 }
+    id = bench.tess.send(Server.samples.record(bench.customer_id, details))
+    expect fits_phone(ines.open_tab("/"))
+    give(ines, id, :failed)
+    _ = ines.send(Server.inspection.set_remark(id, Edit.of("", "W".repeat(200))))
+    addresses: List<Text> = ["/", "/customers/{bench.customer_id}", "/samples/{id}", "/people"]
+    expect addresses.filter(address => not fits_phone(bench.tess.open_tab(address))) == []
   })
 }
