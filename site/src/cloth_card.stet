@@ -11,14 +11,15 @@ pub view ClothCard(entry: Entry, on.press) {
   live label = entry.cloth.label
   live decision = calls.deciding_on(entry.cloth)
   var is_remarking = false
-  var last_pressed: Mark? = none
+  var expected = entry.cloth  // what the last press will leave, once it's saved
 
-  // A press that comes before the last one is answered starts from the verdict which that will save.
   fn judge(mark: Mark?) {
     on.press()
-    expected = Cloth { ..entry.cloth, mark: @last_pressed }
-    save(if save.running { Seen.of(expected) } else { @decision.seen }, mark)
-    @last_pressed = mark
+
+    // allow(unchecked-edit): a press that follows an unanswered one is on the label which that had.
+    seen = if save.running { Seen.of(@expected) } else { @decision.seen }
+    @expected = Cloth { ..seen.value, mark }
+    save(seen, mark)
   }
 
   // The page sends these in order, and drops the second half of a double click.
@@ -90,7 +91,15 @@ view RemarkForm(entry: Entry, on.close) {
     </div>
     <drafts.Autosave name="remark {entry.cloth.id}"/>
     <footer>
-      <button type="button" on.click={form.reset(); on.close()}>"Cancel"</button>
+      <button
+        type="button"
+        on.click={
+          form.reset()
+          on.close()
+        }
+      >
+        "Cancel"
+      </button>
       <button class="primary">"Save"</button>
     </footer>
   </form>

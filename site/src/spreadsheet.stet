@@ -42,8 +42,8 @@ const months: [Str] = [
   "november", "december",
 ]
 
-// :words lets a spreadsheet read MAR12 as a date, and :codes puts an apostrophe before any cell that
-// has a digit. So that's kept for the cells that need it.
+// :words lets a spreadsheet read MAR12 as a date, and :codes puts an apostrophe before any cell
+// that has a digit. So that's kept for the cells that need it.
 fn format_for(typed: Str) -> csv.ColumnFormat {
   lower = typed.lower_ascii()
   letters = lower.bytes.filter(byte => byte is 'a'..='z')
