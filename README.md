@@ -16,7 +16,8 @@ NOTES.md has the rules and the open questions. To read the code, start with shar
 | A cutoff above 0.00 is never higher than the highest reading that a majority has passed | It's a claim on the search, in share/cutoff.stet |
 | An inspector's list has all of their company's samples and no others, with only their own verdicts and remarks | At what the server sends |
 | No reply or refusal to an inspector depends on a reading, a colleague's verdict or another company. That covers their list, their account's details, any run of verdicts and remarks, and the lab's calls about customers, samples and reports, which always refuse them | It covers the calls that are listed in src/secrecy.stet, and takes the samples' ids as given. The ids, and the calls about people and passwords, are only tested. Nothing checks how long a reply takes |
-| A sample, a correction, a verdict and a remark are each saved as they were sent. A verdict is accepted whenever its inspector may give it and saw the sample as it is | That the other changes are accepted is only tested |
+| A sample, a correction, a verdict and a remark are each saved as they were sent, and changing a verdict keeps its remark. A verdict is accepted whenever its inspector may give it and saw the sample as it is | That the other changes are accepted is only tested |
+| Moving an inspector puts them in the company that was chosen, and moves nobody else. An invitation lets nobody into any company but the one that was chosen | That an invitation goes to the right person, and gives them that company, is only tested |
 | Only the lab changes customers, samples, readings and whom an inspector works for. A customer is never deleted | These last three rows hold of every change. Rows that another release saved aren't checked |
 | A sample has one reading, stays with its customer, and keeps its code while it has verdicts | |
 | Only an inspector of a sample's own company gives it a verdict. Nobody else changes that, unless a manager deletes the sample | |

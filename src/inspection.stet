@@ -51,6 +51,9 @@ export mutation judge(user: User, edit db: State, edit tx: Tx, seen: Seen<Cloth>
   claim succeeds == (facts.inspects(old db, user, own.0) and seen.value.is_as_saved(old db, user))
   claim if succeeds { db.verdicts.row(own)?.mark == mark }
   claim if succeeds { db.verdicts.differs_only_at(old db.verdicts, own) }
+  claim if succeeds and mark is not none {
+    db.verdicts.row(own)?.remark == ((old db).verdicts.row(own)?.remark else "")
+  }
 
   id = seen.value.id
   current = entry(db, access.inspector(db, user), id)

@@ -81,6 +81,15 @@ data Invitation { role: Role, name: UserName, email: Text, customer_id: Text? }
 
 Invitation is backend.Change {
   fn save(self, staff: Staff, edit db: State, edit tx: Tx) {
+    // Nobody is let into any company but the one that was chosen.
+    claim if succeeds {
+      every id: Text {
+        employer = db.employers.row(id)
+        employer == (old db).employers.row(id)
+          or employer == if @role is :inspector { some(@customer_id else "") } else { none }
+      }
+    }
+
     if @role is not :inspector { roles.check_is_manager(staff.role) }
     member = password_reset.invite(edit tx, @email, members.as_staff(staff), database)
     members.set_role(edit tx, member.id, @role.rank(), members.as_staff(staff), database)
@@ -109,6 +118,11 @@ export mutation withdraw(staff: Staff, edit db: State, edit tx: Tx, id: Text) {
 }
 
 export mutation move_inspector(_: Staff, edit db: State, id: Text, customer_id: Text) {
+  claim succeeds == ((old db).employers.has(id) and (old db).customers.has(customer_id))
+  claim if succeeds {
+    db.employers.row(id) == customer_id and db.employers.differs_only_at(old db.employers, id)
+  }
+
   if not db.employers.has(id) {
     fail calls.invalid("Only an inspector can work for a customer.")
   }
