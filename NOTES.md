@@ -1,8 +1,13 @@
 # Notes
 
 ## Open questions
+- **May a judged sample's shade and fabric be changed?** Here they may, and only its code is fixed. So verdicts on navy twill still count once it's been corrected to scarlet silk. Fixing all of its label would stop that, but a typo in a shade would then stay for good.
+- **Should a leaver's invitations end when they're disabled?** Here they don't. A manager who has invited another address of their own can accept within the week, and be a manager again. So check People for anyone who is still Invited.
+- **Should only managers invite and move inspectors?** Here technicians do too. One can invite a second address of their own, and give verdicts that count while knowing the readings.
+- **Should any manager be able to demote or disable another?** Here they can, so that one who has left can be shut out. One can therefore shut out all the rest.
+- **Should a label be checked for a reading?** Here it isn't, so inspectors see one that's typed into a code, a shade or a fabric. The form warns of that.
 - **Does a reading that's exactly on the cutoff pass?** Here it does, so "strictest" means lowest.
-- **What if it's best to pass nothing?** A cutoff is a reading, so the strictest is 0.00. A sample that reads 0.00 and was failed is then on the wrong side of every cutoff.
+- **What if it's best to pass nothing?** A cutoff is a reading, so the strictest is 0.00. A sample that reads 0.00 and was failed is then on the wrong side of every cutoff. With two of those and a pass at 0.50, the answer is 0.50 with two wrong, where passing nothing would get one wrong.
 - **Is one verdict a majority?** Here it is. A majority is of the verdicts given so far, and nobody waits for the other inspectors.
 - **Do the verdicts of an inspector who has left or been moved still count?** Here they do, since the cloth hasn't changed.
 

@@ -28,13 +28,15 @@ NOTES.md has the rules and the open questions. To read the code, start with shar
 
 **Only tested:**
 - The page. Its figures, chart, wrong-side lists and spreadsheet are compared with an example that was worked out by hand, and with a plain model, on drawn samples and on a customer with 2,000.
+- That a quick second press is the one that's saved, that typing outlasts a stray click, and that the screens fit a phone.
+- Which codes and names count as the same, and which of the spreadsheet's cells are marked as text. No real spreadsheet has opened the file.
 - Who may invite, promote or disable whom.
 - Races, lost replies and crashes, for samples and verdicts.
 
-The proofs trust Stet's store and sign-in, and say nothing of a call that panics. Nothing stops a technician from typing a reading into a shade's name, or inviting a second address of their own as an inspector. Any manager can demote or disable another.
+The proofs trust Stet's store and sign-in, and say nothing of a call that panics. They don't stop the lab's own staff from misusing what they're allowed to do, and NOTES.md's open questions list the ways.
 
 ## The page's parts
-It uses Stet's look, data table, dialogs, menus, tabs, toasts, tooltips and icons. Stet has no chart, so that's our own. A company is chosen with a plain select and not the combobox, since the list is short. The shortcuts widget is left out so that a stray key can't give a verdict.
+It uses Stet's look, data table, dialogs, menus, tabs, toasts, tooltips, drafts and icons. Stet has no chart, so that's our own. A company is chosen with a plain select and not the combobox, since the list is short. The shortcuts widget is left out so that a stray key can't give a verdict.
 
 A customer's screen loads all of its samples at once. The server is tested with 5,000, and the page with 2,000.
 
