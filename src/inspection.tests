@@ -107,8 +107,8 @@ test "the verdict that's saved is the last one pressed" (presses: Presses) with 
     var last: Mark? = none
     for (mark, delay, pause) in presses {
       button = Text("{mark?.label else "Take back"} N-1")
-      if not tab.is_visible(button) { continue }
       tab.set_network(:late_request(100ms * Int(delay % 30)), optional: true)
+      if not tab.is_visible(button) { continue }
       tab.click(button)
       wait(100ms * Int(pause % 10))
       last = mark
