@@ -11,9 +11,9 @@ import ./roles { Role }
 with scenarios
 
 // The first manager has invited Bo as a manager, and Tess as a technician.
-data Office { admin: TestClient, bo: TestClient, bo_id: Text, north: Bench }
+pub data Office { admin: TestClient, bo: TestClient, bo_id: Text, north: Bench }
 
-fn Office.new() -> Office {
+pub fn Office.new() -> Office {
   (bo, bo_id) = invited("bo", :manager)
   Office { admin: signed_in("admin"), bo, bo_id, north: Bench() }
 }
@@ -32,7 +32,7 @@ fn Office.person(self, name: Str) -> Person? {
 fn Office.id_of(self, name: Str) -> Text { @person(name)?.id else panic("not listed") }
 
 // Returns false if the link is refused.
-fn accept(code: Str) -> Bool {
+pub fn accept(code: Str) -> Bool {
   anonymous().send(Server.reset.set_password(code, "a-password")) catch e {
     expect e.message.starts_with("This link has been used or has expired.")
     return false
