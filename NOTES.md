@@ -2,7 +2,6 @@
 
 ## Open questions
 - **May a judged sample's shade and fabric be changed?** Here they may, and only its code is fixed. So verdicts on navy twill still count once it's been corrected to scarlet silk. Fixing all of its label would stop that, but a typo in a shade would then stay for good.
-- **Should a leaver's invitations end when they're disabled?** Here they don't. A manager who has invited another address of their own can accept within the week, and be a manager again. So check People for anyone who is still Invited.
 - **Should only managers invite and move inspectors?** Here technicians do too. One can invite a second address of their own, and give verdicts that count while knowing the readings.
 - **Should any manager be able to demote or disable another?** Here they can, so that one who has left can be shut out. One can therefore shut out all the rest.
 - **Should a label be checked for a reading?** Here it isn't, so inspectors see one that's typed into a code, a shade or a fabric. The form warns of that.
@@ -19,6 +18,11 @@ Who may see and do what:
 - A **manager** does all that, looks after the lab's own accounts, and may delete a sample that has been judged.
 - Anyone else sees only the sign-in form. Nobody joins without an invitation.
 - Nobody who has been in the lab becomes an inspector, since they have seen the readings. Nor does an inspector join the lab. That goes for a disabled account too.
+
+Invitations:
+- Nobody joins on an invitation once its known sender has been disabled, or has lost the right to send it.
+- Disabling or demoting someone never removes a person who has joined, a verdict, or another sender's invitation.
+- Invitations end together with the change to their sender's account, so none ends if that's refused. Someone who accepts at that moment either has joined and stays, or is refused.
 
 Samples and verdicts:
 - Only the lab changes customers, samples, readings and whom an inspector works for.
@@ -43,5 +47,9 @@ The cutoff:
 - The lab is warned if a cutoff rests on fewer than ten samples, or if nothing has passed or nothing has failed.
 - A stray reading that would squash the chart is drawn just past its right edge, and still counts. At most a quarter of the readings are treated as strays.
 - Until an invitation is accepted, a manager can send it again with any role, since its holder has seen nothing. The old link then stops working.
+- An invitation's sender is whoever last sent it. Moving the invitee, or changing their role from the menu, doesn't take it over.
+- Disabling someone ends all of their unaccepted invitations, even expired ones. Making a manager a technician ends those to the lab, and leaves those to inspectors.
+- An invitation that ends is withdrawn: its link is refused, the invitee leaves People, and the address is free. Enabling or promoting the sender doesn't bring it back.
+- An invitation from before senders were recorded has no known sender, and runs its course unless it's sent again.
 - In the spreadsheet, a cell that could be read as a formula, a number or an English date, such as MAR12, begins with an apostrophe.
 - A customer can be renamed, but not deleted.

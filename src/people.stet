@@ -94,6 +94,7 @@ Invitation is backend.Change {
     member = password_reset.invite(edit tx, @email, members.as_staff(staff), database)
     members.set_role(edit tx, member.id, @role.rank(), members.as_staff(staff), database)
     db.names.put(member.id, @name)
+    db.senders.put(member.id, tx.user_id)
     if @role is :inspector {
       employ(edit db, member.id, @customer_id else "")
     } else {
@@ -115,6 +116,29 @@ export mutation withdraw(staff: Staff, edit db: State, edit tx: Tx, id: Text) {
   members.withdraw_invitation(edit tx, id, members.as_staff(staff), database)
   db.names.remove(id)
   db.employers.remove(id)
+  db.senders.remove(id)
+}
+
+// The ways to lose the right to send an invitation.
+pub type Loss = disabling | demotion
+
+// The people whose invitations end with their sender's loss. A technician may invite inspectors.
+fn invitees_lost(
+  db: State,
+  accounts: members.Members,
+  sender_id: Str,
+  loss: Loss,
+) -> List<members.Member> {
+  sent = db.senders.all().to_list().filter(row => row.1 == sender_id)
+  invitees = sent.filter_map(row => accounts.get(row.0))
+  invitees.filter(it => it.invited and (loss is :disabling or roles.is_lab(it.role)))
+}
+
+// This is part of the change to the sender's account, so nobody can accept in between.
+fn end_invitations(staff: Staff, edit db: State, edit tx: Tx, sender_id: Str, loss: Loss) {
+  for invitee in invitees_lost(db, tx.members, sender_id, loss) {
+    withdraw(staff, edit db, edit tx, invitee.id)
+  }
 }
 
 export mutation move_inspector(_: Staff, edit db: State, id: Text, customer_id: Text) {
@@ -139,18 +163,20 @@ export mutation set_manager(staff: Staff, edit db: State, edit tx: Tx, id: Text,
 
   role: Role = if is_manager { :manager } else { :technician }
   members.set_role(edit tx, id, role.rank(), members.as_staff(staff), database)
+  if not is_manager { end_invitations(staff, edit db, edit tx, id, :demotion) }
 }
 
 // For someone who has left. They're signed out and can't sign in, and their rows stay.
 export mutation set_disabled(
   staff: Staff,
-  edit _db: State,
+  edit db: State,
   edit tx: Tx,
   id: Text,
   is_disabled: Bool,
 ) {
   if is_disabled {
     members.disable(edit tx, id, members.as_staff(staff), database)
+    end_invitations(staff, edit db, edit tx, id, :disabling)
   } else {
     members.enable(edit tx, id, members.as_staff(staff), database)
   }

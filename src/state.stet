@@ -61,6 +61,10 @@ pub type State {
   // The id of the customer that each inspector works for, by user id.
   pub employers: store.Table<Text, Text> = store.Table(),
 
+  // The id of whoever last sent each person's invitation, by user id. It stays once they've joined.
+  // There's no row for a manager whom the settings added, or for an account older than this table.
+  pub senders: store.Table<Text, Text> = store.Table(),
+
   // By id. A sample's owner is its customer.
   pub samples: store.Table<Text, Private<Sample>, store.InMemory, SampleIndexes> = store.Table(),
 
@@ -94,13 +98,27 @@ pub State is saved_state.Stored {
   // is saved. Each `proved require` shows that no mutation can break its rule.
   fn rules(before: State, after: State, edit tx: saved_state.Tx) {
     // A new table won't compile until it's listed here. Give it a rule below.
-    State { names: _, customers: _, employers: _, samples: _, readings: _, verdicts: _ } = after
+    State {
+      names: _,
+      customers: _,
+      employers: _,
+      senders: _,
+      samples: _,
+      readings: _,
+      verdicts: _,
+    } = after
 
     kept_records = tx.keeps_rule(
       "only the lab changes its records",
       roles.is_lab(tx.role) or has_same_records(before, after),
     )
     proved require kept_records
+
+    kept_senders = tx.keeps_rule(
+      "nobody sends an invitation in another's name",
+      after.senders.all_new_values(before.senders, id => id, id => id == tx.user_id),
+    )
+    proved require kept_senders
 
     kept_customers =
       tx.keeps_rule("a sample stays with its customer", keeps_customers(before, after))
@@ -140,7 +158,7 @@ pub State is saved_state.Stored {
     kept_codes = tx.keeps_rule("a sample keeps its code while it has verdicts", keeps_codes)
     proved require kept_codes
 
-    // These two are checked and not proved, since a proof can't see what server/members does.
+    // These three are checked and not proved, since a proof can't see what server/members does.
     tx.guard_rule(
       "a role is an inspector's just if its holder works for a customer",
       gives_fitting_roles(after, tx.members),
@@ -149,6 +167,11 @@ pub State is saved_state.Stored {
     tx.guard_rule(
       "nobody who has joined crosses between the lab and a customer",
       keeps_sides(before, after, tx.members),
+    )
+
+    tx.guard_rule(
+      "a sender is only replaced before their invitee joins, and only forgotten with the invitee",
+      keeps_senders(before, after, tx.members),
     )
   }
 }
@@ -159,6 +182,7 @@ fn has_same_records(before: State, after: State) -> Bool {
   after.names.all_changes(before.names, (_, _, _) => false)
     and after.customers.all_changes(before.customers, (_, _, _) => false)
     and after.employers.all_changes(before.employers, (_, _, _) => false)
+    and after.senders.all_changes(before.senders, (_, _, _) => false)
     and after.samples.all_changes(before.samples, (_, _, _) => false)
     and after.readings.all_changes(before.readings, (_, _, _) => false)
 }
@@ -210,5 +234,12 @@ fn keeps_sides(before: State, after: State, accounts: members.Members) -> Bool {
     if was is not none and now is not none { return true }
     member = accounts.get(id) else return now is none
     member.invited and roles.is_lab(member.role) == (now is none)
+  })
+}
+
+fn keeps_senders(before: State, after: State, accounts: members.Members) -> Bool {
+  after.senders.all_changes(before.senders, (id, _, now) => {
+    member = accounts.get(id) else return now is none
+    member.invited and now is not none
   })
 }

@@ -154,3 +154,31 @@ test "nobody who has joined crosses between the lab and a customer" with scenari
   expect Account(none, has_joined).may_become(:inspector, "north") == not has_joined
   expect not is_allowed("max", db => db.employers.put("nobody", "north"))
 }
+
+// Returns whether the rules let Max record this sender for them, in place of Tess.
+fn Account.may_have_sender(take self, sender_id: Text?) -> Bool {
+  @before.senders.put(@id, "tess")
+  if sender_id is some(id) { @after.senders.put(@id, id) }
+  saved_state.run_rules(@before, @after, edit @tx)
+  @tx.broken_rule is none
+}
+
+test "nobody sends an invitation in another's name" with scenarios {
+  expect Account(none, false).may_have_sender("max")
+  expect not Account(none, false).may_have_sender("someone")
+}
+
+test "only the lab sends an invitation" with scenarios {
+  var account = Account(none, false)
+  var tx = saved_state.fake_tx("max", Moment.epoch(), Role.inspector.rank())
+  tx.members = account.tx.members
+  account.tx = tx
+  expect not account.may_have_sender("max")
+}
+
+test "a sender isn't replaced once their invitee has joined, or forgotten" with scenarios {
+  expect Account(none, true).may_have_sender("tess")
+  expect not Account(none, true).may_have_sender("max")
+  expect not Account(none, each(false, true)).may_have_sender(none)
+  expect not is_allowed("max", db => db.senders.put("nobody", "max"))
+}
