@@ -1,12 +1,17 @@
 // An invitation lasts only as long as its sender's right to send it.
-import server/scenarios { TestClient, anonymous, checkpoint }
+import tasks
+import server/members
+import server/password_reset
+import server/saved_state
+import server/scenarios { TestClient, anonymous, checkpoint, kill, start, wait }
 import ./account { mailed_code, signed_in }
 import ./customers
 import ./helpers { Bench, give }
-import ./main { play }
+import ./main { play, scene_settings, serve }
 import ./people { Person, invited }
 import ./reset
 import ./roles { Role }
+import ./state { database }
 
 with scenarios
 
@@ -69,5 +74,173 @@ test "a disabled technician lets in no more inspectors, and one who has joined s
     expect not accept(code)
     expect office.person("i")?.status == :active
     expect Bench { ..north, tess: office.admin }.report().cutoff == 1.2
+  })
+}
+
+test "an ended invitation doesn't come back with its sender, but its address is free" {
+  is_demoted = each(false, true)
+  play(() => {
+    office = Office()
+    code = office.invite(office.bo, "x", :manager)
+    for has_lost in [true, false] {
+      if is_demoted {
+        office.admin.send(Server.people.set_manager(office.bo_id, not has_lost))
+      } else {
+        office.admin.send(Server.people.set_disabled(office.bo_id, has_lost))
+      }
+    }
+
+    // Nor does "Get a new link" bring one.
+    wait(11m)
+    since = checkpoint()
+    anonymous().send(Server.reset.send_link("x@example.com"))
+    wait(1m)
+    expect since.outgoing_calls("MAIL").is_empty()
+    expect not accept(code) and office.person("x") is none
+
+    fresh_code = office.invite(office.admin, "x", :inspector)
+    expect not accept(code) and accept(fresh_code)
+    expect office.person("x") is some(x) and x.role is :inspector and x.company == "North"
+  })
+}
+
+test "sending an invitation again takes it over, and changing the invitee doesn't" {
+  play(() => {
+    office = Office()
+    south_id = office.admin.send(Server.customers.add("South"))
+    _ = office.invite(office.bo, "x", :technician)
+    resent = office.invite(office.admin, "x", :technician)
+    promoted = office.invite(office.bo, "y", :technician)
+    office.admin.send(Server.people.set_manager(office.id_of("y"), true))
+    moved = office.invite(office.bo, "z", :inspector)
+    office.admin.send(Server.people.move_inspector(office.id_of("z"), south_id))
+
+    office.admin.send(Server.people.set_disabled(office.bo_id, true))
+    expect [resent, promoted, moved].map(code => accept(code)) == [true, false, false]
+  })
+}
+
+test "an invitation ends even if it has expired, or its invitee is disabled" {
+  play(() => {
+    office = Office()
+    for name in ["x", "y"] { _ = office.invite(office.bo, name, :manager) }
+    office.admin.send(Server.people.set_disabled(office.id_of("y"), true))
+    wait(200h)
+    office.admin.send(Server.people.set_disabled(office.bo_id, true))
+    expect office.person("x") is none and office.person("y") is none
+  })
+}
+
+test "a refused change ends no invitation, and a restart forgets no sender" {
+  play(() => {
+    office = Office()
+    code = office.invite(office.bo, "x", :manager)
+    _ = office.invite(office.bo, "i", :inspector)
+    for staff in [office.north.tess, office.bo] {
+      expect staff.send(Server.people.set_disabled(office.bo_id, true)) fails e
+        and e.kind is :forbidden
+      expect staff.send(Server.people.set_manager(office.bo_id, false)) fails e
+        and e.kind is :forbidden
+    }
+
+    expect ["x", "i"].all(name => office.person(name)?.status == :invited)
+    kill()
+    start([])
+    office.admin.send(Server.people.set_disabled(office.bo_id, true))
+    expect not accept(code)
+  })
+}
+
+// ## Races
+
+// Returns whether Bo was demoted or disabled.
+fn Office.shut_out_bo(self, is_demoted: Bool) -> Bool {
+  reply = if is_demoted {
+    @admin.post_call(Server.people.set_manager(@bo_id, false))
+  } else {
+    @admin.post_call(Server.people.set_disabled(@bo_id, true))
+  }
+
+  bo = @person("bo") else panic("not listed")
+  reply.status() == 200 and if is_demoted { bo.role is :technician } else { bo.status is :disabled }
+}
+
+test "someone who accepts just as their sender is shut out has either joined or gone" {
+  set_time_limit(2m)
+  is_demoted = each(false, true)
+  play(() => {
+    office = Office()
+    code = office.invite(office.bo, "x", :technician)
+    simulate(only: [], () => {
+      (has_joined, is_shut_out) =
+        tasks.all(() => accept(code), () => office.shut_out_bo(is_demoted))
+      expect is_shut_out
+      expect office.person("x")?.status == if has_joined { some(:active) } else { none }
+    })
+  })
+}
+
+test "an invitation that's sent just as its sender is shut out is either refused or ended" {
+  set_time_limit(2m)
+  is_demoted = each(false, true)
+  play(() => {
+    office = Office()
+    inviting = Server.people.invite(:manager, "x", "x@example.com", none)
+    simulate(only: [], () => {
+      (status, is_shut_out) = tasks.all(
+        () => office.bo.post_call(inviting).status(),
+        () => office.shut_out_bo(is_demoted),
+      )
+
+      expect status is 200 | 401 | 403
+      expect is_shut_out and office.person("x") is none
+    })
+  })
+}
+
+// ## Data from before senders were recorded
+
+// Saves the rows that a release then did, in which Bo is a manager and has invited X.
+fn save_old_data() {
+  with saved_state.Store = database.open(state.store_options) {
+    (password, rank) = (members.hash_password("a-password", database), Role.manager.rank())
+    members.add_admin_from_env_with(
+      "ADMIN_EMAIL",
+      "ADMIN_PASSWORD",
+      database,
+      rank,
+      (draft, admin) => {
+        permission = members.allowed_by_app()
+        bo = members.add_account(edit draft.tx, "bo@example.com", password, database)
+        x = password_reset.invite(edit draft.tx, "x@example.com", permission, database)
+        for id in [bo.id, x.id] {
+          members.set_role(edit draft.tx, id, rank, permission, database)
+        }
+
+        for (id, name) in [(admin.id, "Lab manager"), (bo.id, "bo"), (x.id, "x")] {
+          draft.state.names.put(id, name)
+        }
+      },
+    )
+  }
+}
+
+fn serve_old_data() -> u8 {
+  save_old_data() catch _ { panic("the old rows weren't saved") }
+  serve()
+}
+
+test "an invitation with no known sender runs its course, unless it's sent again" {
+  is_sent_again = each(false, true)
+  scenarios.run(serve_old_data, autostart: false, settings: scene_settings(), () => {
+    since = checkpoint()
+    start([])
+    var code = mailed_code("x", since)
+    (admin, bo) = (signed_in("admin"), signed_in("bo"))
+    north = Bench { tess: admin, customer_id: "" }
+    office = Office { bo_id: people.id_of(admin, "bo"), admin, bo, north }
+    if is_sent_again { code = office.invite(bo, "x", :manager) }
+    admin.send(Server.people.set_disabled(office.bo_id, true))
+    expect accept(code) == not is_sent_again
   })
 }
