@@ -13,7 +13,7 @@
 ## Rules that always hold
 Who may see and do what:
 - An **inspector** works for one customer. They see that company's samples and their own verdicts, and nothing of any other company.
-- An inspector never sees a reading, a cutoff or a colleague's verdict.
+- An inspector never sees a reading, a cutoff, a colleague's verdict, or who invited anyone.
 - A **technician** sees every customer, sample, reading and verdict. They add customers, record and correct samples, and invite, move and disable inspectors.
 - A **manager** does all that, looks after the lab's own accounts, and may delete a sample that has been judged.
 - Anyone else sees only the sign-in form. Nobody joins without an invitation.
@@ -50,6 +50,7 @@ The cutoff:
 - An invitation's sender is whoever last sent it. Moving the invitee, or changing their role from the menu, doesn't take it over.
 - Disabling someone ends all of their unaccepted invitations, even expired ones. Making a manager a technician ends those to the lab, and leaves those to inspectors.
 - An invitation that ends is withdrawn: its link is refused, the invitee leaves People, and the address is free. Enabling or promoting the sender doesn't bring it back.
+- People's "Invited by" column has the sender's name, and keeps it after the invitee accepts or the sender is disabled. It's blank for a manager whom the settings added, and for an account from before senders were recorded.
 - An invitation from before senders were recorded has no known sender, and runs its course unless it's sent again.
 - In the spreadsheet, a cell that could be read as a formula, a number or an English date, such as MAR12, begins with an apostrophe.
 - A customer can be renamed, but not deleted.

@@ -30,6 +30,9 @@ pub fn Lab.customer(self, db: State, id: Str) -> Customer {
 // The id of the customer that someone inspects for.
 pub fn Lab.employer_of(self, db: State, user_id: Str) -> Text? { db.employers.get(user_id) }
 
+// The id of whoever last sent someone's invitation.
+pub fn Lab.sender_of(self, db: State, user_id: Str) -> Text? { db.senders.get(user_id) }
+
 // server/members enforces this. The page only needs it to know which menus to draw.
 pub fn Lab.may_change_account(self, member: members.Member) -> Bool {
   member.id != @user_id and (@is_manager or not roles.is_lab(member.role))

@@ -129,6 +129,12 @@ fn Run.compare_people(edit self) {
     person = listed.first_where(it => it.email == "{name.name}@example.com") else panic("missing")
     @ids[name] = person.id
     expect person.role == account.role
+    expect person.invited_by == match account.sender {
+      none => ""
+      some(:admin) => "Lab manager"
+      some(sender) => sender.name
+    }
+
     expect (person.status is :disabled) == account.is_disabled
     expect (person.status is :active) == (account.has_joined and not account.is_disabled)
   }

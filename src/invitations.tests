@@ -1,5 +1,6 @@
 // An invitation lasts only as long as its sender's right to send it.
 import tasks
+import test_tabs { BrowserTab, css }
 import server/members
 import server/password_reset
 import server/saved_state
@@ -13,7 +14,7 @@ import ./reset
 import ./roles { Role }
 import ./state { database }
 
-with scenarios
+with scenarios, test_tabs
 
 // The first manager has invited Bo as a manager, and Tess as a technician.
 pub data Office { admin: TestClient, bo: TestClient, bo_id: Text, north: Bench }
@@ -72,7 +73,7 @@ test "a disabled technician lets in no more inspectors, and one who has joined s
     office.admin.send(Server.people.set_disabled(office.id_of("tess"), true))
 
     expect not accept(code)
-    expect office.person("i")?.status == :active
+    expect office.person("i") is some(i) and i.status is :active and i.invited_by == "tess"
     expect Bench { ..north, tess: office.admin }.report().cutoff == 1.2
   })
 }
@@ -100,7 +101,8 @@ test "an ended invitation doesn't come back with its sender, but its address is 
 
     fresh_code = office.invite(office.admin, "x", :inspector)
     expect not accept(code) and accept(fresh_code)
-    expect office.person("x") is some(x) and x.role is :inspector and x.company == "North"
+    x = office.person("x") else panic("not listed")
+    expect (x.role, x.company, x.invited_by) == (:inspector, "North", "Lab manager")
   })
 }
 
@@ -117,6 +119,7 @@ test "sending an invitation again takes it over, and changing the invitee doesn'
 
     office.admin.send(Server.people.set_disabled(office.bo_id, true))
     expect [resent, promoted, moved].map(code => accept(code)) == [true, false, false]
+    expect office.person("x")?.invited_by == "Lab manager"
   })
 }
 
@@ -148,6 +151,45 @@ test "a refused change ends no invitation, and a restart forgets no sender" {
     start([])
     office.admin.send(Server.people.set_disabled(office.bo_id, true))
     expect not accept(code)
+  })
+}
+
+// ## The page
+
+// Gives People's rows as "name|role|company|sender|status", in order of name.
+fn rows(tab: BrowserTab) -> List<Text> {
+  cells = tab.texts(css("tbody tr > *"))
+  cells.chunks(7).map(row => "{row[0]}|{row[2..6].join("|")}").sorted()
+}
+
+test "People says who invited each person, even once the sender is disabled" {
+  play(() => {
+    office = Office()
+    expect accept(office.invite(office.bo, "x", :technician))
+    _ = office.invite(office.north.tess, "y", :inspector)
+    office.admin.send(Server.people.set_disabled(office.bo_id, true))
+    tab = office.north.tess.open_tab("/people")
+    expect tab.has_text(css("thead th:nth-child(5)"), "Invited by")
+    expect rows(tab) == [
+      "Lab manager|Manager|The lab||Active",
+      "bo|Manager|The lab|Lab manager|Disabled",
+      "tess|Technician|The lab|Lab manager|Active",
+      "x|Technician|The lab|bo|Active",
+      "y|Inspector|North|tess|Invited",
+    ]
+  })
+}
+
+test "an inspector isn't shown who invited anyone" {
+  play(() => {
+    office = Office()
+    expect accept(office.invite(office.north.tess, "i", :inspector))
+    inspector = signed_in("i")
+    expect inspector.send(Server.people.list()) fails e and e.kind is :forbidden
+    for address in ["/", "/people", "/account"] {
+      screen = inspector.open_tab(address).screen()
+      expect not screen.contains("tess") and not screen.contains("Invited by")
+    }
   })
 }
 
@@ -239,6 +281,7 @@ test "an invitation with no known sender runs its course, unless it's sent again
     (admin, bo) = (signed_in("admin"), signed_in("bo"))
     north = Bench { tess: admin, customer_id: "" }
     office = Office { bo_id: people.id_of(admin, "bo"), admin, bo, north }
+    expect admin.send(Server.people.list()).map(it => it.invited_by) == ["", "", ""]
     if is_sent_again { code = office.invite(bo, "x", :manager) }
     admin.send(Server.people.set_disabled(office.bo_id, true))
     expect accept(code) == not is_sent_again

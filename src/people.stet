@@ -30,7 +30,7 @@ pub fn add_first_manager() {
 
 pub type Status = active | invited | disabled
 
-// `customer_id` is none for the lab's own staff.
+// `customer_id` is none for the lab's own staff, and `invited_by` is blank if no sender is known.
 pub data Person {
   key id: Text,
   name: Text,
@@ -38,6 +38,7 @@ pub data Person {
   role: Role,
   customer_id: Text?,
   company: Text,
+  invited_by: Text,
   status: Status,
   may_change: Bool,
 }
@@ -58,6 +59,7 @@ fn describe(db: State, lab: access.Lab, member: members.Member) -> Person {
     role: roles.with_rank(member.role),
     customer_id,
     company: if customer_id is some(id) { lab.customer(db, id).name } else { "The lab" },
+    invited_by: if lab.sender_of(db, member.id) is some(id) { account.name_of(db, id) } else { "" },
     status: if member.disabled { :disabled } else if member.invited { :invited } else { :active },
     may_change: lab.may_change_account(member),
   }

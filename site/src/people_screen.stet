@@ -18,6 +18,7 @@ view PeopleScreen() at "/people" in Shell {
     data_table.column("email", "Email"),
     data_table.column("role", "Role", filter: true),
     data_table.column("company", "Works for", filter: true),
+    data_table.column("invited_by", "Invited by", filter: true),
     data_table.column("status", "Status"),
     data_table.actions_column("Actions"),
   ]
