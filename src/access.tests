@@ -101,7 +101,7 @@ fn send_writes(inspector: TestClient, customer_id: Str) {
 // List what a lower role may use after `except`, so that a route that's added later is refused too.
 const only_for_managers = """
   /_calls/people/* except /_calls/people/list /_calls/people/invite /_calls/people/withdraw
-  /_calls/people/set_disabled /_calls/people/move_inspector
+  /_calls/people/set_disabled /_calls/people/move_inspector /_calls/people/addresses_lost
   """
 
 // This is called for each of two users, on one server. If the test can't make an export work, it

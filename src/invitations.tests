@@ -9,7 +9,7 @@ import ./account { mailed_code, signed_in }
 import ./customers
 import ./helpers { Bench, give }
 import ./main { play, scene_settings, serve }
-import ./people { Person, invited }
+import ./people { Person, choose, invited }
 import ./reset
 import ./roles { Role }
 import ./state { database }
@@ -190,6 +190,107 @@ test "an inspector isn't shown who invited anyone" {
       screen = inspector.open_tab(address).screen()
       expect not screen.contains("tess") and not screen.contains("Invited by")
     }
+  })
+}
+
+const question = css("dialog[open]")
+
+fn answer(tab: BrowserTab, label: Str) { tab.click(css("dialog[open] button", text: label)) }
+
+fn listed(tab: BrowserTab) -> Text {
+  Text(tab.texts(css("dialog[open] p")).join("").cut_text("invitations: ").1 else "")
+}
+
+test "People asks before disabling ends an invitation, and canceling changes nothing" {
+  play(() => {
+    office = Office()
+    code = office.invite(office.bo, "x", :manager)
+    tab = office.admin.open_tab("/people")
+    before = rows(tab)
+    expect before.has("bo|Manager|The lab|Lab manager|Active")
+    expect before.has("x|Manager|The lab|bo|Invited")
+    choose(tab, "bo", "Disable")
+    expect tab.has_text(question, "Disable bo?") and listed(tab) == "x@example.com"
+    answer(tab, "Cancel")
+    tab.reload()
+    expect rows(tab) == before
+
+    choose(tab, "bo", "Disable")
+    answer(tab, "Disable")
+    expect rows(tab).has("bo|Manager|The lab|Lab manager|Disabled")
+    expect not tab.is_visible("x@example.com")
+    invitee = test_tabs.open_tab("/reset#{code}", browser: "phone")
+    invitee.type("Password", "a-password")
+    invitee.click("Set password")
+    expect invitee.screen().contains("This link has been used or has expired.")
+    choose(tab, "bo", "Enable")
+    expect rows(tab) == before.filter(row => not row.starts_with("x|"))
+  })
+}
+
+test "demoting a manager lists and ends only their invitations to the lab" {
+  play(() => {
+    office = Office()
+    sent = [("t", Role.technician), ("m", :manager), ("i", :inspector)]
+    codes = sent.map(((name, role)) => office.invite(office.bo, name, role))
+    _ = office.invite(office.admin, "other", :manager)
+    expect accept(office.invite(office.bo, "joined", :manager))
+    sample_id = office.north.record("N-1", 1)
+    tab = office.admin.open_tab("/people")
+    choose(tab, "bo", "Make a technician")
+    expect listed(tab) == "m@example.com, t@example.com"
+    answer(tab, "Make a technician")
+
+    expect office.person("bo")?.role == :technician
+    expect codes.map(code => accept(code)) == [false, false, true]
+    expect helpers.cloth(signed_in("i"), sample_id).label.code == "N-1"
+    expect office.person("other")?.status == :invited and office.person("joined")?.status == :active
+  })
+}
+
+test "People doesn't ask when no invitation would end" {
+  play(() => {
+    office = Office()
+    for sender in [office.bo, office.admin] { _ = office.invite(sender, "x", :technician) }
+    expect accept(office.invite(office.bo, "i", :inspector))
+    tab = office.admin.open_tab("/people")
+    for item in ["Make a technician", "Make a manager", "Disable"] { choose(tab, "bo", item) }
+    technician_tab = office.north.tess.open_tab("/people")
+    choose(technician_tab, "i", "Disable")
+    expect not tab.is_visible(question) and not technician_tab.is_visible(question)
+    expect ["bo", "i"].all(name => office.person(name)?.status == :disabled)
+  })
+}
+
+test "an invitation that's accepted while People asks doesn't stop the change" {
+  play(() => {
+    office = Office()
+    code = office.invite(office.bo, "x", :technician)
+    tab = office.admin.open_tab("/people")
+    choose(tab, "bo", "Disable")
+    expect accept(code)
+    answer(tab, "Disable")
+    expect office.person("bo")?.status == :disabled and office.person("x")?.status == :active
+  })
+}
+
+test "an invitation that's sent while People asks is listed, and more can't hold the change off" {
+  item = each("Disable", "Make a technician")
+  is_confirmed = each(true, false)
+  play(() => {
+    office = Office()
+    _ = office.invite(office.bo, "x", :manager)
+    tab = office.admin.open_tab("/people")
+    choose(tab, "bo", item)
+    _ = office.invite(office.bo, "y", :manager)
+    answer(tab, item)
+    expect listed(tab) == "x@example.com, y@example.com"
+    expect tab.has_text(question, "Any more that they send before you confirm will end too.")
+
+    _ = office.invite(office.bo, "z", :manager)
+    answer(tab, if is_confirmed { item } else { "Cancel" })
+    expect ["x", "y", "z"].all(name => (office.person(name) is none) == is_confirmed)
+    expect rows(tab).has("bo|Manager|The lab|Lab manager|Active") == not is_confirmed
   })
 }
 

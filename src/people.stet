@@ -136,11 +136,29 @@ fn invitees_lost(
   invitees.filter(it => it.invited and (loss is :disabling or roles.is_lab(it.role)))
 }
 
+// What People lists when it asks for confirmation.
+export query addresses_lost(_: Staff, sender_id: Text, loss: Loss) -> List<Text> {
+  invitees_lost(database.state(), database.members(), sender_id, loss).map(it => it.name).sorted()
+}
+
 // This is part of the change to the sender's account, so nobody can accept in between.
-fn end_invitations(staff: Staff, edit db: State, edit tx: Tx, sender_id: Str, loss: Loss) {
-  for invitee in invitees_lost(db, tx.members, sender_id, loss) {
-    withdraw(staff, edit db, edit tx, invitee.id)
+// `confirmed` has the addresses that the caller was shown, or is none if any invitation may end.
+// One of those that has been accepted or withdrawn meanwhile is no reason to refuse.
+fn end_invitations(
+  staff: Staff,
+  edit db: State,
+  edit tx: Tx,
+  sender_id: Str,
+  loss: Loss,
+  confirmed: List<Text>?,
+) {
+  invitees = invitees_lost(db, tx.members, sender_id, loss)
+  if confirmed.map(list => Set.of(list)) is some(shown)
+      and not invitees.all(it => shown.has(it.name)) {
+    fail calls.invalid("They have just sent another invitation.").with_code("unconfirmed")
   }
+
+  for invitee in invitees { withdraw(staff, edit db, edit tx, invitee.id) }
 }
 
 export mutation move_inspector(_: Staff, edit db: State, id: Text, customer_id: Text) {
@@ -157,7 +175,14 @@ export mutation move_inspector(_: Staff, edit db: State, id: Text, customer_id: 
 }
 
 // This is the only change of role. Someone who has seen the readings can't judge without them.
-export mutation set_manager(staff: Staff, edit db: State, edit tx: Tx, id: Text, is_manager: Bool) {
+export mutation set_manager(
+  staff: Staff,
+  edit db: State,
+  edit tx: Tx,
+  id: Text,
+  is_manager: Bool,
+  confirmed: List<Text>? = none,
+) {
   roles.check_is_manager(staff.role)
   if db.employers.has(id) {
     fail calls.invalid("A customer's inspector can't join the lab.")
@@ -165,7 +190,9 @@ export mutation set_manager(staff: Staff, edit db: State, edit tx: Tx, id: Text,
 
   role: Role = if is_manager { :manager } else { :technician }
   members.set_role(edit tx, id, role.rank(), members.as_staff(staff), database)
-  if not is_manager { end_invitations(staff, edit db, edit tx, id, :demotion) }
+  if not is_manager {
+    end_invitations(staff, edit db, edit tx, id, :demotion, confirmed)
+  }
 }
 
 // For someone who has left. They're signed out and can't sign in, and their rows stay.
@@ -175,10 +202,11 @@ export mutation set_disabled(
   edit tx: Tx,
   id: Text,
   is_disabled: Bool,
+  confirmed: List<Text>? = none,
 ) {
   if is_disabled {
     members.disable(edit tx, id, members.as_staff(staff), database)
-    end_invitations(staff, edit db, edit tx, id, :disabling)
+    end_invitations(staff, edit db, edit tx, id, :disabling, confirmed)
   } else {
     members.enable(edit tx, id, members.as_staff(staff), database)
   }

@@ -32,7 +32,7 @@ fn begin_invitation(tab: BrowserTab, name: Str) {
   tab.type("Their email", "{name}@example.com")
 }
 
-fn choose(tab: BrowserTab, name: Str, item: Str) {
+pub fn choose(tab: BrowserTab, name: Str, item: Str) {
   tab.click("Change {name}@example.com")
   tab.click(item)
 }

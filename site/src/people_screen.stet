@@ -5,7 +5,7 @@ import widgets/dialog
 import widgets/menus
 import ../../src/account
 import ../../src/customers { Customer }
-import ../../src/people { Person }
+import ../../src/people { Loss, Person }
 import ./invite_dialog { InviteDialog }
 import ./layout { Shell }
 
@@ -86,7 +86,15 @@ view PersonMenu(person: Person, companies: List<Customer>) {
         <MoveMenu person={person} companies={companies} on.pick={await move_to(value)}/>
       }
     } else {
-      <menus.MenuItem on.click={await Server.people.set_manager(person.id, not @is_manager)}>
+      <menus.MenuItem
+        on.click={
+          if @is_manager {
+            take_right(person, :demotion)
+          } else {
+            await Server.people.set_manager(person.id, true)
+          }
+        }
+      >
         if @is_manager { "Make a technician" } else { "Make a manager" }
       </menus.MenuItem>
     }
@@ -95,11 +103,54 @@ view PersonMenu(person: Person, companies: List<Customer>) {
         "Withdraw the invitation"
       </menus.MenuItem>
     } else {
-      <menus.MenuItem on.click={await Server.people.set_disabled(person.id, not @is_disabled)}>
+      <menus.MenuItem
+        on.click={
+          if @is_disabled {
+            await Server.people.set_disabled(person.id, false)
+          } else {
+            take_right(person, :disabling)
+          }
+        }
+      >
         if @is_disabled { "Enable" } else { "Disable" }
       </menus.MenuItem>
     }
   </menus.Menu>
+}
+
+// Disables or demotes someone, and asks first if that would end any invitations. It's an action, so
+// that it outlasts the menu, and a row that new invitees have pushed onto another page.
+action take_right(person: Person, loss: Loss) {
+  queue if running
+
+  listed = await Server.people.addresses_lost(person.id, loss)
+  if not listed.is_empty() and not await confirm_loss(person, loss, listed) { return }
+  await save_loss(person, loss, listed) catch e {
+    if e.code != "unconfirmed" { fail e }
+
+    // This answer covers later ones too, or a leaver could stay by sending one after another.
+    relisted = await Server.people.addresses_lost(person.id, loss)
+    warning = "{e.message} Any more that they send before you confirm will end too. "
+    if await confirm_loss(person, loss, relisted, warning) { await save_loss(person, loss, none) }
+  }
+}
+
+fn confirm_loss(person: Person, loss: Loss, addresses: [Text], warning: Str = "") -> Bool {
+  (question, accept): (Text, Text) = match loss {
+    :disabling => ("Disable {person.name}?", "Disable")
+    :demotion => ("Make {person.name} a technician?", "Make a technician")
+  }
+
+  list = if addresses.is_empty() { "none just now" } else { addresses.join(", ") }
+  detail = "{warning}These addresses will lose their invitations: {list}"
+  await dialog.confirm(question, detail: detail, accept: accept, is_destructive: true)
+}
+
+fn save_loss(person: Person, loss: Loss, confirmed: List<Text>?) {
+  match loss {
+    :disabling => await Server.people.set_disabled(person.id, true, confirmed: confirmed)
+    :demotion => await Server.people.set_manager(person.id, false, confirmed: confirmed)
+  }
 }
 
 view MoveMenu(person: Person, companies: List<Customer>, on.pick: Customer) {
