@@ -50,7 +50,7 @@ The cutoff:
 - An invitation's sender is whoever last sent it. Moving the invitee, or changing their role from the menu, doesn't take it over.
 - Disabling someone ends all of their unaccepted invitations, even expired ones. Making a manager a technician ends those to the lab, and leaves those to inspectors.
 - An invitation that ends is withdrawn: its link is refused, the invitee leaves People, and the address is free. Enabling or promoting the sender doesn't bring it back.
-- Before disabling or demoting ends any invitation, People lists the addresses and asks. If the sender adds one meanwhile, nothing changes and it asks again. That second answer also covers any that follow, so nobody keeps their access by sending one after another.
+- Before disabling or demoting ends any invitation, People lists the addresses and asks. If the sender adds one meanwhile, nothing changes and it asks again. That second answer also covers any that follow, so nobody keeps their access by sending one after another. With over 1,000 addresses, the first answer does.
 - People's "Invited by" column has the sender's name, and keeps it after the invitee accepts or the sender is disabled. It's blank for a manager whom the settings added, and for an account from before senders were recorded.
 - An invitation from before senders were recorded has no known sender, and runs its course unless it's sent again.
 - In the spreadsheet, a cell that could be read as a formula, a number or an English date, such as MAR12, begins with an apostrophe.

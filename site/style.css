@@ -14,7 +14,7 @@
 }
 
 h1 { font-family: "Iowan Old Style", Charter, Georgia, serif; font-size: 2.1rem }
-h1, hgroup { overflow-wrap: anywhere }
+h1, hgroup, dialog :is(h2, p) { overflow-wrap: anywhere }
 main > header > input[type=search] { width: min(18rem, 100%) }
 
 .cards {

@@ -285,12 +285,30 @@ test "an invitation that's sent while People asks is listed, and more can't hold
     _ = office.invite(office.bo, "y", :manager)
     answer(tab, item)
     expect listed(tab) == "x@example.com, y@example.com"
-    expect tab.has_text(question, "Any more that they send before you confirm will end too.")
+    expect tab.has_text(question, "They have just sent another invitation. Any more")
 
     _ = office.invite(office.bo, "z", :manager)
     answer(tab, if is_confirmed { item } else { "Cancel" })
     expect ["x", "y", "z"].all(name => (office.person(name) is none) == is_confirmed)
     expect rows(tab).has("bo|Manager|The lab|Lab manager|Active") == not is_confirmed
+  })
+}
+
+test "a list that may be too long to send back is confirmed along with any that follow" {
+  set_time_limit(5m)
+  play(() => {
+    office = Office()
+    for n in 0..=1_000 {
+      office.bo.send(Server.people.invite(:manager, "x", "{n}@example.com", none))
+    }
+
+    tab = office.admin.open_tab("/people")
+    choose(tab, "bo", "Disable")
+    expect listed(tab).split(',').list().size == 1_001
+    expect tab.has_text(question, "Any more invitations that they send")
+    _ = office.invite(office.bo, "x", :manager)
+    answer(tab, "Disable")
+    expect rows(tab).size == 3 and office.person("bo")?.status == :disabled
   })
 }
 

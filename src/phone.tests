@@ -2,9 +2,11 @@
 import calls { Edit }
 import test_tabs { BrowserTab, css }
 import server/scenarios
+import ./account { signed_in }
 import ./helpers { Bench, give }
 import ./inspection
 import ./main { play }
+import ./people { choose, invited }
 import ./samples { Details }
 
 with scenarios, test_tabs
@@ -34,5 +36,15 @@ test "each screen fits, with the longest words that are accepted" {
     _ = ines.send(Server.inspection.set_remark(id, Edit.of("", "W".repeat(200))))
     addresses: List<Text> = ["/", "/customers/{bench.customer_id}", "/samples/{id}", "/people"]
     expect addresses.filter(address => not fits_phone(bench.tess.open_tab(address))) == []
+  })
+}
+
+test "a long address can be read when People asks about its invitation" {
+  play(() => {
+    (bo, _) = invited("bo", :manager)
+    bo.send(Server.people.invite(:manager, "W", "{"w".repeat(60)}@example.com", none))
+    tab = signed_in("admin").open_tab("/people")
+    choose(tab, "bo", "Disable")
+    expect fits_phone(tab) and not tab.overflows_horizontally(css("dialog[open]"))
   })
 }

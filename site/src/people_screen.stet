@@ -118,21 +118,31 @@ view PersonMenu(person: Person, companies: List<Customer>) {
   </menus.Menu>
 }
 
+// This many of the longest addresses are sure to fit in a request.
+const most_sent_back = 1_000
+
 // Disables or demotes someone, and asks first if that would end any invitations. It's an action, so
 // that it outlasts the menu, and a row that new invitees have pushed onto another page.
 action take_right(person: Person, loss: Loss) {
   queue if running
 
-  listed = await Server.people.addresses_lost(person.id, loss)
-  if not listed.is_empty() and not await confirm_loss(person, loss, listed) { return }
-  await save_loss(person, loss, listed) catch e {
-    if e.code != "unconfirmed" { fail e }
+  var listed = await Server.people.addresses_lost(person.id, loss)
+  var warning = "Any more invitations that they send before you confirm will end too. "
+  if listed.size <= most_sent_back {
+    if not listed.is_empty() and not await confirm_loss(person, loss, listed) { return }
+    {
+      await save_loss(person, loss, listed)
+      return
+    } catch e {
+      if e.code != "unconfirmed" { fail e }
+      warning = "{e.message} {warning}"
+    }
 
-    // This answer covers later ones too, or a leaver could stay by sending one after another.
-    relisted = await Server.people.addresses_lost(person.id, loss)
-    warning = "{e.message} Any more that they send before you confirm will end too. "
-    if await confirm_loss(person, loss, relisted, warning) { await save_loss(person, loss, none) }
+    listed = await Server.people.addresses_lost(person.id, loss)
   }
+
+  // This answer isn't checked against a list, or a leaver could stay by sending more and more.
+  if await confirm_loss(person, loss, listed, warning) { await save_loss(person, loss, none) }
 }
 
 fn confirm_loss(person: Person, loss: Loss, addresses: [Text], warning: Str = "") -> Bool {
