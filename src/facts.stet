@@ -1,10 +1,12 @@
 // What the saved tables say, in the plainest terms. Only claims use these. They go through whole
 // tables, and share no index or walk with the code that they judge.
 import server/backend { User }
+import server/members
 import server/private_rows
 import ../share/color { Reading }
 import ../share/verdict { Mark }
-import ./roles
+import ./people { Loss }
+import ./roles { Role }
 import ./state { Label, State, Verdict }
 
 // ## People
@@ -13,6 +15,29 @@ import ./state { Label, State, Verdict }
 pub spec fn inspects(db: State, user: User, sample_id: Str) -> Bool {
   sample = db.samples.row(sample_id) else return false
   not roles.is_lab(user.role) and db.employers.row(user.id) == sample.owner
+}
+
+// Whether someone is waiting on an invitation that this sender could no longer send.
+pub spec fn loses_invitation(
+  db: State,
+  accounts: members.Members,
+  id: Str,
+  sender_id: Str,
+  loss: Loss,
+) -> Bool {
+  member = accounts.get(id) else return false
+  may_still_send = loss is :demotion and member.role < Role.technician.rank()
+  db.senders.row(id) == sender_id and member.invited and not may_still_send
+}
+
+// The two states differ only in the rows of people whom this sender invited.
+pub spec fn changes_only_invitees(sender_id: Str, before: State, after: State) -> Bool {
+  identical(after.verdicts, before.verdicts) and every id: Text {
+    before.senders.row(id) == sender_id
+      or (after.senders.row(id) == before.senders.row(id)
+        and after.names.row(id) == before.names.row(id)
+        and after.employers.row(id) == before.employers.row(id))
+  }
 }
 
 // ## Samples and verdicts

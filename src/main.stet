@@ -10,6 +10,7 @@ import server/compression
 import server/config
 import server/earlier_pages
 import server/http
+import server/members
 import server/private_rows
 import server/saved_state
 import ./access
@@ -20,6 +21,16 @@ import ./state { database }
 
 // Only these functions can look inside a saved sample or reading.
 claim never uses private_rows.read_as except [access.Lab.open, access.inspector, state.State.rules]
+
+// Only these take a right away, and each ends the invitations that needed it. An invitation may
+// lower a role too, but only of someone who hasn't joined, and so has sent none.
+claim never uses members.disable except [people.set_disabled]
+
+claim never uses members.set_role except [
+  people.set_manager,
+  people.Invitation.save,
+  people.add_first_manager,
+]
 
 fn main() {
   system.private_file_modes()  // so that this machine's other users can't read what it saves

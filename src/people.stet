@@ -12,6 +12,7 @@ import ./access
 import ./account
 import ./account { UserName }
 import ./account_mail
+import ./facts
 import ./roles
 import ./roles { Role }
 import ./state { database, State }
@@ -92,6 +93,11 @@ Invitation is backend.Change {
       }
     }
 
+    // Whoever sends it is recorded as its sender.
+    claim after password_reset.invite(_, _, _, _) returned member {
+      if succeeds { db.senders.row(member.id) == tx.user_id }
+    }
+
     if @role is not :inspector { roles.check_is_manager(staff.role) }
     member = password_reset.invite(edit tx, @email, members.as_staff(staff), database)
     members.set_role(edit tx, member.id, @role.rank(), members.as_staff(staff), database)
@@ -124,21 +130,32 @@ export mutation withdraw(staff: Staff, edit db: State, edit tx: Tx, id: Text) {
 // The ways to lose the right to send an invitation.
 pub type Loss = disabling | demotion
 
-// The people whose invitations end with their sender's loss. A technician may invite inspectors.
+// Gives the address of each person whose invitation ends with its sender's loss, by their id.
 fn invitees_lost(
   db: State,
   accounts: members.Members,
   sender_id: Str,
   loss: Loss,
-) -> List<members.Member> {
-  sent = db.senders.all().to_list().filter(row => row.1 == sender_id)
-  invitees = sent.filter_map(row => accounts.get(row.0))
-  invitees.filter(it => it.invited and (loss is :disabling or roles.is_lab(it.role)))
+) -> Map<Text, Text> {
+  claim every id: Text {
+    result.has(id) == facts.loses_invitation(db, accounts, id, sender_id, loss)
+  }
+
+  var addresses = Map<Text, Text>()
+  for (id, sender) in db.senders.all().to_list() {
+    if sender != sender_id { continue }
+    invitee = accounts.get(id) else continue
+    if invitee.invited and (loss is :disabling or roles.is_lab(invitee.role)) {
+      addresses[id] = invitee.name
+    }
+  }
+
+  addresses
 }
 
 // What People lists when it asks for confirmation.
 export query addresses_lost(_: Staff, sender_id: Text, loss: Loss) -> List<Text> {
-  invitees_lost(database.state(), database.members(), sender_id, loss).map(it => it.name).sorted()
+  invitees_lost(database.state(), database.members(), sender_id, loss).values().sorted()
 }
 
 // This is part of the change to the sender's account, so nobody can accept in between.
@@ -152,13 +169,21 @@ fn end_invitations(
   loss: Loss,
   confirmed: List<Text>?,
 ) {
+  claim facts.changes_only_invitees(sender_id, old db, db)
+  claim if succeeds {
+    every id: Text {
+      is_lost = facts.loses_invitation(old db, (old tx).members, id, sender_id, loss)
+      db.senders.row(id) == if is_lost { none } else { (old db).senders.row(id) }
+    }
+  }
+
   invitees = invitees_lost(db, tx.members, sender_id, loss)
   if confirmed.map(list => Set.of(list)) is some(shown)
-      and not invitees.all(it => shown.has(it.name)) {
+      and not invitees.all((_, address) => shown.has(address)) {
     fail calls.invalid("They have just sent another invitation.").with_code("unconfirmed")
   }
 
-  for invitee in invitees { withdraw(staff, edit db, edit tx, invitee.id) }
+  for id, _ in invitees { withdraw(staff, edit db, edit tx, id) }
 }
 
 export mutation move_inspector(_: Staff, edit db: State, id: Text, customer_id: Text) {
@@ -183,6 +208,8 @@ export mutation set_manager(
   is_manager: Bool,
   confirmed: List<Text>? = none,
 ) {
+  claim facts.changes_only_invitees(id, old db, db)
+
   roles.check_is_manager(staff.role)
   if db.employers.has(id) {
     fail calls.invalid("A customer's inspector can't join the lab.")
@@ -204,6 +231,8 @@ export mutation set_disabled(
   is_disabled: Bool,
   confirmed: List<Text>? = none,
 ) {
+  claim facts.changes_only_invitees(id, old db, db)
+
   if is_disabled {
     members.disable(edit tx, id, members.as_staff(staff), database)
     end_invitations(staff, edit db, edit tx, id, :disabling, confirmed)
