@@ -1,21 +1,14 @@
 # Notes
 
 ## Open questions
-- **May a judged sample's shade and fabric be changed?** Here they may, and only its code is fixed. So verdicts on navy twill still count once it's been corrected to scarlet silk. Fixing all of its label would stop that, but a typo in a shade would then stay for good.
-- **Should only managers invite and move inspectors?** Here technicians do too. One can invite a second address of their own, and give verdicts that count while knowing the readings.
-- **Should any manager be able to demote or disable another?** Here they can, so that one who has left can be shut out. One can therefore shut out all the rest.
-- **Should a label be checked for a reading?** Here it isn't, so inspectors see one that's typed into a code, a shade or a fabric. The form warns of that.
-- **Does a reading that's exactly on the cutoff pass?** Here it does, so "strictest" means lowest.
-- **What if it's best to pass nothing?** A cutoff is a reading, so the strictest is 0.00. A sample that reads 0.00 and was failed is then on the wrong side of every cutoff. With two of those and a pass at 0.50, the answer is 0.50 with two wrong, where passing nothing would get one wrong.
-- **Is one verdict a majority?** Here it is. A majority is of the verdicts given so far, and nobody waits for the other inspectors.
-- **Do the verdicts of an inspector who has left or been moved still count?** Here they do, since the cloth hasn't changed.
+None.
 
 ## Rules that always hold
 Who may see and do what:
 - An **inspector** works for one customer. They see that company's samples and their own verdicts, and nothing of any other company.
 - An inspector never sees a reading, a cutoff, a colleague's verdict, or who invited anyone.
-- A **technician** sees every customer, sample, reading and verdict. They add customers, record and correct samples, and invite, move and disable inspectors.
-- A **manager** does all that, looks after the lab's own accounts, and may delete a sample that has been judged.
+- A **technician** sees every customer, sample, reading and verdict. They add customers, record and correct samples, and invite, move and disable inspectors. People's "Invited by" column is the lab's check on that.
+- A **manager** does all that, looks after the lab's own accounts, and may delete a sample that has been judged. Any manager may demote or disable another.
 - Anyone else sees only the sign-in form. Nobody joins without an invitation.
 - Nobody who has been in the lab becomes an inspector, since they have seen the readings. Nor does an inspector join the lab. That goes for a disabled account too.
 
@@ -30,10 +23,12 @@ Samples and verdicts:
 - No two of a customer's samples have the same code.
 - Only an inspector of the sample's own customer gives it a verdict, in their own name, and at most one.
 - Nobody changes or removes another person's verdict, unless a manager deletes the whole sample.
-- A sample keeps its code while it has verdicts, so that they never move to other cloth.
+- A sample keeps its code while it has verdicts, since the code says which cloth was judged.
 
 The cutoff:
-- A sample with tied verdicts, or with none, is left out.
+- A sample with tied verdicts, or with none, is left out. A majority is of the verdicts given so far, so one verdict is a majority.
+- The verdicts of an inspector who has left or been moved still count.
+- A reading on the cutoff passes. A cutoff is a reading, so 0.00 is the strictest, and "pass nothing" isn't one.
 - No other cutoff disagrees with fewer majority verdicts.
 - Of the cutoffs that disagree with equally few, it's the strictest.
 
@@ -43,7 +38,8 @@ The cutoff:
 - Codes, and customers' names, are compared without regard to case, extra spaces, the kind of space, or invisible characters.
 - An inspector may change or take back their verdict at any time. Their remark stays when they change it, and goes when they take it back.
 - A remark that hasn't been saved stays on the device, for that inspector alone, until they save or discard it. A click outside a dialog doesn't close it.
-- A reading can be corrected after its sample has been judged, and the verdicts stay.
+- A judged sample's reading, shade, fabric and color family may still be corrected, and its verdicts stay.
+- Labels aren't checked for readings. The form warns that inspectors see them.
 - The lab is warned if a cutoff rests on fewer than ten samples, or if nothing has passed or nothing has failed.
 - A stray reading that would squash the chart is drawn just past its right edge, and still counts. At most a quarter of the readings are treated as strays.
 - Until an invitation is accepted, a manager can send it again with any role, since its holder has seen nothing. The old link then stops working.

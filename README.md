@@ -6,7 +6,7 @@ A web app for a fabric lab. Technicians record dyed samples, each with an instru
 
 Open http://127.0.0.1:8081 and sign in, as the lab's first manager. Add a customer, record a few samples, and invite an inspector. Their link is printed in the terminal, so open it in a private window. That command and `stet test` need Node 22.15 or later.
 
-NOTES.md has the rules and the open questions. To read the code, start with share/cutoff.stet, src/state.stet (the data and its rules) and src/access.stet (who may see what). The claims are written in the terms of src/facts.stet. The page is in site/src/.
+NOTES.md has the rules. To read the code, start with share/cutoff.stet, src/state.stet (the data and its rules) and src/access.stet (who may see what). The claims are written in the terms of src/facts.stet. The page is in site/src/.
 
 ## What's proved and what's tested
 | What's proved | Where the proof stops |
@@ -18,12 +18,16 @@ NOTES.md has the rules and the open questions. To read the code, start with shar
 | No reply or refusal to an inspector depends on a reading, a colleague's verdict or another company. That covers their list, their account's details, any run of verdicts and remarks, and the lab's calls about customers, samples and reports, which always refuse them | It covers the calls that are listed in src/secrecy.stet, and takes the samples' ids as given. The ids, and the calls about people and passwords, are only tested. Nothing checks how long a reply takes |
 | A sample, a correction, a verdict and a remark are each saved as they were sent, and changing a verdict keeps its remark. A verdict is accepted whenever its inspector may give it and saw the sample as it is | That the other changes are accepted is only tested |
 | Moving an inspector puts them in the company that was chosen, and moves nobody else. An invitation lets nobody into any company but the one that was chosen | That an invitation goes to the right person, and gives them that company, is only tested |
+| An invitation is saved under whoever sent it, and nobody sends one in another's name | The name that People shows for them is only tested |
+| Disabling or demoting someone changes no verdict, and no name, company or sender of anyone whom they didn't invite | It covers the app's own tables. The accounts are in Stet's, so that those stay is only tested |
+| The step that ends a sender's invitations picks just the unaccepted ones that they could no longer send | That disabling and demoting take that step, and that the link is then refused, are only tested. The compiler refuses any other code that disables someone or sets a role |
 | Only the lab changes customers, samples, readings and whom an inspector works for. A customer is never deleted | These last three rows hold of every change. Rows that another release saved aren't checked |
 | A sample has one reading, stays with its customer, and keeps its code while it has verdicts | |
 | Only an inspector of a sample's own company gives it a verdict. Nobody else changes that, unless a manager deletes the sample | |
 
 **Checked at run time,** on every change, and tested:
 - Nobody who has accepted an invitation crosses between the lab and a customer. That goes by account, so it also rests on there being no way to delete one and invite its address again, which is only tested. The tests try disabled accounts, repeated invitations, a race with accepting, and drawn histories of an account.
+- Once someone has joined, the record of who invited them never changes.
 - Codes and customers' names are unique.
 
 **Only tested:**
@@ -31,9 +35,20 @@ NOTES.md has the rules and the open questions. To read the code, start with shar
 - That a quick second press is the one that's saved, that typing outlasts a stray click, and that the screens fit a phone.
 - Which codes and names count as the same, and which of the spreadsheet's cells are marked as text. No real spreadsheet has opened the file.
 - Who may invite, promote or disable whom.
+- That nobody joins on an invitation whose sender has lost the right to send it. The tests try drawn histories of five accounts, restarts, races with accepting and with sending, and older invitations that have no sender.
+- That People asks before it ends an invitation, and lists the right addresses.
 - Races, lost replies and crashes, for samples and verdicts.
 
-The proofs trust Stet's store and sign-in, and say nothing of a call that panics. They don't stop the lab's own staff from misusing what they're allowed to do, and NOTES.md's open questions list the ways.
+The proofs trust Stet's store and sign-in, and say nothing of a call that panics.
+
+## What it trusts the lab's staff not to do
+Nothing stops them from:
+- Inviting a second address of their own, or a friend's. As an inspector, that account gives verdicts that count, by someone who knows the readings. Once it has joined, it stays when they leave, and so do the invitations that it sends. So when someone leaves, filter People by "Invited by", and look over whom they let in, and whom those let in.
+- Moving an inspector to another company, or promoting someone whom a colleague invited. People doesn't show who did that.
+- Shutting out all the other managers, if they're a manager.
+- Typing a reading into a code, a shade or a fabric, where inspectors see it.
+- Correcting a judged sample's shade, fabric or color family to that of other cloth, or its reading to a false one. Its verdicts still count.
+- Sending a flood of invitations. A sender's all end in one change, which took 1.4 s for 50,000. With 200,000 that ran out of memory and was refused, so the sender couldn't be disabled until many had been withdrawn.
 
 ## The page's parts
 It uses Stet's look, data table, dialogs, menus, tabs, toasts, tooltips, drafts and icons. Stet has no chart, so that's our own. A company is chosen with a plain select and not the combobox, since the list is short. The shortcuts widget is left out so that a stray key can't give a verdict.
@@ -47,5 +62,6 @@ For a hosting service, run `stet release --verify --target x86_64-linux-gnu` and
 - HOST=0.0.0.0 serves other machines, and PORT is 8080 by default. HOSTS lists the names that people call it by, separated by commas, such as notes.example.com or a router's nas.lan or nas.fritz.box. The server refuses any other, apart from an address or a local name such as localhost.
 - STET_BEHIND_PROXY=https says that a proxy in front of it handles TLS. With no proxy, as on a local network, set it to `none`. Passwords and cookies then travel unencrypted.
 - DATA is the folder that it saves in, which has to be on a disk that lasts. After the first start, set DATA_THERE=1, so that it won't start empty if that disk is missing. Back it up with `out/backup --from FOLDER --to NEW_FOLDER`, and never with cp.
+- Invitations sent by a release that had no "Invited by" column don't end with their sender, so withdraw a leaver's by hand. Once a sender has been saved, such a release won't start on the data unless it's told to drop them (`stet doc STORE-MIGRATIONS.back`).
 - ADMIN_EMAIL and ADMIN_PASSWORD add a manager. Use an address that's yours, since its mail can reset the password. If no manager can sign in, a new address adds another.
 - SMTP is the mail relay's HOST:PORT, and SMTP_LOGIN is user:password@HOST if it needs a login. MAIL_FROM is the sender's address, and SITE_URL is where a mail's links lead.
