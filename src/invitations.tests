@@ -294,6 +294,20 @@ test "an invitation that's sent while People asks is listed, and more can't hold
   })
 }
 
+test "the question stays while new invitees push its row onto another page" {
+  play(() => {
+    office = Office()
+    _ = office.invite(office.bo, "x", :manager)
+    tab = office.admin.open_tab("/people")
+    choose(tab, "bo", "Make a technician")
+    for n in 0..25 { _ = office.invite(office.bo, "i{n}", :inspector) }
+    wait(10s)
+    expect not tab.screen().contains("bo@example.com") and tab.screen().contains("i0@example.com")
+    answer(tab, "Make a technician")
+    expect office.person("bo")?.role == :technician and office.person("x") is none
+  })
+}
+
 test "a list that may be too long to send back is confirmed along with any that follow" {
   set_time_limit(5m)
   play(() => {
@@ -353,7 +367,7 @@ test "an invitation that's sent just as its sender is shut out is either refused
         () => office.shut_out_bo(is_demoted),
       )
 
-      expect status is 200 | 401 | 403
+      expect status == 200 or status == if is_demoted { 403 } else { 401 }
       expect is_shut_out and office.person("x") is none
     })
   })

@@ -26,11 +26,7 @@ claim never uses private_rows.read_as except [access.Lab.open, access.inspector,
 // lower a role too, but only of someone who hasn't joined, and so has sent none.
 claim never uses members.disable except [people.set_disabled]
 
-claim never uses members.set_role except [
-  people.set_manager,
-  people.Invitation.save,
-  people.add_first_manager,
-]
+claim never uses members.set_role except [people.set_manager, people.Invitation.save]
 
 fn main() {
   system.private_file_modes()  // so that this machine's other users can't read what it saves
