@@ -6,9 +6,9 @@ None.
 ## Rules that always hold
 Who may see and do what:
 - An **inspector** works for one customer. They see that company's samples and their own verdicts, and nothing of any other company.
-- An inspector never sees a reading, a cutoff, a colleague's verdict, or who invited anyone.
-- A **technician** sees every customer, sample, reading and verdict. They add customers, record and correct samples, and invite, move and disable inspectors. People's "Invited by" column is the lab's check on that.
-- A **manager** does all that, looks after the lab's own accounts, and may delete a sample that has been judged. Any manager may demote or disable another.
+- An inspector never sees a reading, a colleague's verdict, or who invited anyone. They learn nothing of any cutoff, tolerance or lot.
+- A **technician** sees every customer, sample, reading, verdict, tolerance and lot. They add customers, record and correct samples, check lots, and invite, move and disable inspectors. People's "Invited by" column is the lab's check on that.
+- A **manager** does all that, looks after the lab's own accounts, adopts and retires tolerances, and may delete a sample that has been judged. Any manager may demote or disable another.
 - Anyone else sees only the sign-in form. Nobody joins without an invitation.
 - Nobody who has been in the lab becomes an inspector, since they have seen the readings. Nor does an inspector join the lab. That goes for a disabled account too.
 
@@ -16,6 +16,7 @@ Invitations:
 - Nobody joins on an invitation once its known sender has been disabled, or has lost the right to send it.
 - Disabling or demoting someone never removes a person who has joined, a verdict, or another sender's invitation.
 - Invitations end together with the change to their sender's account, so none ends if that's refused. Someone who accepts at that moment either has joined and stays, or is refused.
+- No invitation gives its sender more than 1,000 unaccepted ones, so that they can always be disabled. Sending one's own again is always allowed.
 
 Samples and verdicts:
 - Only the lab changes customers, samples, readings and whom an inspector works for.
@@ -31,10 +32,27 @@ The cutoff:
 - A reading on the cutoff passes. A cutoff is a reading, so 0.00 is the strictest, and "pass nothing" isn't one.
 - No other cutoff disagrees with fewer majority verdicts.
 - Of the cutoffs that disagree with equally few, it's the strictest.
+- A color family's cutoff follows the same rules, from the samples that are in that family now.
+
+Tolerances and lots:
+- A tolerance changes only when a manager adopts or retires it, and never through a verdict, a correction or a deletion.
+- Each such change is in the history, with who made it and when. The history is never edited.
+- The tolerance in force for a family is its own, or else the one for all colors, or else none. The best cutoff never stands in.
+- A lot's answer follows the tolerance in force when its check was saved: Ship at or under it, and Hold above it. With none in force, nothing is saved.
+- A check is never edited or deleted, so its answer and its tolerance never change.
+- A lot isn't a sample. Nobody judges it, it affects no cutoff, and it may share a sample's code.
 
 ## Other rules
 - A reading is a color difference (ΔE) from 0.00 to 99.99, with at most two decimals. It's never rounded.
 - A customer has no cutoff until one of its samples has a majority.
+- A customer's screen opens on all colors. Choosing a family narrows it, and clears any cutoff being tried. The first screen's cards and the spreadsheet always cover all colors.
+- A sample's family has to be chosen, though a run of samples keeps the last one. A lot's is chosen afresh for each check, since it decides the answer.
+- A tolerance is any valid reading, and needs no samples. Its form offers the cutoff that was on show when it opened, best or tried, with that one's warning.
+- Adopting the same value again, or retiring nothing, adds no entry. Giving a family the value that it was borrowing does, since that's then its own.
+- A manager's change is refused if that tolerance has changed since they opened its form, even if it has changed back. They're shown the new value, and may then save. A change to the one for all colors doesn't stop a family's form.
+- The table of tolerances has a row for all colors, and for each family with samples or its own tolerance. The row for all colors tries its tolerance on every sample, even in a family that has its own.
+- A check is superseded by a later one of that customer's with the same code, whatever its family. A refused check supersedes nothing.
+- Searching the checks finds those whose code contains what's typed, compared as codes are.
 - Codes, and customers' names, are compared without regard to case, extra spaces, the kind of space, or invisible characters.
 - An inspector may change or take back their verdict at any time. Their remark stays when they change it, and goes when they take it back.
 - A remark that hasn't been saved stays on the device, for that inspector alone, until they save or discard it. A click outside a dialog doesn't close it.
@@ -44,6 +62,7 @@ The cutoff:
 - A stray reading that would squash the chart is drawn just past its right edge, and still counts. At most a quarter of the readings are treated as strays.
 - Until an invitation is accepted, a manager can send it again with any role, since its holder has seen nothing. The old link then stops working.
 - An invitation's sender is whoever last sent it. Moving the invitee, or changing their role from the menu, doesn't take it over.
+- The limit of 1,000 counts expired invitations, and those of a disabled invitee. Taking over someone else's invitation counts as a new one. A sender who had more before there was a limit keeps them.
 - Disabling someone ends all of their unaccepted invitations, even expired ones. Making a manager a technician ends those to the lab, and leaves those to inspectors.
 - An invitation that ends is withdrawn: its link is refused, the invitee leaves People, and the address is free. Enabling or promoting the sender doesn't bring it back.
 - Before disabling or demoting ends any invitation, People lists the addresses and asks. If the sender adds one meanwhile, nothing changes and it asks again. That second answer also covers any that follow, so nobody keeps their access by sending one after another. With over 1,000 addresses, the first answer does.
