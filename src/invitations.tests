@@ -9,6 +9,7 @@ import ./account { mailed_code, signed_in }
 import ./customers
 import ./helpers { Bench, give }
 import ./main { play, scene_settings, serve }
+import ./old_data { play_on_old_data }
 import ./people { Person, choose, invited }
 import ./reset
 import ./roles { Role }
@@ -310,19 +311,82 @@ test "the question stays while new invitees push its row onto another page" {
 
 test "a list that may be too long to send back is confirmed along with any that follow" {
   set_time_limit(5m)
-  play(() => {
-    office = Office()
-    for n in 0..=1_000 {
-      office.bo.send(Server.people.invite(:manager, "x", "{n}@example.com", none))
-    }
-
+  play_on_old_data(() => {
+    office = Office.over_the_cap()
     tab = office.admin.open_tab("/people")
+    tab.type("Search", "bo@")
     choose(tab, "bo", "Disable")
     expect listed(tab).split(',').list().size == 1_001
     expect tab.has_text(question, "Any more invitations that they send")
-    _ = office.invite(office.bo, "x", :manager)
+    for name in ["0", "1"] {
+      office.admin.send(Server.people.withdraw(office.id_of(name)))
+    }
+
+    expect office.may_invite(office.bo, "x")
     answer(tab, "Disable")
+    tab.type("Search", "")
     expect rows(tab).size == 3 and office.person("bo")?.status == :disabled
+  })
+}
+
+// ## The cap
+
+const cap_message = "You have 1,000 invitations that haven't been accepted. Withdraw some first."
+
+// Bo sent 1,001 before there was a cap.
+fn Office.over_the_cap() -> Office {
+  admin = signed_in("admin")
+  Office { bo: signed_in("bo"), bo_id: people.id_of(admin, "bo"), admin, north: Bench() }
+}
+
+// Returns false if the cap refuses it.
+fn Office.may_invite(self, sender: TestClient, name: Str) -> Bool {
+  sender.send(
+    Server.people.invite(:inspector, name, "{name}@example.com", @north.customer_id)
+  ) catch e {
+    expect e.message == cap_message
+    return false
+  }
+
+  true
+}
+
+test "a sender of 1,000 unaccepted invitations can only send those again, until one goes" {
+  set_time_limit(5m)
+  play(() => {
+    office = Office()
+    tess = office.north.tess
+    expect accept(office.invite(tess, "joined", :inspector))
+    for n in 0..1_000 { expect office.may_invite(tess, "{n}") }
+    office.admin.send(Server.people.set_disabled(office.id_of("0"), true))
+    wait(200h)  // They expire, and still count.
+
+    since = checkpoint()
+    tab = tess.open_tab("/people")
+    people.begin_invitation(tab, "x")
+    tab.click("Invite")
+    expect tab.has_text(question, cap_message)
+    tab.close()
+    wait(1m)
+    expect since.outgoing_calls("MAIL").is_empty() and office.person("x") is none
+
+    // Taking over a colleague's would be one more, so theirs stays as it was.
+    code = office.invite(office.bo, "y", :inspector)
+    expect not office.may_invite(tess, "y") and accept(code)
+
+    expect accept(office.invite(tess, "1", :inspector))
+    expect office.may_invite(tess, "x") and not office.may_invite(tess, "z")
+    tess.send(Server.people.withdraw(office.id_of("2")))
+    expect tasks.map_index(3, i => office.may_invite(tess, "z{i}")).count(it => it) == 1
+  })
+}
+
+test "a sender who had more before the cap keeps them, and can send them again" {
+  set_time_limit(5m)
+  play_on_old_data(() => {
+    office = Office.over_the_cap()
+    expect office.may_invite(office.bo, "7") and not office.may_invite(office.bo, "x")
+    expect office.admin.send(Server.people.addresses_lost(office.bo_id, :disabling)).size == 1_001
   })
 }
 

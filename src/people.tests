@@ -26,7 +26,7 @@ fn person(staff: TestClient, name: Str) -> Person {
   everyone.first_where(it => it.email == "{name}@example.com") else panic("not listed")
 }
 
-fn begin_invitation(tab: BrowserTab, name: Str) {
+pub fn begin_invitation(tab: BrowserTab, name: Str) {
   tab.click("Invite someone")
   tab.type("Their name", name)
   tab.type("Their email", "{name}@example.com")

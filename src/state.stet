@@ -34,6 +34,12 @@ pub CustomerIndexes is store.Indexes<Text, Customer> {
   }
 }
 
+pub data SenderIndexes { sender: store.Index<Text> }
+
+pub SenderIndexes is store.Indexes<Text, Text> {
+  fn add_keys(edit self, _invitee_id: Text, sender_id: Text) { @sender.add(sender_id) }
+}
+
 // What tells one piece of cloth from another. Inspectors see all of it.
 pub data Label { code: Code, shade: Shade, fabric: Fabric, hue: Hue }
 
@@ -63,7 +69,7 @@ pub type State {
 
   // The id of whoever last sent each person's invitation, by user id. It stays once they've joined.
   // There's no row for a manager whom the settings added, or for an account older than this table.
-  pub senders: store.Table<Text, Text> = store.Table(),
+  pub senders: store.Table<Text, Text, store.InMemory, SenderIndexes> = store.Table(),
 
   // By id. A sample's owner is its customer.
   pub samples: store.Table<Text, Private<Sample>, store.InMemory, SampleIndexes> = store.Table(),
@@ -158,7 +164,7 @@ pub State is saved_state.Stored {
     kept_codes = tx.keeps_rule("a sample keeps its code while it has verdicts", keeps_codes)
     proved require kept_codes
 
-    // These three are checked and not proved, since a proof can't see what server/members does.
+    // These four are checked and not proved, since a proof can't see what server/members does.
     tx.guard_rule(
       "a role is an inspector's just if its holder works for a customer",
       gives_fitting_roles(after, tx.members),
@@ -172,6 +178,13 @@ pub State is saved_state.Stored {
     tx.guard_rule(
       "a sender is only replaced before their invitee joins, and only forgotten with the invitee",
       keeps_senders(before, after, tx.members),
+    )
+
+    // They all end in one change, which has to fit in a request's memory.
+    tx.guard_rule(
+      "no invitation gives its sender more than 1,000 unaccepted ones",
+      keeps_invitations_few(before, after, tx.members),
+      message: "You have 1,000 invitations that haven't been accepted. Withdraw some first.",
     )
   }
 }
@@ -242,4 +255,16 @@ fn keeps_senders(before: State, after: State, accounts: members.Members) -> Bool
     member = accounts.get(id) else return now is none
     member.invited and now is not none
   })
+}
+
+// Sending one's own again gives no row a new sender, so it's never refused.
+fn keeps_invitations_few(before: State, after: State, accounts: members.Members) -> Bool {
+  after.senders.all_new_values(
+    before.senders,
+    id => id,
+    sender_id => {
+      invitee_ids = after.senders.all_with_key(it => it.sender, sender_id).keys()
+      invitee_ids.count(id => accounts.get(id)?.invited == true) <= 1_000
+    },
+  )
 }

@@ -1,0 +1,72 @@
+// Data as it was saved by the release before tolerances, lots and the cap on invitations.
+import server/members
+import server/password_reset
+import server/private_rows { Private }
+import server/saved_state
+import server/scenarios
+import server/store
+import ../share/color { Reading }
+import ./main { scene_settings, serve }
+import ./roles { Role }
+import ./state { Customer, Sample, UserName, Verdict }
+
+// That release's tables, without today's rules.
+type OldState {
+  names: store.Table<Text, UserName> = store.Table(),
+  customers: store.Table<Text, Customer> = store.Table(),
+  employers: store.Table<Text, Text> = store.Table(),
+  senders: store.Table<Text, Text> = store.Table(),
+  samples: store.Table<Text, Private<Sample>> = store.Table(),
+  readings: store.Table<Text, Private<Reading>> = store.Table(),
+  verdicts: store.Table<(Text, Text), Verdict> = store.Table(),
+}
+
+OldState is store.Tables
+
+OldState is saved_state.Stored {
+  keeps_members = true
+  keeps_jobs = true
+
+  fn rules(_before: OldState, _after: OldState, edit _tx: saved_state.Tx) {}
+}
+
+const database = saved_state.Database<OldState>.new()
+
+// Bo is a manager, and has invited 0@example.com to 1000@example.com.
+fn add_invitations(edit db: OldState, edit tx: saved_state.Tx, password: members.PasswordHash) {
+  permission = members.allowed_by_app()
+  bo = members.add_account(edit tx, "bo@example.com", password, database)
+  members.set_role(edit tx, bo.id, Role.manager.rank(), permission, database)
+  db.names.put(bo.id, "bo")
+  for n in 0..=1_000 {
+    invitee = password_reset.invite(edit tx, "{n}@example.com", permission, database)
+    members.set_role(edit tx, invitee.id, Role.manager.rank(), permission, database)
+    db.names.put(invitee.id, "x")
+    db.senders.put(invitee.id, bo.id)
+  }
+}
+
+fn save_old_data() {
+  with saved_state.Store = database.open(state.store_options) {
+    password = members.hash_password("a-password", database)
+    members.add_admin_from_env_with(
+      "ADMIN_EMAIL",
+      "ADMIN_PASSWORD",
+      database,
+      Role.manager.rank(),
+      (draft, admin) => {
+        draft.state.names.put(admin.id, "Lab manager")
+        add_invitations(edit draft.state, edit draft.tx, password)
+      },
+    )
+  }
+}
+
+fn serve_old_data() -> u8 {
+  save_old_data() catch _ { panic("the old rows weren't saved") }
+  serve()
+}
+
+pub fn play_on_old_data(scene: fn()) {
+  scenarios.run(serve_old_data, settings: scene_settings(), scene)
+}
