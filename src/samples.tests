@@ -8,20 +8,39 @@ import ./inspection
 
 with scenarios
 
-fn begin_sample(bench: Bench, code: Str, reading: Str) -> BrowserTab {
+fn begin_sample(bench: Bench, code: Str, reading: Str, family: Str? = "Blue") -> BrowserTab {
   tab = bench.open_report()
   tab.click("Record samples")
   tab.type("Code on the cloth", code)
   tab.type("Reading (ΔE)", reading)
   tab.type("Target shade", "Moss")
+  if family is some(label) { tab.click(label) }
   tab
+}
+
+test "a sample isn't recorded until its family is chosen, and a run keeps that" with test_tabs {
+  play(() => {
+    bench = Bench()
+    tab = begin_sample(bench, "N-1", "1.2", family: none)
+    expect tab.is_visible("Color family: choose one") and tab.count(css(".hues :checked")) == 0
+    tab.click("Record")
+    expect tab.count(css(".field-error")) == 1 and bench.report().samples.is_empty()
+    tab.click("Green")
+    expect tab.is_visible("Color family: Green")
+    tab.click("Record")
+    expect bench.report().samples.map(sample => sample.details.hue) == [Hue.green]
+    expect tab.is_visible("Color family: Green") and tab.is_checked("Green")
+
+    tab.click("Close")
+    tab.click("Record samples")
+    expect tab.is_visible("Color family: choose one")
+  })
 }
 
 test "a technician records a run of samples, and types the shade only once" with test_tabs {
   play(() => {
     bench = Bench()
-    tab = begin_sample(bench, "N-1", "1.2")
-    tab.click("Green")
+    tab = begin_sample(bench, "N-1", "1.2", family: "Green")
     tab.click("Record")
     expect tab.is_visible("Recorded N-1 at ΔE 1.20.")
     expect tab.value("Reading (ΔE)") == "" and tab.is_focused("Code on the cloth")

@@ -6,12 +6,12 @@ import ../../src/customers { Customer }
 import ../../src/samples { Details, LabSample }
 import ./layout { Field }
 
-// This stays open for a run of samples, and starts each with the shade and fabric of the last.
+// This stays open for a run of samples, and starts each with the last one's shade, fabric and family.
 pub view RecordDialog(customer: Customer, on.close) {
   var last: Details? = none
   var draft = Draft<Details>.blank().preset((edit next) => {
-    next.hue.set(@last?.hue else :blue)
     if @last is some(previous) {
+      next.hue.set(previous.hue)
       next.shade.set(previous.shade)
       next.fabric.set(previous.fabric)
     }
@@ -88,17 +88,23 @@ view SampleFields(edit details: Draft<Details>) {
     <Field label="Target shade" value={edit @details.shade} required/>
     <Field label="Fabric (optional)" value={edit @details.fabric}/>
   </div>
+  <HueField chosen={edit @details.hue}/>
+  <small class="muted">"Inspectors see all of this but the reading."</small>
+}
+
+pub view HueField(edit chosen: Draft<Hue>) {
   <fieldset class="hues">
-    <legend>"Color family"</legend>
+    <legend>"Color family: {@chosen.value()?.label else "choose one"}"</legend>
     for hue in Hue.all {
-      <input
-        type="radio"
-        aria-label={hue.label}
-        value={hue.name}
-        checked={edit @details.hue}
-        style.background-color={hue.swatch}
-      />
+      <label>
+        <input
+          type="radio"
+          value={hue.name}
+          checked={edit @chosen}
+          style.background-color={hue.swatch}
+        />
+        {hue.label}
+      </label>
     }
   </fieldset>
-  <small class="muted">"Inspectors see all of this but the reading."</small>
 }
