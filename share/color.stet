@@ -21,3 +21,8 @@ pub table Hue | label: Str | swatch: Literal {
   gray        | "Gray"     | "#8a8d91"
   black       | "Black"    | "#26272b"
 }
+
+// What a report or a tolerance covers: one family, or all colors if it's none.
+pub type Family = Hue?
+
+pub fn family_label(family: Family) -> Text { Text(family?.label else "All colors") }

@@ -4,7 +4,7 @@ import calls
 import server/backend { User }
 import server/members
 import server/private_rows { Private, Reader }
-import ../share/color { Reading }
+import ../share/color { Family, Reading }
 import ./facts
 import ./roles
 import ./state { Customer, Label, Sample, State, Verdict }
@@ -38,8 +38,12 @@ pub fn Lab.may_change_account(self, member: members.Member) -> Bool {
   member.id != @user_id and (@is_manager or not roles.is_lab(member.role))
 }
 
-pub fn Lab.sample_ids(self, db: State, customer_id: Str) -> List<Text> {
-  samples_of(db, customer_id)
+pub fn Lab.sample_ids(self, db: State, customer_id: Str, family: Family) -> List<Text> {
+  claim succeeds and result == facts.family_ids(db, customer_id, family)
+
+  ids = samples_of(db, customer_id)
+  if family is none { return ids }
+  ids.filter(id => @sample(db, id).label.hue == family)
 }
 
 pub fn Lab.sample(self, db: State, id: Str) -> Sample {

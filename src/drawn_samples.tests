@@ -215,6 +215,7 @@ fn check_wrong_side(tab: BrowserTab, rows: [Row], line: Int) {
 }
 
 fn check_list(tab: BrowserTab, list: Str, rows: [Row], line: Int) {
+  expect tab.texts(css("{list} .count")) == [rows.size.with_noun("sample", "samples")]
   expect tab.texts(css("{list} .sample-name")) == rows.map(row => row.code)
   expect tab.texts(css("{list} strong")) == rows.map(row => shown(row.reading))
   expect tab.texts(css("{list} .distance")) == rows.map(row => match row.reading - line {

@@ -3,7 +3,7 @@
 import server/backend { User }
 import server/members
 import server/private_rows
-import ../share/color { Reading }
+import ../share/color { Family, Reading }
 import ../share/verdict { Mark }
 import ./people { Loss }
 import ./roles { Role }
@@ -47,6 +47,11 @@ pub spec fn sample_ids(db: State, customer_id: Str) -> [Text] {
   db.samples.entries().filter(row => row.1.owner == customer_id).map(row => row.0)
 }
 
+pub spec fn family_ids(db: State, customer_id: Str, family: Family) -> [Text] {
+  if family is none { return sample_ids(db, customer_id) }
+  sample_ids(db, customer_id).filter(id => label(db, id)?.hue == family)
+}
+
 pub spec fn label(db: State, sample_id: Str) -> Label? {
   stored = try db.samples.row(sample_id)
   stored.read(private_rows.read_as(stored.owner))?.label
@@ -78,17 +83,17 @@ pub spec fn is_on_wrong_side(db: State, sample_id: Str, cutoff: Int) -> Bool {
   if measured.units <= cutoff { lead < 0 } else { lead > 0 }
 }
 
-pub spec fn disagreements(db: State, customer_id: Str, cutoff: Int) -> Int {
-  sample_ids(db, customer_id).count(id => is_on_wrong_side(db, id, cutoff))
+pub spec fn disagreements(db: State, ids: [Text], cutoff: Int) -> Int {
+  ids.count(id => is_on_wrong_side(db, id, cutoff))
 }
 
 // SPEC.md's rule: no cutoff disagrees with fewer majorities, and a stricter one disagrees with
 // more.
-pub spec fn is_best_cutoff(db: State, customer_id: Str, cutoff: Reading?) -> Bool {
-  is_decided = sample_ids(db, customer_id).any(id => has_majority(db, id))
+pub spec fn is_best_cutoff(db: State, ids: [Text], cutoff: Reading?) -> Bool {
+  is_decided = ids.any(id => has_majority(db, id))
   found = cutoff else return not is_decided
-  fewest = disagreements(db, customer_id, found.units)
+  fewest = disagreements(db, ids, found.units)
   is_decided
-    and (every other in 0..10_000 { fewest <= disagreements(db, customer_id, other) })
-    and (every stricter in 0..found.units { fewest < disagreements(db, customer_id, stricter) })
+    and (every other in 0..10_000 { fewest <= disagreements(db, ids, other) })
+    and (every stricter in 0..found.units { fewest < disagreements(db, ids, stricter) })
 }

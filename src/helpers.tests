@@ -2,7 +2,7 @@
 import calls { Seen }
 import test_tabs
 import server/scenarios { TestClient }
-import ../share/color { Reading }
+import ../share/color { Family, Hue, Reading }
 import ../share/verdict { Mark }
 import ./customers
 import ./inspection { Cloth }
@@ -30,12 +30,12 @@ pub fn navy(code: Str, reading: Reading) -> Details {
 }
 
 // Returns the sample's id.
-pub fn Bench.record(self, code: Str, reading: Reading) -> Text {
-  @tess.send(Server.samples.record(@customer_id, navy(code, reading)))
+pub fn Bench.record(self, code: Str, reading: Reading, hue: Hue = :blue) -> Text {
+  @tess.send(Server.samples.record(@customer_id, Details { ..navy(code, reading), hue }))
 }
 
-pub fn Bench.report(self) -> reports.Report {
-  @tess.send(Server.reports.for_customer(@customer_id))
+pub fn Bench.report(self, family: Family = none) -> reports.Report {
+  @tess.send(Server.reports.for_customer(@customer_id, family: family))
 }
 
 pub fn Bench.open_report(self) -> test_tabs.BrowserTab {
@@ -75,4 +75,36 @@ pub fn worked_example() -> Bench {
   }
 
   bench
+}
+
+// All colors has the cutoff 0.70, Blue has 0.60, Red has 1.50, and Green has none.
+pub const dyed: [(Str, Hue, Reading, Mark?)] = [
+  ("B1", :blue, 0.4, :passed), ("B2", :blue, 0.6, :passed), ("B3", :blue, 0.9, :failed),
+  ("B4", :blue, 1, :failed), ("B5", :blue, 1.1, :failed), ("R1", :red, 0.7, :passed),
+  ("R2", :red, 1.2, :passed), ("R3", :red, 1.5, :passed), ("R4", :red, 1.9, :failed),
+  ("G1", :green, 0.5, none),
+]
+
+// North has those samples, which Ines has judged, and South has none. Ann is a manager.
+pub data Mill { north: Bench, south: Bench, ann: TestClient, ines: TestClient, ids: Map<Text, Text> }
+
+pub fn Mill.new() -> Mill {
+  north = Bench()
+  ines = north.inspector("ines")
+  var ids = Map<Text, Text>()
+  for (code, hue, reading, mark) in dyed {
+    id = north.record(code, reading, hue: hue)
+    if mark is not none { give(ines, id, mark) }
+    ids[code] = id
+  }
+
+  Mill { south: north.other_customer("South"), north, ann: invited("ann", :manager).0, ines, ids }
+}
+
+pub fn Mill.id_of(self, code: Str) -> Text { copy @ids.get(code) else panic("no such sample") }
+
+// Gives the cutoffs of all colors, Blue, Red and Green.
+pub fn Bench.cutoffs(self) -> List<Reading?> {
+  families: [Family] = [none, :blue, :red, :green]
+  families.map(family => @report(family: family).cutoff)
 }

@@ -1,6 +1,6 @@
 // What the lab learns about a customer from its samples.
 import server/backend { User }
-import ../share/color { Reading }
+import ../share/color { Family, Reading }
 import ../share/cutoff { Point }
 import ./access
 import ./customers { Customer }
@@ -10,12 +10,12 @@ import ./samples { LabSample }
 import ./state { State }
 
 // The samples are in the order that they were recorded.
-pub data Report { customer: Customer, samples: List<LabSample>, cutoff: Reading? }
+pub data Report { customer: Customer, family: Family, samples: List<LabSample>, cutoff: Reading? }
 
-// It has each of the customer's samples once, and no others, and the best cutoff for those.
+// It has each of the family's samples once, and no others, and the best cutoff for those.
 spec fn Report.is_as_saved(self, db: State) -> Bool {
-  are_as_saved(@samples, db, facts.sample_ids(db, @customer.id))
-    and facts.is_best_cutoff(db, @customer.id, @cutoff)
+  ids = facts.family_ids(db, @customer.id, @family)
+  are_as_saved(@samples, db, ids) and facts.is_best_cutoff(db, ids, @cutoff)
 }
 
 spec fn are_as_saved(described: [LabSample], db: State, ids: [Text]) -> Bool {
@@ -23,8 +23,10 @@ spec fn are_as_saved(described: [LabSample], db: State, ids: [Text]) -> Bool {
     and every i, sample in described { sample.id == ids[i] and sample.is_as_saved(db) }
 }
 
-export query for_customer(user: User, db: State, id: Text) -> Report {
-  claim if succeeds { result.customer.id == id and result.is_as_saved(db) }
+export query for_customer(user: User, db: State, id: Text, family: Family = none) -> Report {
+  claim if succeeds {
+    result.customer.id == id and result.family == family and result.is_as_saved(db)
+  }
 
   // The lab is never refused. That every sample has a reading is one of `State.rules`.
   claim if facts.sample_ids(db, id).all(sample_id => db.readings.has(sample_id)) {
@@ -33,16 +35,17 @@ export query for_customer(user: User, db: State, id: Text) -> Report {
 
   lab = access.lab(user)
   customer = Customer { id, name: lab.customer(db, id).name }
-  prove facts.sample_ids(db, id).all(sample_id => db.samples.has(sample_id))
-  described = lab.sample_ids(db, id).map(sample_id => samples.describe(db, lab, sample_id))
+  ids = lab.sample_ids(db, id, family)
+  prove ids.all(sample_id => db.samples.has(sample_id))
+  described = ids.map(sample_id => samples.describe(db, lab, sample_id))
   points = points_of(described)
   prove every line in 0..10_000 {
-    cutoff.disagreements(points, line) == facts.disagreements(db, id, line)
+    cutoff.disagreements(points, line) == facts.disagreements(db, ids, line)
   } by {
-    counts_agree(points, db, facts.sample_ids(db, id), line)
+    counts_agree(points, db, ids, line)
   }
 
-  Report { customer, samples: described, cutoff: cutoff.best(points) }
+  Report { customer, family, samples: described, cutoff: cutoff.best(points) }
 }
 
 fn points_of(described: [LabSample]) -> List<Point> {
@@ -70,8 +73,8 @@ pub data Summary { customer: Customer, cutoff: Reading?, recorded: Int, decided:
 
 spec fn Summary.is_as_saved(self, db: State) -> Bool {
   ids = facts.sample_ids(db, @customer.id)
-  wrong = if @cutoff is some(line) { facts.disagreements(db, @customer.id, line.units) } else { 0 }
-  facts.is_best_cutoff(db, @customer.id, @cutoff)
+  wrong = if @cutoff is some(line) { facts.disagreements(db, ids, line.units) } else { 0 }
+  facts.is_best_cutoff(db, ids, @cutoff)
     and @recorded == ids.size
     and @decided == ids.count(id => facts.has_majority(db, id))
     and @wrong == wrong

@@ -5,7 +5,7 @@ import calls { Edit, Seen }
 import server/backend { Tx, User }
 import server/private_rows { Private }
 import server/store
-import ../share/color { Reading }
+import ../share/color { Family, Reading }
 import ../share/verdict { Mark }
 import ./account
 import ./customers
@@ -140,7 +140,7 @@ pub type LabCall =
   | list_customers
   | add_customer(name: CustomerName)
   | rename_customer(id: Text, name: Edit<CustomerName>)
-  | report(id: Text)
+  | report(id: Text, family: Family)
   | sample(id: Text)
   | record(customer_id: Text, details: Details)
   | correct(id: Text, change: Edit<Details>)
@@ -151,7 +151,7 @@ fn LabCall.make(self, user: User, edit db: State, edit tx: Tx) {
     :list_customers => _ = customers.list(user, db)
     :add_customer(name) => _ = customers.add(user, edit db, edit tx, name)
     :rename_customer(id, name) => _ = customers.rename(user, edit db, id, name)
-    :report(id) => _ = reports.for_customer(user, db, id)
+    :report(id, family) => _ = reports.for_customer(user, db, id, family: family)
     :sample(id) => _ = samples.one(user, db, id)
     :record(id, details) => _ = samples.record(user, edit db, edit tx, id, details)
     :correct(id, change) => _ = samples.correct(user, edit db, id, change)

@@ -13,11 +13,17 @@ pub view CustomerMenu(report: Report) {
   var is_inviting = false
   var is_renaming = false
 
+  // The spreadsheet covers all colors, whichever family is on show.
+  fn download() {
+    if report.family is none { return spreadsheet.download(report) }
+    spreadsheet.download(await Server.reports.for_customer(report.customer.id))
+  }
+
   <menus.Menu aria-label="More" class="icon">
     view label() { <Icon name={icons.ellipsis}/> }
     <menus.MenuItem on.click={@is_inviting = true}>"Invite an inspector"</menus.MenuItem>
     <menus.MenuItem on.click={@is_renaming = true}>"Rename"</menus.MenuItem>
-    <menus.MenuItem on.click={spreadsheet.download(report)}>"Download as CSV"</menus.MenuItem>
+    <menus.MenuItem on.click={await download()}>"Download as CSV"</menus.MenuItem>
   </menus.Menu>
   if @is_inviting {
     <InviteDialog

@@ -1,6 +1,7 @@
 // All that the lab knows about one customer.
 import icons { Icon }
-import ../../src/reports
+import ../../share/color { Hue, Reading }
+import ../../src/reports { Report }
 import ./customer_menu { CustomerMenu }
 import ./explorer { Explorer }
 import ./findings { Figures }
@@ -8,9 +9,16 @@ import ./layout { Empty, Shell }
 import ./sample_forms { RecordDialog }
 import ./sample_table { SampleTable }
 
-view CustomerScreen(id: Text) at "/customers/{id}" in Shell {
-  live report = await Server.reports.for_customer(id)
+view CustomerScreen(id: Text, edit family: Hue? = none) at "/customers/{id}" in Shell {
+  live report = await Server.reports.for_customer(id, family: @family)
   var is_recording = false
+  var trial: Reading? = none
+
+  task clear_trial {
+    restart on @family
+
+    @trial = none
+  }
 
   <title>{@report.customer.name}</title>
   <main class="flow">
@@ -24,19 +32,32 @@ view CustomerScreen(id: Text) at "/customers/{id}" in Shell {
     if @is_recording {
       <RecordDialog customer={@report.customer} on.close={@is_recording = false}/>
     }
-    if @report.samples.is_empty() {
-      <Empty title="No samples yet">
-        "Record some that are close to the target and some that are far from it."
-      </Empty>
-    } else {
-      <Figures samples={@report.samples} cutoff={@report.cutoff}/>
-      if @report.cutoff is some(best) {
-        <Explorer samples={@report.samples} best={best}/>
-      }
-      <section id="samples">
-        <h2>"All samples"</h2>
-        <SampleTable samples={@report.samples} cutoff={@report.cutoff}/>
-      </section>
-    }
+    <label class="family">
+      "Color family"
+      <select value={edit @family}>
+        <option value="">"All colors"</option>
+        for hue in Hue.all { <option value={hue.name}>{hue.label}</option> }
+      </select>
+    </label>
+    <Findings report={@report} trial={edit @trial}/>
   </main>
+}
+
+view Findings(report: Report, edit trial: Reading?) {
+  live heading = "{report.family?.label else "All"} samples"
+
+  if report.samples.is_empty() {
+    <Empty title={if report.family is none { "No samples yet" } else { "No samples in this family" }}>
+      "Record some that are close to the target and some that are far from it."
+    </Empty>
+  } else {
+    <Figures samples={report.samples} cutoff={report.cutoff}/>
+    if report.cutoff is some(best) {
+      <Explorer samples={report.samples} best={best} trial={edit @trial}/>
+    }
+    <section id="samples">
+      <h2>{@heading}</h2>
+      <SampleTable samples={report.samples} cutoff={report.cutoff} label={@heading}/>
+    </section>
+  }
 }

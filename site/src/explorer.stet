@@ -4,8 +4,7 @@ import ../../src/samples { LabSample }
 import ./chart { Chart }
 import ./findings { WrongSide, count_wrong }
 
-pub view Explorer(samples: List<LabSample>, best: Reading) {
-  var trial: Reading? = none
+pub view Explorer(samples: List<LabSample>, best: Reading, edit trial: Reading?) {
   live line = @trial else best
 
   <Chart samples={samples} best={best} line={@line} on.move={@trial = value}/>

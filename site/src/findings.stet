@@ -63,23 +63,27 @@ pub view WrongSide(samples: List<LabSample>, cutoff: Reading) {
   live wrong = samples
     .filter(sample => point_of(sample).disagrees_with(cutoff))
     .sorted_by(sample => -(sample.details.reading.units - cutoff.units).abs())
+  live let_through = @wrong.filter(it => it.tally.majority() == :failed)
+  live held_back = @wrong.filter(it => it.tally.majority() == :passed)
 
   <section>
     <h2>"On the wrong side of {cutoff}"</h2>
     <div class="columns">
       <div id="let-through">
-        <h3>"The eye says no"</h3>
+        <h3>"The eye says no " <Count size={@let_through.size}/></h3>
         <p class="muted">"This cutoff would ship them, but the customer failed them."</p>
-        <Misses samples={@wrong.filter(it => it.tally.majority() == :failed)} cutoff={cutoff}/>
+        <Misses samples={@let_through} cutoff={cutoff}/>
       </div>
       <div id="held-back">
-        <h3>"The eye says yes"</h3>
+        <h3>"The eye says yes " <Count size={@held_back.size}/></h3>
         <p class="muted">"This cutoff would hold them back, but the customer passed them."</p>
-        <Misses samples={@wrong.filter(it => it.tally.majority() == :passed)} cutoff={cutoff}/>
+        <Misses samples={@held_back} cutoff={cutoff}/>
       </div>
     </div>
   </section>
 }
+
+view Count(size: Int) { <span class="badge count">{size.with_noun("sample", "samples")}</span> }
 
 view Misses(samples: List<LabSample>, cutoff: Reading) {
   <ul class="list">

@@ -39,7 +39,7 @@ fn Row.new(sample: LabSample, cutoff: Reading?) -> Row {
   }
 }
 
-pub view SampleTable(samples: List<LabSample>, cutoff: Reading?) {
+pub view SampleTable(samples: List<LabSample>, cutoff: Reading?, label: Str) {
   live rows = samples.map(sample => Row(sample, cutoff))
   live columns = [
     data_table.column("code", "Code"),
@@ -53,7 +53,7 @@ pub view SampleTable(samples: List<LabSample>, cutoff: Reading?) {
   ]
   live table = data_table.table(@rows, row => row.id, @columns, default_sort: "-recorded_at")
 
-  <DataTable table={@table} label="All samples">
+  <DataTable table={@table} label={label}>
     view cell(row, field) {
       match field {
         "code" => <SampleLink id={row.id} code={row.code} hue={row.hue}/>

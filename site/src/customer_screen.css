@@ -1,0 +1,1 @@
+.family { width: min(14rem, 100%) }
