@@ -7,7 +7,7 @@ import server/private_rows { Private, Reader }
 import ../share/color { Family, Reading }
 import ./facts
 import ./roles
-import ./state { Customer, Label, Sample, State, Verdict }
+import ./state { Customer, Label, Sample, State, Tolerance, ToleranceChange, Verdict }
 
 // ## The lab
 
@@ -74,6 +74,21 @@ pub fn Lab.verdicts(self, db: State, sample_id: Str) -> Map<Text, Verdict> {
 pub fn Lab.may_delete(self, db: State, sample_id: Str) -> Bool {
   @is_manager or not db.is_judged(sample_id)
 }
+
+pub fn Lab.tolerance(self, db: State, customer_id: Str, family: Family) -> Tolerance? {
+  db.tolerances.get(state.tolerance_key(customer_id, family))
+}
+
+// Gives the newest first, each with its key.
+pub fn Lab.tolerance_changes(
+  self,
+  db: State,
+  customer_id: Str,
+) -> List<((Text, Text), ToleranceChange)> {
+  db.tolerance_changes.all().under(customer_id).to_list().reversed()
+}
+
+pub fn Lab.may_change_tolerances(self) -> Bool { @is_manager }
 
 // The lab may look inside any row.
 pub fn Lab.open<T: Copy + Owned>(self, stored: Private<T>) -> T {

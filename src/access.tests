@@ -100,8 +100,10 @@ fn send_writes(inspector: TestClient, customer_id: Str) {
 
 // List what a lower role may use after `except`, so that a route that's added later is refused too.
 const only_for_managers = """
-  /_calls/people/* except /_calls/people/list /_calls/people/invite /_calls/people/withdraw
+  /_calls/people/* /_calls/tolerances/*
+  except /_calls/people/list /_calls/people/invite /_calls/people/withdraw
   /_calls/people/set_disabled /_calls/people/move_inspector /_calls/people/addresses_lost
+  /_calls/tolerances/history
   """
 
 // This is called for each of two users, on one server. If the test can't make an export work, it
@@ -120,6 +122,7 @@ fn set_up_users(name: Str) -> access_test.Customer {
     staff: [copy admin, copy clerk],  // They may see every user's data.
     staff_only: [
       "/_calls/people/*", "/_calls/customers/*", "/_calls/samples/*", "/_calls/reports/*",
+      "/_calls/tolerances/*",
     ],
     refused: [(signed_out, "/_calls/account/me"), (clerk, only_for_managers)],
     leavers: [(leaver, admin.new_call(Server.people.set_disabled(leaver_id, true)))],

@@ -9,6 +9,7 @@ import ./inspection { Cloth }
 import ./people { invited }
 import ./samples { Details }
 import ./reports
+import ./tolerances
 
 // A technician, and the id of the customer that they're working on.
 pub data Bench { tess: TestClient, customer_id: Text }
@@ -36,6 +37,19 @@ pub fn Bench.record(self, code: Str, reading: Reading, hue: Hue = :blue) -> Text
 
 pub fn Bench.report(self, family: Family = none) -> reports.Report {
   @tess.send(Server.reports.for_customer(@customer_id, family: family))
+}
+
+// Adopts a tolerance, or retires it if `limit` is none.
+pub fn Bench.set_tolerance(self, manager: TestClient, family: Family, limit: Reading?) {
+  seen = Seen.of(@report(family: family).own_tolerance)
+  match limit {
+    some(value) => manager.send(Server.tolerances.adopt(seen, value))
+    none => manager.send(Server.tolerances.retire(seen))
+  }
+}
+
+pub fn Bench.history(self) -> List<tolerances.HistoryEntry> {
+  @tess.send(Server.tolerances.history(@customer_id))
 }
 
 pub fn Bench.open_report(self) -> test_tabs.BrowserTab {

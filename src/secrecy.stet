@@ -16,6 +16,7 @@ import ./reports
 import ./roles { Role }
 import ./samples { Details, LabSample }
 import ./state { CustomerName, Remark, Sample, State, Verdict }
+import ./tolerances { Tolerance }
 
 // This is all that an inspector may know. The two states may differ in anything else: readings,
 // colleagues' verdicts, other companies and their samples, and any table that's added later.
@@ -145,6 +146,9 @@ pub type LabCall =
   | record(customer_id: Text, details: Details)
   | correct(id: Text, change: Edit<Details>)
   | delete(seen: Seen<LabSample>)
+  | adopt(seen: Seen<Tolerance>, limit: Reading)
+  | retire(seen: Seen<Tolerance>)
+  | history(customer_id: Text)
 
 fn LabCall.make(self, user: User, edit db: State, edit tx: Tx) {
   match self {
@@ -156,6 +160,9 @@ fn LabCall.make(self, user: User, edit db: State, edit tx: Tx) {
     :record(id, details) => _ = samples.record(user, edit db, edit tx, id, details)
     :correct(id, change) => _ = samples.correct(user, edit db, id, change)
     :delete(seen) => samples.delete(user, edit db, seen)
+    :adopt(seen, limit) => tolerances.adopt(user, edit db, edit tx, seen, limit)
+    :retire(seen) => tolerances.retire(user, edit db, edit tx, seen)
+    :history(id) => _ = tolerances.history(user, db, id)
   }
 }
 

@@ -4,7 +4,7 @@ import server/members
 import server/private_rows { Private }
 import server/saved_state
 import server/store
-import ../share/color { Hue, Reading }
+import ../share/color { Family, Hue, Reading }
 import ../share/spelling { spelling_key }
 import ../share/verdict { Mark }
 import ./roles { Role }
@@ -56,6 +56,22 @@ pub SampleIndexes is store.Indexes<Text, Private<Sample>> {
 
 pub data Verdict { mark: Mark, remark: Remark, given_at: Moment }
 
+// `limit` is none once it has been retired. `change_id` is its latest entry in the history.
+pub data Tolerance { limit: Reading?, change_id: Text }
+
+// Keys are saved, so a family's name can't change. No family is named "all".
+pub fn tolerance_key(customer_id: Str, family: Family) -> (Text, Text) {
+  (customer_id, family?.name else "all")
+}
+
+pub data ToleranceChange {
+  family: Family,
+  was: Reading?,
+  now: Reading?,
+  changed_by: Text,
+  changed_at: Moment,
+}
+
 // The owner of every reading. No customer has this id.
 pub const lab_owner = "the lab"
 
@@ -79,6 +95,12 @@ pub type State {
 
   // By sample id and inspector id, so nobody has two on one sample.
   pub verdicts: store.Table<(Text, Text), Verdict> = store.Table(),
+
+  // By `tolerance_key`. There's no row until one has been adopted.
+  pub tolerances: store.Table<(Text, Text), Tolerance> = store.Table(),
+
+  // By customer id and the change's own id, so a customer's are in the order that they were made.
+  pub tolerance_changes: store.Table<(Text, Text), ToleranceChange> = store.Table(),
 }
 
 pub State is store.Tables
@@ -112,6 +134,8 @@ pub State is saved_state.Stored {
       samples: _,
       readings: _,
       verdicts: _,
+      tolerances: _,
+      tolerance_changes: _,
     } = after
 
     kept_records = tx.keeps_rule(
@@ -163,6 +187,20 @@ pub State is saved_state.Stored {
 
     kept_codes = tx.keeps_rule("a sample keeps its code while it has verdicts", keeps_codes)
     proved require kept_codes
+
+    kept_tolerances = tx.keeps_rule(
+      "only a manager changes a tolerance, and never along with a sample or a verdict",
+      after.tolerances.all_changes(before.tolerances, (key, _, _) => {
+        roles.is_manager(tx.role) and after.customers.has(key.0) and has_same_samples(before, after)
+      }),
+    )
+    proved require kept_tolerances
+
+    kept_history = tx.keeps_rule(
+      "the history has each change to a tolerance and nothing else, and is never edited",
+      records_each_change(before, after, tx.user_id, tx.now) and only_adds_changes(before, after),
+    )
+    proved require kept_history
 
     // These four are checked and not proved, since a proof can't see what server/members does.
     tx.guard_rule(
@@ -234,6 +272,31 @@ fn deletes_properly(before: State, after: State, rank: Int) -> Bool {
   after.samples.all_changes(before.samples, (id, _, now) => {
     if now is not none { return true }
     not after.is_judged(id) and (roles.is_manager(rank) or not before.is_judged(id))
+  })
+}
+
+fn has_same_samples(before: State, after: State) -> Bool {
+  after.samples.all_changes(before.samples, (_, _, _) => false)
+    and after.readings.all_changes(before.readings, (_, _, _) => false)
+    and after.verdicts.all_changes(before.verdicts, (_, _, _) => false)
+}
+
+fn records_each_change(before: State, after: State, changed_by: Str, changed_at: Moment) -> Bool {
+  after.tolerances.all_changes(before.tolerances, (key, was, now) => {
+    Tolerance { limit, change_id } = now else return false
+    entry = after.tolerance_changes.get((key.0, change_id)) else return false
+    not before.tolerance_changes.has((key.0, change_id))
+      and key == tolerance_key(key.0, entry.family)
+      and entry == ToleranceChange { ..entry, was: was?.limit, now: limit, changed_by, changed_at }
+  })
+}
+
+fn only_adds_changes(before: State, after: State) -> Bool {
+  after.tolerance_changes.all_changes(before.tolerance_changes, (key, was, now) => {
+    (none, some(entry)) = (was, now) else return false
+    changed = tolerance_key(key.0, entry.family)
+    tolerance = after.tolerances.get(changed) else return false
+    tolerance.change_id == key.1 and tolerance.limit != before.tolerances.get(changed)?.limit
   })
 }
 

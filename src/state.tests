@@ -9,7 +9,21 @@ fn example() -> State {
   db.employers.insert("sam", "south")
   for id in ["judged", "fresh"] { put_sample(edit db, id, "north", id) }
   put_verdict(edit db, "judged", "ines", :passed)
+  put_tolerance(edit db, "first", entry(none, 1.5))
   db
+}
+
+fn entry(was: Reading?, now: Reading?, by: Str = "max") -> ToleranceChange {
+  ToleranceChange { family: :red, was, now, changed_by: by, changed_at: Moment.epoch() }
+}
+
+fn put_tolerance(edit db: State, id: Str, change: ToleranceChange, customer_id: Str = "north") {
+  db.tolerances.put(tolerance_key(customer_id, change.family), Tolerance {
+    limit: change.now,
+    change_id: id,
+  })
+
+  db.tolerance_changes.put((customer_id, id), change)
 }
 
 fn put_verdict(edit db: State, sample_id: Str, user_id: Str, mark: Mark) {
@@ -103,6 +117,49 @@ test "only a manager deletes a judged sample, and its verdicts go too" {
   expect is_allowed("max", db => delete_sample(edit db, "judged"))
   expect not is_allowed("tess", db => delete_sample(edit db, "judged"))
   expect not is_allowed("max", db => delete_sample(edit db, "judged", leaves_verdicts: true))
+}
+
+test "only a manager changes a tolerance, and never along with a sample or a verdict" {
+  for user_id in ["max", "tess", "ines"] {
+    for limit in [some(Reading(1.2)), none] {
+      expect is_allowed(
+        user_id,
+        db => put_tolerance(edit db, "new", entry(1.5, limit, by: user_id)),
+      ) == (user_id == "max")
+    }
+  }
+
+  expect not is_allowed(
+    "max",
+    db => put_tolerance(edit db, "new", entry(none, 1), customer_id: "west"),
+  )
+  expect not is_allowed("max", db => {
+    put_tolerance(edit db, "new", entry(1.5, 1.2))
+    if each(true, false) {
+      put_reading(edit db, "judged", 2)
+    } else {
+      delete_sample(edit db, "judged")
+    }
+  })
+}
+
+test "the history has each change to a tolerance and nothing else, and is never edited" {
+  red = tolerance_key("north", :red)
+  expect not is_allowed("max", db => db.tolerances.remove(red))
+  for change_id in ["first", "new"] {
+    expect not is_allowed("max", db => db.tolerances.put(red, Tolerance { limit: 1.2, change_id }))
+  }
+
+  backdated = ToleranceChange { ..entry(1.5, 1.2), changed_at: Moment.epoch() - 1h }
+  for untrue in [entry(1.5, 1.5), entry(1, 1.2), entry(1.5, 1.2, by: "tess"), backdated] {
+    expect not is_allowed("max", db => put_tolerance(edit db, "new", untrue))
+  }
+
+  expect not is_allowed("max", db => put_tolerance(edit db, "first", entry(1.5, 1.2)))
+  expect not is_allowed("max", db => db.tolerance_changes.remove(("north", "first")))
+  for id in ["first", "new"] {
+    expect not is_allowed("max", db => db.tolerance_changes.put(("north", id), entry(1.5, 1.2)))
+  }
 }
 
 // The example with one more person in it, and a manager's change that's about to be made to them.
