@@ -100,7 +100,13 @@ pub const dyed: [(Str, Hue, Reading, Mark?)] = [
 ]
 
 // North has those samples, which Ines has judged, and South has none. Ann is a manager.
-pub data Mill { north: Bench, south: Bench, ann: TestClient, ines: TestClient, ids: Map<Text, Text> }
+pub data Mill {
+  north: Bench,
+  south: Bench,
+  ann: TestClient,
+  ines: TestClient,
+  ids: Map<Text, Text>,
+}
 
 pub fn Mill.new() -> Mill {
   north = Bench()

@@ -11,8 +11,15 @@ import ./state { State }
 import ./tolerances { InForce, Tolerance }
 
 // The samples are in the order that they were recorded.
-pub data Report { customer: Customer, family: Family, samples: List<LabSample>, cutoff: Reading?,
-  own_tolerance: Tolerance, in_force: InForce?, may_change_tolerance: Bool }
+pub data Report {
+  customer: Customer,
+  family: Family,
+  samples: List<LabSample>,
+  cutoff: Reading?,
+  own_tolerance: Tolerance,
+  in_force: InForce?,
+  may_change_tolerance: Bool,
+}
 
 // It has each of the family's samples once, and no others, and the best cutoff for those.
 spec fn Report.is_as_saved(self, db: State) -> Bool {
@@ -47,7 +54,11 @@ export query for_customer(user: User, db: State, id: Text, family: Family = none
     counts_agree(points, db, ids, line)
   }
 
-  Report { customer, family, samples: described, cutoff: cutoff.best(points),
+  Report {
+    customer,
+    family,
+    samples: described,
+    cutoff: cutoff.best(points),
     own_tolerance: tolerances.own(db, lab, id, family),
     in_force: tolerances.in_force(db, lab, id, family),
     may_change_tolerance: lab.may_change_tolerances(),

@@ -1,5 +1,6 @@
 import tasks
-import server/scenarios
+import test_tabs { BrowserTab, css }
+import server/scenarios { TestClient, becomes_true, wait }
 import ./account { signed_in }
 import ./helpers { Bench, Mill, give, navy }
 import ./main { play }
@@ -106,5 +107,100 @@ test "of two managers who replace a tolerance at once, one succeeds" {
         == [(some(values[winner]), Text(["ann", "Lab manager"][winner]))]
       expect north.report().in_force?.limit == values[winner]
     })
+  })
+}
+
+// ## The form
+
+const field = "New tolerance (ΔE)"
+
+fn open_family(person: TestClient, bench: Bench, family: Str) -> BrowserTab {
+  tab = person.open_tab("/customers/{bench.customer_id}")
+  tab.type("Color family", family)
+  tab
+}
+
+fn shown(tab: BrowserTab) -> Text { tab.texts(css("#in-force strong")).join("") }
+
+test "the form offers the best cutoff or the one being tried, with its warning" with test_tabs {
+  play(() => {
+    Mill { north, ann, .. } = Mill()
+    tab = open_family(ann, north, "All colors")
+    expect shown(tab) == "None"
+    tab.type("Try another cutoff", "1")
+    tab.click("Adopt a tolerance")
+    expect tab.value(field) == "1.00" and not tab.is_visible("Retire")
+    expect tab.has_text(css("dialog .alert"), "rests on few samples")
+    tab.click("Adopt")
+    expect shown(tab) == "ΔE 1.00"
+
+    tab.type("Color family", "Red")
+    expect shown(tab) == "ΔE 1.00, borrowed from all colors"
+    wait(1m)
+    tab.click("Adopt a tolerance")
+    expect tab.value(field) == "1.50" and tab.is_visible("Red for North")
+    tab.click("Adopt")
+    expect shown(tab) == "ΔE 1.50" and limits(north) == "1.00, borrowed 1.00, 1.50"
+
+    watcher = open_family(north.tess, north, "Red")
+    expect shown(watcher) == "ΔE 1.50" and not watcher.is_visible("Replace or retire")
+    wait(1m)
+    tab.click("Replace or retire")
+    tab.click("Retire")
+    expect shown(tab) == "ΔE 1.00, borrowed from all colors"
+    expect becomes_true(15s, () => shown(watcher) == shown(tab))
+    expect not watcher.is_visible("Adopt a tolerance")
+  })
+}
+
+test "a verdict doesn't change what an open form offers, or stop it" with test_tabs {
+  play(() => {
+    mill = Mill()
+    tab = open_family(mill.ann, mill.north, "Red")
+    tab.click("Adopt a tolerance")
+    give(mill.ines, mill.id_of("R3"), :failed)
+    expect becomes_true(15s, () => tab.texts(css(".stats dd"))[0] == "ΔE 1.20")
+    tab.click("Adopt")
+    expect shown(tab) == "ΔE 1.50"
+  })
+}
+
+test "the form takes any valid reading and no other, even with no samples" with test_tabs {
+  play(() => {
+    Mill { south, ann, .. } = Mill()
+    tab = open_family(ann, south, "White")
+    tab.click("Adopt a tolerance")
+    expect tab.value(field) == ""
+    for typed in ["", "100", "1.005", "-1"] {
+      tab.type(field, typed)
+      tab.click("Adopt")
+      expect tab.attribute(field, "aria-invalid") == "true" and south.history().is_empty()
+    }
+
+    tab.type(field, "0.00")
+    tab.click("Adopt")
+    expect shown(tab) == "ΔE 0.00" and south.history().size == 1
+  })
+}
+
+test "a manager whose form is out of date is refused, and shown the new value" with test_tabs {
+  (has_heard, button) = (each(true, false), each("Adopt", "Retire"))
+  play(() => {
+    Mill { north, ann, .. } = Mill()
+    north.set_tolerance(ann, :red, 1.5)
+    tab = open_family(signed_in("admin"), north, "Red")
+    tab.click("Replace or retire")
+    tab.type(field, "1.40")
+    if not has_heard { tab.set_network(:offline) }
+    north.set_tolerance(ann, :red, 1.2)
+    if has_heard { wait(20m) } else { tab.set_network(:ok) }
+    tab.click(button)
+    expect tab.screen().contains("since you opened")
+    expect tab.has_text(css("dialog"), "In force now: ΔE 1.20") and tab.value(field) == "1.40"
+    expect limits(north) == "none, none, 1.20" and north.history().size == 2
+
+    wait(5s)
+    tab.click(button)
+    expect shown(tab) == if button == "Adopt" { "ΔE 1.40" } else { "None" }
   })
 }

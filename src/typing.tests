@@ -1,7 +1,7 @@
 // What a person has typed stays until they save it or say to drop it. Add each new form here.
 import test_tabs { BrowserTab, css }
 import server/scenarios
-import ./account { sign_in_by_form }
+import ./account { sign_in_by_form, signed_in }
 import ./helpers { Bench, click_beside_dialog, give }
 import ./main { play }
 
@@ -13,6 +13,7 @@ table Form   | field: Str {
   invitation | "Their name"
   sample     | "Target shade"
   correction | "Target shade"
+  tolerance  | "New tolerance (ΔE)"
 }
 
 fn Form.open(self, bench: Bench) -> BrowserTab {
@@ -22,9 +23,15 @@ fn Form.open(self, bench: Bench) -> BrowserTab {
     :invitation => ("/people", ["Invite someone"])
     :sample => ("/customers/{bench.customer_id}", ["Record samples"])
     :correction => ("/samples/{bench.record("N-1", 1)}", ["Correct"])
+    :tolerance => ("/customers/{bench.customer_id}", ["Adopt a tolerance"])
   }
 
-  tab = bench.tess.open_tab(address)
+  tab = if self is :tolerance {
+    signed_in("admin").open_tab(address)
+  } else {
+    bench.tess.open_tab(address)
+  }
+
   for button in buttons { tab.click(button) }
   tab
 }

@@ -1,1 +1,2 @@
-.family { width: min(14rem, 100%) }
+.scope { --gap: 1rem 2rem; align-items: end }
+.scope > label { width: 10rem }

@@ -8,6 +8,7 @@ import ./findings { Figures }
 import ./layout { Empty, Shell }
 import ./sample_forms { RecordDialog }
 import ./sample_table { SampleTable }
+import ./tolerance_form { ToleranceBar }
 
 view CustomerScreen(id: Text, edit family: Hue? = none) at "/customers/{id}" in Shell {
   live report = await Server.reports.for_customer(id, family: @family)
@@ -32,13 +33,16 @@ view CustomerScreen(id: Text, edit family: Hue? = none) at "/customers/{id}" in 
     if @is_recording {
       <RecordDialog customer={@report.customer} on.close={@is_recording = false}/>
     }
-    <label class="family">
-      "Color family"
-      <select value={edit @family}>
-        <option value="">"All colors"</option>
-        for hue in Hue.all { <option value={hue.name}>{hue.label}</option> }
-      </select>
-    </label>
+    <div class="row scope">
+      <label>
+        "Color family"
+        <select value={edit @family}>
+          <option value="">"All colors"</option>
+          for hue in Hue.all { <option value={hue.name}>{hue.label}</option> }
+        </select>
+      </label>
+      <ToleranceBar report={@report} trial={@trial}/>
+    </div>
     <Findings report={@report} trial={edit @trial}/>
   </main>
 }
@@ -47,7 +51,9 @@ view Findings(report: Report, edit trial: Reading?) {
   live heading = "{report.family?.label else "All"} samples"
 
   if report.samples.is_empty() {
-    <Empty title={if report.family is none { "No samples yet" } else { "No samples in this family" }}>
+    <Empty
+      title={if report.family is none { "No samples yet" } else { "No samples in this family" }}
+    >
       "Record some that are close to the target and some that are far from it."
     </Empty>
   } else {

@@ -47,7 +47,7 @@ pub view Figures(samples: List<LabSample>, cutoff: Reading?) {
 }
 
 // Says why the cutoff shouldn't be relied on yet, if there's a reason.
-fn caution(samples: [LabSample]) -> Text? {
+pub fn caution(samples: [LabSample]) -> Text? {
   match (count_with(samples, :passed), count_with(samples, :failed)) {
     (0, 0) => none
     (_, 0) => "Nothing has failed yet, so the real limit may be higher. Send some samples that are further off."
@@ -83,7 +83,9 @@ pub view WrongSide(samples: List<LabSample>, cutoff: Reading) {
   </section>
 }
 
-view Count(size: Int) { <span class="badge count">{size.with_noun("sample", "samples")}</span> }
+view Count(size: Int) {
+  <span class="badge count">{size.with_noun("sample", "samples")}</span>
+}
 
 view Misses(samples: List<LabSample>, cutoff: Reading) {
   <ul class="list">

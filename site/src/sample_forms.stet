@@ -6,7 +6,8 @@ import ../../src/customers { Customer }
 import ../../src/samples { Details, LabSample }
 import ./layout { Field }
 
-// This stays open for a run of samples, and starts each with the last one's shade, fabric and family.
+// This stays open for a run of samples, and starts each with the last one's shade, fabric and
+// family.
 pub view RecordDialog(customer: Customer, on.close) {
   var last: Details? = none
   var draft = Draft<Details>.blank().preset((edit next) => {

@@ -1,0 +1,1 @@
+#in-force { display: grid; gap: 0.25rem }
