@@ -128,3 +128,9 @@ pub fn Bench.cutoffs(self) -> List<Reading?> {
   families: [Family] = [none, :blue, :red, :green]
   families.map(family => @report(family: family).cutoff)
 }
+
+// Gives each row of a table as "cell | cell".
+pub fn table_rows(tab: test_tabs.BrowserTab, table: Str) -> List<Text> {
+  cells = tab.texts(test_tabs.css("{table} tbody tr > *"))
+  cells.chunks(tab.count(test_tabs.css("{table} thead th"))).map(row => row.join(" | "))
+}

@@ -1,6 +1,7 @@
 // What the lab learns about a customer from its samples.
+import fields
 import server/backend { User }
-import ../share/color { Family, Reading }
+import ../share/color { Family, Hue, Reading }
 import ../share/cutoff { Point }
 import ./access
 import ./customers { Customer }
@@ -121,6 +122,51 @@ fn summary_for(user: User, db: State, id: Text) -> Summary {
     cutoff: report.cutoff,
     recorded: points.size,
     decided: points.count(point => point.tally.majority() is not none),
-    wrong: points.count(point => report.cutoff is some(line) and point.disagrees_with(line)),
+    wrong: count_wrong(points, report.cutoff),
+  }
+}
+
+fn count_wrong(points: [Point], limit: Reading?) -> Int {
+  points.count(point => limit is some(line) and point.disagrees_with(line))
+}
+
+// How a family's best cutoff and its tolerance each do on the `decided` samples that have a
+// majority.
+pub data FamilyRow {
+  family: Family,
+  decided: Int,
+  cutoff: Reading?,
+  cutoff_wrong: Int,
+  in_force: InForce?,
+  tolerance_wrong: Int,
+}
+
+pub FamilyRow is fields.Fields
+
+pub data Comparison { customer: Customer, rows: List<FamilyRow> }
+
+// There's a row for all colors, and for each family with samples or its own tolerance.
+export query by_family(user: User, db: State, id: Text) -> Comparison {
+  whole = for_customer(user, db, id)
+  var rows: List<FamilyRow> = [row_for(whole)]
+  for hue in Hue.all {
+    has_own = tolerances.own(db, access.lab(user), id, hue).limit is not none
+    if has_own or whole.samples.any(sample => sample.details.hue == hue) {
+      rows.push(row_for(for_customer(user, db, id, family: hue)))
+    }
+  }
+
+  Comparison { customer: whole.customer, rows }
+}
+
+fn row_for(report: Report) -> FamilyRow {
+  points = points_of(report.samples)
+  FamilyRow {
+    family: report.family,
+    decided: points.count(point => point.tally.majority() is not none),
+    cutoff: report.cutoff,
+    cutoff_wrong: count_wrong(points, report.cutoff),
+    in_force: report.in_force,
+    tolerance_wrong: count_wrong(points, report.in_force?.limit),
   }
 }

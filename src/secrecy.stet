@@ -142,6 +142,7 @@ pub type LabCall =
   | add_customer(name: CustomerName)
   | rename_customer(id: Text, name: Edit<CustomerName>)
   | report(id: Text, family: Family)
+  | by_family(id: Text)
   | sample(id: Text)
   | record(customer_id: Text, details: Details)
   | correct(id: Text, change: Edit<Details>)
@@ -156,6 +157,7 @@ fn LabCall.make(self, user: User, edit db: State, edit tx: Tx) {
     :add_customer(name) => _ = customers.add(user, edit db, edit tx, name)
     :rename_customer(id, name) => _ = customers.rename(user, edit db, id, name)
     :report(id, family) => _ = reports.for_customer(user, db, id, family: family)
+    :by_family(id) => _ = reports.by_family(user, db, id)
     :sample(id) => _ = samples.one(user, db, id)
     :record(id, details) => _ = samples.record(user, edit db, edit tx, id, details)
     :correct(id, change) => _ = samples.correct(user, edit db, id, change)

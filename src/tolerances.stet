@@ -1,5 +1,6 @@
 // The limits that a manager has adopted for a customer's lots, and how those have changed.
 import calls { Seen }
+import fields
 import server/backend { Tx, User }
 import ../share/color { Family, Reading }
 import ./access { Lab }
@@ -76,6 +77,8 @@ pub data HistoryEntry {
   changed_by: Text,
   changed_at: Moment,
 }
+
+pub HistoryEntry is fields.Fields
 
 // Gives the newest first.
 export query history(user: User, db: State, customer_id: Text) -> List<HistoryEntry> {

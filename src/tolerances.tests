@@ -2,7 +2,7 @@ import tasks
 import test_tabs { BrowserTab, css }
 import server/scenarios { TestClient, becomes_true, wait }
 import ./account { signed_in }
-import ./helpers { Bench, Mill, give, navy }
+import ./helpers { Bench, Mill, give, navy, table_rows }
 import ./main { play }
 import ./samples
 
@@ -202,5 +202,68 @@ test "a manager whose form is out of date is refused, and shown the new value" w
     wait(5s)
     tab.click(button)
     expect shown(tab) == if button == "Adopt" { "ΔE 1.40" } else { "None" }
+  })
+}
+
+// ## The table and the history
+
+fn open_tolerances(bench: Bench) -> BrowserTab {
+  tab = bench.open_report()
+  tab.click("Tolerances")
+  tab
+}
+
+test "the table sets each family's tolerance beside its best cutoff" with test_tabs {
+  play(() => {
+    mill = Mill()
+    Mill { north, ann, .. } = mill
+    north.set_tolerance(ann, none, 1)
+    north.set_tolerance(ann, :red, 1.5)
+    tab = open_tolerances(north)
+    expect table_rows(tab, "#families") == [
+      "All colors | 0.70 | 2 of 9 | 1.00 | 4 of 9",
+      "Red | 1.50 | 0 of 4 | 1.50 | 0 of 4",
+      "Green | None | – | Borrowed 1.00 | 0 of 0",
+      "Blue | 0.60 | 0 of 5 | Borrowed 1.00 | 2 of 5",
+    ]
+
+    give(mill.ines, mill.id_of("R3"), :failed)
+    moved = "Red | 1.20 | 0 of 4 | 1.50 | 1 of 4"
+    expect becomes_true(15s, () => table_rows(tab, "#families")[1] == moved)
+    tab.click(css("#families a", text: "Red"))
+    expect tab.value("Color family") == "red"
+  })
+}
+
+test "a family with no samples has a row just while it has its own tolerance" with test_tabs {
+  play(() => {
+    Mill { south, ann, .. } = Mill()
+    empty_row: Text = "All colors | None | – | None | –"
+    tab = open_tolerances(south)
+    expect table_rows(tab, "#families") == [empty_row]
+    expect tab.has_text(css("#history"), "No tolerance has been adopted yet.")
+    south.set_tolerance(ann, :white, 0)
+    expect table_rows(open_tolerances(south), "#families")
+      == [empty_row, "White | None | – | 0.00 | 0 of 0"]
+    south.set_tolerance(ann, :white, none)
+    expect table_rows(open_tolerances(south), "#families") == [empty_row]
+  })
+}
+
+test "the history has every change, newest first, with who made it and when" with test_tabs {
+  play(() => {
+    Mill { north, south, ann, .. } = Mill()
+    north.set_tolerance(ann, none, 1)
+    north.set_tolerance(ann, :red, 1.5)
+    south.set_tolerance(ann, :red, 3)
+    wait(2h)
+    north.set_tolerance(signed_in("admin"), :red, 1.2)
+    north.set_tolerance(ann, :red, none)
+    expect table_rows(open_tolerances(north), "#history") == [
+      "Red | Retired 1.20 | ann | Mar 1, 2027, 11:00 AM",
+      "Red | Replaced 1.50 with 1.20 | Lab manager | Mar 1, 2027, 11:00 AM",
+      "Red | Adopted 1.50 | ann | Mar 1, 2027, 9:00 AM",
+      "All colors | Adopted 1.00 | ann | Mar 1, 2027, 9:00 AM",
+    ]
   })
 }

@@ -3,6 +3,7 @@ import icons { Icon }
 import ../../share/color { Hue, Reading }
 import ../../src/reports { Report }
 import ./customer_menu { CustomerMenu }
+import ./customer_nav { CustomerNav }
 import ./explorer { Explorer }
 import ./findings { Figures }
 import ./layout { Empty, Shell }
@@ -30,6 +31,7 @@ view CustomerScreen(id: Text, edit family: Hue? = none) at "/customers/{id}" in 
       </button>
       <CustomerMenu report={@report}/>
     </header>
+    <CustomerNav id={id} current={:cutoffs}/>
     if @is_recording {
       <RecordDialog customer={@report.customer} on.close={@is_recording = false}/>
     }

@@ -1,0 +1,14 @@
+// The links between a customer's screens.
+
+pub type Section = cutoffs | tolerances
+
+pub view CustomerNav(id: Str, current: Section) {
+  <nav aria-label="This customer">
+    <a href="/customers/{id}" aria-current={if current is :cutoffs { "page" }}>
+      "Cutoffs"
+    </a>
+    <a href="/customers/{id}/tolerances" aria-current={if current is :tolerances { "page" }}>
+      "Tolerances"
+    </a>
+  </nav>
+}
