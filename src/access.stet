@@ -5,9 +5,10 @@ import server/backend { User }
 import server/members
 import server/private_rows { Private, Reader }
 import ../share/color { Family, Reading }
+import ../share/spelling { spelling_key }
 import ./facts
 import ./roles
-import ./state { Customer, Label, Sample, State, Tolerance, ToleranceChange, Verdict }
+import ./state { Customer, Label, LotCheck, Sample, State, Tolerance, ToleranceChange, Verdict }
 
 // ## The lab
 
@@ -89,6 +90,21 @@ pub fn Lab.tolerance_changes(
 }
 
 pub fn Lab.may_change_tolerances(self) -> Bool { @is_manager }
+
+// Gives the newest first.
+pub fn Lab.lot_check_keys(self, db: State, customer_id: Str) -> List<(Text, Text)> {
+  db.lot_checks.all().under(customer_id).keys().reversed()
+}
+
+pub fn Lab.lot_check(self, db: State, key: (Text, Text)) -> LotCheck {
+  db.lot_checks.get(key) else panic("a check is never deleted")
+}
+
+// Whether the same customer has a later check with this code.
+pub fn Lab.is_checked_again(self, db: State, key: (Text, Text), code: Str) -> Bool {
+  same_code = db.lot_checks.all_with_key(it => it.code, (key.0, spelling_key(code)))
+  same_code.after(key).limit(1).count() > 0
+}
 
 // The lab may look inside any row.
 pub fn Lab.open<T: Copy + Owned>(self, stored: Private<T>) -> T {

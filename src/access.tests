@@ -122,7 +122,7 @@ fn set_up_users(name: Str) -> access_test.Customer {
     staff: [copy admin, copy clerk],  // They may see every user's data.
     staff_only: [
       "/_calls/people/*", "/_calls/customers/*", "/_calls/samples/*", "/_calls/reports/*",
-      "/_calls/tolerances/*",
+      "/_calls/tolerances/*", "/_calls/lots/*",
     ],
     refused: [(signed_out, "/_calls/account/me"), (clerk, only_for_managers)],
     leavers: [(leaver, admin.new_call(Server.people.set_disabled(leaver_id, true)))],

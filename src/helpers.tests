@@ -1,11 +1,13 @@
 // What many scenes begin with.
 import calls { Seen }
 import test_tabs
+import extra/data_table
 import server/scenarios { TestClient }
 import ../share/color { Family, Hue, Reading }
 import ../share/verdict { Mark }
 import ./customers
 import ./inspection { Cloth }
+import ./lots
 import ./people { invited }
 import ./samples { Details }
 import ./reports
@@ -50,6 +52,17 @@ pub fn Bench.set_tolerance(self, manager: TestClient, family: Family, limit: Rea
 
 pub fn Bench.history(self) -> List<tolerances.HistoryEntry> {
   @tess.send(Server.tolerances.history(@customer_id))
+}
+
+// Gives the answer as "Ship at 1.50".
+pub fn Bench.check_lot(self, code: Str, hue: Hue, reading: Reading) -> Text {
+  told = @tess.send(Server.lots.check(@customer_id, lots.Lot { code, hue, reading }))
+  "{told.answer.label} at {told.limit}"
+}
+
+// Gives the first page.
+pub fn Bench.checks(self, search: Str = "") -> List<lots.Check> {
+  @tess.send(Server.lots.list(@customer_id, data_table.Query { search })).found.rows
 }
 
 pub fn Bench.open_report(self) -> test_tabs.BrowserTab {

@@ -6,6 +6,7 @@ import ./account_mail
 import ./customers
 import ./home
 import ./inspection
+import ./lots
 import ./people
 import ./reports
 import ./reset
@@ -26,6 +27,7 @@ pub fn add(edit router: backend.Router) {
   customers.add_routes(edit router)
   home.add_routes(edit router)
   inspection.add_routes(edit router)
+  lots.add_routes(edit router)
   people.add_routes(edit router)
   reports.add_routes(edit router)
   reset.add_routes(edit router)

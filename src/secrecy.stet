@@ -2,6 +2,7 @@
 // states that look alike to them, and shows that the reply or the refusal is the same. Nothing
 // calls these, and main.stet imports them only so that they're proved.
 import calls { Edit, Seen }
+import extra/data_table
 import server/backend { Tx, User }
 import server/private_rows { Private }
 import server/store
@@ -12,6 +13,7 @@ import ./customers
 import ./facts
 import ./home
 import ./inspection { Cloth }
+import ./lots { Lot }
 import ./reports
 import ./roles { Role }
 import ./samples { Details, LabSample }
@@ -150,6 +152,8 @@ pub type LabCall =
   | adopt(seen: Seen<Tolerance>, limit: Reading)
   | retire(seen: Seen<Tolerance>)
   | history(customer_id: Text)
+  | check_lot(customer_id: Text, lot: Lot)
+  | list_lots(customer_id: Text, query: data_table.Query)
 
 fn LabCall.make(self, user: User, edit db: State, edit tx: Tx) {
   match self {
@@ -165,6 +169,8 @@ fn LabCall.make(self, user: User, edit db: State, edit tx: Tx) {
     :adopt(seen, limit) => tolerances.adopt(user, edit db, edit tx, seen, limit)
     :retire(seen) => tolerances.retire(user, edit db, edit tx, seen)
     :history(id) => _ = tolerances.history(user, db, id)
+    :check_lot(id, lot) => _ = lots.check(user, edit db, edit tx, id, lot)
+    :list_lots(id, query) => _ = lots.list(user, db, id, query)
   }
 }
 

@@ -4,6 +4,7 @@ import server/members
 import server/private_rows { Private }
 import server/saved_state
 import server/store
+import ../share/answer { Answer }
 import ../share/color { Family, Hue, Reading }
 import ../share/spelling { spelling_key }
 import ../share/verdict { Mark }
@@ -72,6 +73,25 @@ pub data ToleranceChange {
   changed_at: Moment,
 }
 
+// `limit` is the tolerance that was in force.
+pub data LotCheck {
+  code: Code,
+  hue: Hue,
+  reading: Reading,
+  answer: Answer,
+  limit: Reading,
+  checked_by: Text,
+  checked_at: Moment,
+}
+
+pub data LotCheckIndexes { code: store.Index<(Text, Text)> }
+
+pub LotCheckIndexes is store.Indexes<(Text, Text), LotCheck> {
+  fn add_keys(edit self, key: (Text, Text), saved: LotCheck) {
+    @code.add((key.0, spelling_key(saved.code)))
+  }
+}
+
 // The owner of every reading. No customer has this id.
 pub const lab_owner = "the lab"
 
@@ -101,6 +121,10 @@ pub type State {
 
   // By customer id and the change's own id, so a customer's are in the order that they were made.
   pub tolerance_changes: store.Table<(Text, Text), ToleranceChange> = store.Table(),
+
+  // By customer id and the check's own id, likewise.
+  pub lot_checks: store.Table<(Text, Text), LotCheck, store.InMemory, LotCheckIndexes> =
+    store.Table(),
 }
 
 pub State is store.Tables
@@ -136,6 +160,7 @@ pub State is saved_state.Stored {
       verdicts: _,
       tolerances: _,
       tolerance_changes: _,
+      lot_checks: _,
     } = after
 
     kept_records = tx.keeps_rule(
@@ -201,6 +226,21 @@ pub State is saved_state.Stored {
       records_each_change(before, after, tx.user_id, tx.now) and only_adds_changes(before, after),
     )
     proved require kept_history
+
+    kept_checks = tx.keeps_rule(
+      "only the lab checks a lot, in its own name, and a check is never edited or deleted",
+      after.lot_checks.all_changes(before.lot_checks, (_, was, now) => {
+        (none, some(added)) = (was, now) else return false
+        roles.is_lab(tx.role) and added.checked_by == tx.user_id and added.checked_at == tx.now
+      }),
+    )
+    proved require kept_checks
+
+    kept_answers = tx.keeps_rule(
+      "a lot's answer follows the tolerance in force when it's saved",
+      follows_tolerances(before, after),
+    )
+    proved require kept_answers
 
     // These four are checked and not proved, since a proof can't see what server/members does.
     tx.guard_rule(
@@ -297,6 +337,17 @@ fn only_adds_changes(before: State, after: State) -> Bool {
     changed = tolerance_key(key.0, entry.family)
     tolerance = after.tolerances.get(changed) else return false
     tolerance.change_id == key.1 and tolerance.limit != before.tolerances.get(changed)?.limit
+  })
+}
+
+// This shares no code with the check itself, apart from the key.
+fn follows_tolerances(before: State, after: State) -> Bool {
+  after.lot_checks.all_changes(before.lot_checks, (key, _, now) => {
+    added = now else return true
+    own = after.tolerances.get(tolerance_key(key.0, added.hue))?.limit
+    for_all_colors = after.tolerances.get(tolerance_key(key.0, none))?.limit
+    (if own is none { for_all_colors } else { own }) == added.limit
+      and (added.answer is :hold) == (added.reading > added.limit)
   })
 }
 

@@ -10,7 +10,20 @@ fn example() -> State {
   for id in ["judged", "fresh"] { put_sample(edit db, id, "north", id) }
   put_verdict(edit db, "judged", "ines", :passed)
   put_tolerance(edit db, "first", entry(none, 1.5))
+  db.lot_checks.put(("north", "saved"), red_lot(1, :ship, 1.5))
   db
+}
+
+fn red_lot(reading: Reading, answer: Answer, limit: Reading, by: Str = "tess") -> LotCheck {
+  LotCheck {
+    code: "L1",
+    hue: :red,
+    reading,
+    answer,
+    limit,
+    checked_by: by,
+    checked_at: Moment.epoch(),
+  }
 }
 
 fn entry(was: Reading?, now: Reading?, by: Str = "max") -> ToleranceChange {
@@ -159,6 +172,37 @@ test "the history has each change to a tolerance and nothing else, and is never 
   expect not is_allowed("max", db => db.tolerance_changes.remove(("north", "first")))
   for id in ["first", "new"] {
     expect not is_allowed("max", db => db.tolerance_changes.put(("north", id), entry(1.5, 1.2)))
+  }
+}
+
+fn may_add(user_id: Str, added: LotCheck, customer_id: Str = "north") -> Bool {
+  is_allowed(user_id, db => db.lot_checks.put((customer_id, "new"), added))
+}
+
+test "only the lab checks a lot, in its own name, and a check is never edited or deleted" {
+  lot = red_lot(1, :ship, 1.5)
+  expect may_add("tess", lot) and not may_add("max", lot)
+  expect not may_add("ines", red_lot(1, :ship, 1.5, by: "ines"))
+  expect not may_add("tess", LotCheck { ..lot, checked_at: Moment.epoch() - 1h })
+  expect not is_allowed("tess", db => db.lot_checks.put(("north", "saved"), red_lot(2, :hold, 1.5)))
+  expect not is_allowed("max", db => db.lot_checks.remove(("north", "saved")))
+}
+
+test "a lot's answer follows the tolerance in force when it's saved" {
+  expect may_add("tess", red_lot(1.5, :ship, 1.5)) and may_add("tess", red_lot(1.51, :hold, 1.5))
+  for wrong in [red_lot(1.5, :hold, 1.5), red_lot(1.51, :ship, 1.5), red_lot(1.51, :ship, 2)] {
+    expect not may_add("tess", wrong)
+  }
+
+  expect not may_add("tess", red_lot(1, :ship, 1.5), customer_id: "south")
+  expect not may_add("tess", LotCheck { ..red_lot(1, :ship, 1.5), hue: :blue })
+  for hue in [Hue.red, :blue] {
+    is_borrowing_allowed = is_allowed("max", db => {
+      put_tolerance(edit db, "new", ToleranceChange { ..entry(none, 2), family: none })
+      db.lot_checks.put(("north", "new"), LotCheck { ..red_lot(1, :ship, 2, by: "max"), hue })
+    })
+
+    expect is_borrowing_allowed == (hue is :blue)
   }
 }
 

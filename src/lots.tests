@@ -1,0 +1,139 @@
+import calls { Seen }
+import tasks
+import server/scenarios { kill, start }
+import ./helpers { Bench, Mill, give }
+import ./inspection
+import ./main { play }
+
+with scenarios
+
+// North has 1.00 for all colors, and 1.50 for red.
+fn adopted() -> Mill {
+  mill = Mill()
+  mill.north.set_tolerance(mill.ann, none, 1)
+  mill.north.set_tolerance(mill.ann, :red, 1.5)
+  mill
+}
+
+fn listed(bench: Bench, search: Str = "") -> List<Text> {
+  bench.checks(search: search).map(it => {
+    Text(
+      "{it.lot.code} {it.answer.label} at {it.limit}{if it.is_superseded { ", superseded" } else { "" }}"
+    )
+  })
+}
+
+test "a lot ships at or under the tolerance in force for its family, and is held above it" {
+  play(() => {
+    Mill { north, south, .. } = adopted()
+    expect north.check_lot("L1", :red, 1.5) == "Ship at 1.50"
+    expect north.check_lot("L2", :red, 1.51) == "Hold at 1.50"
+    expect north.check_lot("L3", :blue, 1) == "Ship at 1.00"
+    expect north.check_lot("L4", :black, 1.01) == "Hold at 1.00"
+    expect south.check_lot("L5", :red, 0) fails e and e.message.contains("manager must adopt one")
+    expect north.checks().size == 4 and south.checks().is_empty()
+  })
+}
+
+test "with no tolerance in force a check is refused, whatever the best cutoff is" {
+  play(() => {
+    Mill { north, south, ann, .. } = Mill()
+    expect north.check_lot("L1", :red, 0.1) fails e
+      and e.message == "No tolerance is in force for Red. A manager must adopt one."
+    expect north.checks().is_empty()
+
+    south.set_tolerance(ann, :white, 0)
+    expect south.check_lot("L1", :white, 0) == "Ship at 0.00"
+    expect south.check_lot("L2", :white, 0.01) == "Hold at 0.00"
+    expect south.check_lot("L1", :gray, 0) fails e and e.message.contains("manager must adopt one")
+    expect listed(south) == ["L2 Hold at 0.00", "L1 Ship at 0.00"]
+  })
+}
+
+test "a check keeps its answer through new verdicts, tolerances, checks and a restart" {
+  play(() => {
+    mill = adopted()
+    Mill { north, ann, ines, .. } = mill
+    expect north.check_lot("L1", :red, 1.4) == "Ship at 1.50"
+    give(ines, mill.id_of("R3"), :failed)
+    north.set_tolerance(ann, :red, 1.2)
+    expect listed(north) == ["L1 Ship at 1.50"]
+    expect north.check_lot("l1", :red, 1.4) == "Hold at 1.20"
+    north.set_tolerance(ann, :red, none)
+    expect north.check_lot("L2", :red, 1.1) == "Hold at 1.00"
+    expect listed(north) == ["L2 Hold at 1.00", "l1 Hold at 1.20", "L1 Ship at 1.50, superseded"]
+
+    before = north.checks()
+    kill()
+    start([])
+    expect north.checks() == before and north.history().size == 4
+  })
+}
+
+test "codes are compared and searched as a sample's are, within one customer" {
+  play(() => {
+    Mill { north, south, ann, .. } = adopted()
+    south.set_tolerance(ann, none, 2)
+    _ = north.check_lot("Lot  7", :red, 2)
+    _ = north.check_lot("lot\u{a0}7\u{200b}", :blue, 2)
+    _ = north.check_lot("LOT 7", :red, 1)
+    _ = north.check_lot("Lot 70", :red, 1)
+    _ = north.check_lot("Lot 8", :red, 1)
+    _ = south.check_lot("Lot 8", :red, 1)
+    expect north.checks().map(it => it.is_superseded) == [false, false, false, true, true]
+    expect north.checks(search: " lot\u{a0}7").size == 4 and north.checks(search: "red").is_empty()
+    expect listed(north, search: "8") == ["Lot 8 Ship at 1.50"]
+  })
+}
+
+test "a lot isn't a sample, even if it has a sample's code" {
+  play(() => {
+    Mill { north, ann, ines, .. } = Mill()
+    (samples, worklist) = (north.report().samples, ines.send(Server.inspection.worklist()))
+    north.set_tolerance(ann, none, 1)
+    expect north.check_lot("B1", :blue, 5) == "Hold at 1.00"
+    expect north.report().samples == samples and north.cutoffs() == [0.7, 0.6, 1.5, none]
+    expect ines.send(Server.inspection.worklist()) == worklist
+    _ = north.check_lot("B6", :blue, 1)
+    expect north.record("B6", 1) succeeds
+  })
+}
+
+test "a check that races with a new tolerance saves the answer that it gave" {
+  set_time_limit(2m)
+  play(() => {
+    Mill { north, ann, .. } = Mill()
+    north.set_tolerance(ann, :red, 1.2)
+    adopting = Server.tolerances.adopt(Seen.of(north.report(family: :red).own_tolerance), 1.45)
+    simulate(only: [], () => {
+      (told, _) = tasks.all(() => north.check_lot("L1", :red, 1.3), () => ann.send(adopting))
+      expect told is "Hold at 1.20" | "Ship at 1.45"
+      expect listed(north) == ["L1 {told}"] and north.history().size == 2
+    })
+  })
+}
+
+test "of three checks of one code at once, only the newest stands" {
+  set_time_limit(2m)
+  play(() => {
+    north = adopted().north
+    simulate(only: [], () => {
+      _ = tasks.map_index(3, _ => north.check_lot("L1", :red, 1))
+      expect north.checks().map(it => it.is_superseded) == [false, true, true]
+    })
+  })
+}
+
+test "a check is saved once, through crashes, disk failures and a restart" {
+  set_time_limit(2m)
+  play(() => {
+    north = adopted().north
+    checking = Server.lots.check(north.customer_id, Lot { code: "L1", hue: :red, reading: 1.4 })
+    same_call = north.tess.with_header("idempotency-key", "first-check")
+    _ = simulate(() => same_call.post_call(checking))
+    told = same_call.send(checking)
+    kill()
+    start([])
+    expect north.checks() == [told] and listed(north) == ["L1 Ship at 1.50"]
+  })
+}
