@@ -36,6 +36,7 @@ main > header > input[type=search] { width: min(18rem, 100%) }
 .sample-name:not(:hover) { color: inherit; text-decoration: none }
 .badge.passed { color: var(--pass); background: color-mix(in srgb, var(--pass) 10%, transparent) }
 .badge.failed { color: var(--fail); background: color-mix(in srgb, var(--fail) 10%, transparent) }
+.field-grid { display: grid; grid-template-columns: 1fr 1fr; gap: 1rem }
 .optional-field { display: contents }
 
 .sign-in { width: 100%; max-width: 24rem; margin-inline: auto }

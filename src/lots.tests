@@ -1,7 +1,8 @@
 import calls { Seen }
 import tasks
-import server/scenarios { kill, start }
-import ./helpers { Bench, Mill, give }
+import test_tabs { BrowserTab, css }
+import server/scenarios { kill, start, wait }
+import ./helpers { Bench, Mill, give, table_rows }
 import ./inspection
 import ./main { play }
 
@@ -135,5 +136,115 @@ test "a check is saved once, through crashes, disk failures and a restart" {
     kill()
     start([])
     expect north.checks() == [told] and listed(north) == ["L1 Ship at 1.50"]
+  })
+}
+
+// ## The page
+
+fn open_lots(bench: Bench) -> BrowserTab {
+  tab = bench.open_report()
+  tab.click("Lots")
+  tab
+}
+
+fn begin_check(bench: Bench) -> BrowserTab {
+  tab = open_lots(bench)
+  tab.click("Check a lot")
+  tab
+}
+
+pub fn fill(tab: BrowserTab, code: Str, family: Str?, reading: Str) {
+  tab.type("Lot code", code)
+  tab.type("Reading (ΔE)", reading)
+  if family is some(label) { tab.click(css(".hues label", text: label)) }
+}
+
+fn told(tab: BrowserTab) -> List<Text> { tab.texts(css(".answer > *")) }
+
+test "a technician checks a run of lots, and is told each answer" with test_tabs {
+  play(() => {
+    tab = begin_check(adopted().north)
+    fill(tab, "L1", "Red", "1.51")
+    tab.click("Check")
+    expect told(tab) == ["Hold", "L1 (Red) reads ΔE 1.51. The tolerance is 1.50."]
+    expect tab.is_focused("Lot code") and tab.is_visible("Color family: choose one")
+    wait(1h)
+    fill(tab, "l1", "Blue", "1")
+    expect told(tab).is_empty()
+    tab.click("Check")
+    expect told(tab) == ["Ship", "l1 (Blue) reads ΔE 1.00. The tolerance is 1.00."]
+    tab.click("Close")
+    expect table_rows(tab, "#checks") == [
+      "l1 | Ship | Blue | 1.00 | 1.00 | tess | Mar 1, 2027, 10:00 AM",
+      "L1 | Hold Superseded | Red | 1.51 | 1.50 | tess | Mar 1, 2027, 9:00 AM",
+    ]
+  })
+}
+
+test "a refused check says that a manager must adopt one, and shows no answer" with test_tabs {
+  play(() => {
+    Mill { north, ann, .. } = Mill()
+    north.set_tolerance(ann, :red, 1.5)
+    tab = begin_check(north)
+    fill(tab, "L1", "Red", "1")
+    tab.click("Check")
+    wait(1m)
+    fill(tab, "L2", "Gray", "0")
+    tab.click("Check")
+    expect tab.is_visible("No tolerance is in force for Gray. A manager must adopt one.")
+    expect told(tab).is_empty() and listed(north) == ["L1 Ship at 1.50"]
+  })
+}
+
+test "a lot needs a valid code and reading, and a family" with test_tabs {
+  play(() => {
+    north = adopted().north
+    tab = begin_check(north)
+    attempts: [(Str, Str?, Str)] = [
+      ("L1", none, "1"),
+      (" ", "Red", "1"),
+      ("L123456789012345678901234", "Red", "1"),
+      ("L1", "Red", "100"),
+      ("L1", "Red", "1.005"),
+      ("L1", "Red", "-1"),
+    ]
+
+    for (code, family, reading) in attempts {
+      fill(tab, code, family, reading)
+      tab.click("Check")
+      expect tab.count(css(".field-error")) == 1 and north.checks().is_empty()
+    }
+  })
+}
+
+test "a lost reply doesn't check a lot twice, or change its answer" with test_tabs {
+  play(() => {
+    Mill { north, ann, .. } = adopted()
+    tab = begin_check(north)
+    fill(tab, "L1", "Red", "1.4")
+    tab.set_network(each(:lost_reply(1), :repeat(5s)))
+    tab.click("Check")
+    north.set_tolerance(ann, :red, 1.2)
+    wait(45s)
+    expect told(tab)[0] == "Ship" and listed(north) == ["L1 Ship at 1.50"]
+  })
+}
+
+test "the checks are paged with the newest first, and a search covers every page" with test_tabs {
+  play(() => {
+    Mill { north, south, .. } = adopted()
+    expect open_lots(south).has_text(css("#checks"), "No lot has been checked yet.")
+    for number in 0..=30 { _ = north.check_lot("L{number % 30}", :red, 1) }
+    (tab, codes) = (open_lots(north), css("#checks tbody tr > :first-child"))
+    expect tab.texts(codes).size == 25 and tab.texts(codes)[..2] == ["L0", "L29"]
+    tab.click(css("#checks button", text: "2"))
+    expect tab.texts(codes) == ["L5", "L4", "L3", "L2", "L1", "L0"]
+    expect tab.count(css("tr:last-child .badge", text: "Superseded")) == 1
+    tab.type("Find by code", "l3")
+    wait(2s)
+    expect tab.texts(codes) == ["L3"]
+    tab.type("Find by code", "L99")
+    wait(2s)
+    expect tab.has_text(css("#checks"), "No results") and not tab.is_visible("L3")
   })
 }

@@ -2,9 +2,11 @@
 import calls { Edit }
 import test_tabs { BrowserTab, css }
 import server/scenarios
+import ../share/color { Reading }
 import ./account { signed_in }
 import ./helpers { Bench, give }
 import ./inspection
+import ./lots
 import ./main { play }
 import ./people { choose, invited }
 import ./samples { Details }
@@ -36,6 +38,34 @@ test "each screen fits, with the longest words that are accepted" {
     _ = ines.send(Server.inspection.set_remark(id, Edit.of("", "W".repeat(200))))
     addresses: List<Text> = ["/", "/customers/{bench.customer_id}", "/samples/{id}", "/people"]
     expect addresses.filter(address => not fits_phone(bench.tess.open_tab(address))) == []
+  })
+}
+
+test "tolerances and lots fit too, with their forms" {
+  set_time_limit(2m)
+  play(() => {
+    (manager, _) = invited("w".repeat(60), :manager)
+    bench = Bench { ..Bench().other_customer("W".repeat(80)), tess: manager }
+    give(bench.inspector("ines"), bench.record("N-1", 99.99, hue: :orange), :passed)
+    for limit in [Reading(99.98), 99.99] { bench.set_tolerance(manager, none, limit) }
+    code = "W".repeat(24)
+    _ = bench.check_lot(code, :orange, 99.99)
+
+    tab = bench.open_report()
+    tab.type("Color family", "Orange")
+    expect fits_phone(tab)
+    tab.click("Adopt a tolerance")
+    expect not tab.overflows_horizontally(css("dialog[open]"))
+    tab.click("Cancel")
+    tab.click("Tolerances")
+    expect fits_phone(tab) and not tab.overflows_horizontally(css("#families"))
+    tab.click("Lots")
+    tab.click("Check a lot")
+    lots.fill(tab, code, "Orange", "99.99")
+    tab.click("Check")
+    expect tab.is_visible(css(".answer")) and not tab.overflows_horizontally(css("dialog[open]"))
+    tab.click("Close")
+    expect fits_phone(tab) and not tab.overflows_horizontally(css("#checks tbody tr:last-child"))
   })
 }
 

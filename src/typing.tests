@@ -13,6 +13,7 @@ table Form   | field: Str {
   invitation | "Their name"
   sample     | "Target shade"
   correction | "Target shade"
+  lot        | "Lot code"
   tolerance  | "New tolerance (ΔE)"
 }
 
@@ -23,6 +24,7 @@ fn Form.open(self, bench: Bench) -> BrowserTab {
     :invitation => ("/people", ["Invite someone"])
     :sample => ("/customers/{bench.customer_id}", ["Record samples"])
     :correction => ("/samples/{bench.record("N-1", 1)}", ["Correct"])
+    :lot => ("/customers/{bench.customer_id}/lots", ["Check a lot"])
     :tolerance => ("/customers/{bench.customer_id}", ["Adopt a tolerance"])
   }
 

@@ -6,6 +6,7 @@ import ./layout { Layout }
 import ./account_screen
 import ./customer_screen
 import ./home_screen
+import ./lots_screen
 import ./people_screen
 import ./reset_screens
 import ./sample_screen

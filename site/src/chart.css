@@ -98,6 +98,6 @@ figcaption > :first-child { margin-right: auto }
 .key { display: inline-flex; align-items: center; gap: 0.5rem }
 
 @media (width < 40rem) {
-  .chart { padding-inline: 1.25rem 0.75rem }
+  .chart { padding-inline: 1.25rem 1.5rem }
   .dot { width: 0.55rem; height: 0.55rem }
 }

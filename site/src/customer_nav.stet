@@ -1,6 +1,6 @@
 // The links between a customer's screens.
 
-pub type Section = cutoffs | tolerances
+pub type Section = cutoffs | tolerances | lots
 
 pub view CustomerNav(id: Str, current: Section) {
   <nav aria-label="This customer">
@@ -9,6 +9,9 @@ pub view CustomerNav(id: Str, current: Section) {
     </a>
     <a href="/customers/{id}/tolerances" aria-current={if current is :tolerances { "page" }}>
       "Tolerances"
+    </a>
+    <a href="/customers/{id}/lots" aria-current={if current is :lots { "page" }}>
+      "Lots"
     </a>
   </nav>
 }

@@ -1,5 +1,3 @@
-.field-grid { display: grid; grid-template-columns: 1fr 1fr; gap: 1rem }
-
 .hues { display: grid; grid-template-columns: repeat(6, 1fr); gap: 0.5rem }
 .hues label { display: flex; flex-direction: column; align-items: center; gap: 0.25rem; font-size: 0.75rem }
 

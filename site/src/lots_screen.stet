@@ -1,0 +1,138 @@
+// A customer's checked lots, and the form that checks another.
+import editing { Draft }
+import icons { Icon }
+import locale
+import extra/data_table { Query }
+import widgets/dialog
+import ../../src/customers { Customer }
+import ../../src/lots { Check, Lot }
+import ./customer_nav { CustomerNav }
+import ./layout { Field, Shell }
+import ./sample_forms { HueField }
+import ./sample_parts { Swatch }
+
+view LotsScreen(
+  id: Text,
+  edit search: Text = "",
+  edit page: Int = 1,
+  edit page_size: Int = 25,
+) at "/customers/{id}/lots" in Shell {
+  live list =
+    await Server.lots.list(id, Query { search: @search, page: @page, page_size: @page_size })
+  live query = Query { search: @search, page: @page, page_size: @page_size }
+  live columns = [
+    data_table.column("lot.code", "Code", sortable: false),
+    data_table.column("answer", "Answer", sortable: false, cell_class: "card-top"),
+    data_table.column("lot.hue", "Color family", sortable: false),
+    data_table.column("lot.reading", "Reading", sortable: false, numeric: true),
+    data_table.column("limit", "Tolerance", sortable: false, numeric: true),
+    data_table.column("checked_by", "By", sortable: false),
+    data_table.column("checked_at", "When", sortable: false),
+  ]
+  live table = data_table.table(
+    @list.found.rows,
+    row => row.id,
+    @columns,
+    @query,
+    server_total: @list.found.total,
+    is_loading: @list.found.query != @query,
+    on.query: (@search, @page, @page_size) = (value.search, value.page, value.page_size),
+  )
+  var is_checking = false
+
+  <title>"Lots for {@list.customer.name}"</title>
+  <main class="flow">
+    <header>
+      <h1>{@list.customer.name}</h1>
+      <button class="primary" on.click={@is_checking = true}>
+        <Icon name={icons.plus}/>"Check a lot"
+      </button>
+    </header>
+    if @is_checking {
+      <CheckDialog customer={@list.customer} on.close={@is_checking = false}/>
+    }
+    <CustomerNav id={id} current={:lots}/>
+    <div id="checks" class="stack">
+      <data_table.Search table={@table} label="Find by code"/>
+      <data_table.Table table={@table} label="Checked lots" empty="No lot has been checked yet.">
+        view cell(row, field) {
+          match field {
+            "lot.code" => <strong>{row.lot.code}</strong>
+            "answer" => <AnswerBadges check={row}/>
+            "lot.hue" => <span class="row"><Swatch hue={row.lot.hue}/>{row.lot.hue.label}</span>
+            "checked_at" => "{locale.date_time(row.checked_at)}"
+            else => "{@table.cell_text(row, field)}"
+          }
+        }
+      </data_table.Table>
+      <data_table.Footer table={@table}/>
+    </div>
+  </main>
+}
+
+// An answer that has been superseded loses its color, so that nobody ships by it.
+view AnswerBadges(check: Check) {
+  if check.is_superseded {
+    <span class="muted">{check.answer.label}</span> " " <span class="badge">"Superseded"</span>
+  } else {
+    <strong class="badge {check.answer.name}">{check.answer.label}</strong>
+  }
+}
+
+// This stays open for a run of lots. An answer goes as soon as the next lot is begun, so that it
+// can't be taken for that one's.
+view CheckDialog(customer: Customer, on.close) {
+  var draft = Draft<Lot>.blank()
+  var told: Check? = none
+
+  <dialog.AlertDialog aria-label="Lot" on.close={on.close()}>
+    <form
+      edits={edit @draft}
+      key={customer.id}
+      on.input={@told = none}
+      on.submit={
+        @told = await Server.lots.check(customer.id, form)
+        form.reset()
+        Window.focus("code")
+      }
+    >
+      <h2>"Check a lot for {customer.name}"</h2>
+      <div role="status">
+        if @told is some(check) { <AnswerPanel check={check}/> }
+      </div>
+      <div class="field-grid">
+        <Field
+          label="Lot code"
+          id="code"
+          value={edit @draft.code}
+          required
+          autocomplete="off"
+          autofocus
+        />
+        <Field
+          label="Reading (ΔE)"
+          value={edit @draft.reading}
+          inputmode="decimal"
+          required
+          autocomplete="off"
+          data-never-store=""
+        />
+      </div>
+      <HueField chosen={edit @draft.hue}/>
+      <footer>
+        <button type="button" on.click={on.close()}>"Close"</button>
+        <button class="primary">"Check"</button>
+      </footer>
+    </form>
+  </dialog.AlertDialog>
+}
+
+view AnswerPanel(check: Check) {
+  <div class="answer {check.answer.name}">
+    <strong>{check.answer.label}</strong>
+    <p>
+      "{check.lot.code} ({check.lot.hue.label}) reads ΔE {check.lot.reading}. "
+      "The tolerance is {check.limit}."
+    </p>
+  </div>
+}
