@@ -2,12 +2,15 @@ import server/access_test
 import server/scenarios { TestClient, anonymous }
 import server/two_worlds
 import ./account { signed_in }
-import ./helpers { Bench, cloth, give, navy }
+import ./helpers { Bench, Mill, cloth, give, navy }
 import ./main { play }
 import ./people { invited }
 import ./customers
 import ./samples
 import ./inspection
+import ./lots
+import ./reports
+import ./tolerances
 
 // This fails if an inspector can see or change what's another company's, or use what's only for the
 // lab. It finds each export by itself.
@@ -64,6 +67,62 @@ test "an inspector can't tell that another company has a sample, even by its cod
   })
 }
 
+test "an inspector can't tell that a tolerance has been adopted" with scenarios {
+  set_time_limit(5m)
+  two_worlds.run(play, worlds => {
+    north = Bench()
+    (ines, admin) = (north.inspector("ines"), signed_in("admin"))
+    seen = calls.Seen.of(north.report().own_tolerance)
+    _ = worlds.secretly(
+      owner: admin,
+      outsiders: [copy ines, anonymous()],
+      () => admin.post_call(Server.tolerances.adopt(seen, 1.25)),
+    )
+    _ = north.record("N-1", 1)
+    send_writes(ines, north.customer_id)
+  })
+}
+
+test "an inspector can't tell that a lot has been checked, even by its code" with scenarios {
+  set_time_limit(5m)
+  two_worlds.run(play, worlds => {
+    north = Bench()
+    ines = north.inspector("ines")
+    north.set_tolerance(signed_in("admin"), none, 1)
+    checking =
+      Server.lots.check(north.customer_id, lots.Lot { code: "N-1", hue: :blue, reading: 5 })
+    _ = worlds.secretly(
+      owner: north.tess,
+      outsiders: [copy ines, anonymous()],
+      () => north.tess.post_call(checking),
+    )
+    _ = north.record("N-1", 1)
+    send_writes(ines, north.customer_id)
+  })
+}
+
+test "an inspector is refused tolerances and lots in the same words for any customer"
+    with scenarios {
+  play(() => {
+    Mill { north, south, ann, ines, .. } = Mill()
+    north.set_tolerance(ann, none, 1)
+    _ = north.check_lot("B1", :blue, 5)
+    words = "That's only for the lab's staff."
+    for bench in [copy north, south] {
+      (seen, as_ines) = (calls.Seen.of(bench.report().own_tolerance), Bench { ..bench, tess: ines })
+      expect ines.send(Server.tolerances.adopt(seen, 2)) fails e and e.message == words
+      expect ines.send(Server.tolerances.retire(seen)) fails e and e.message == words
+      expect ines.send(Server.reports.by_family(bench.customer_id)) fails e and e.message == words
+      expect as_ines.report(family: :blue) fails e and e.message == words
+      expect as_ines.history() fails e and e.message == words
+      expect as_ines.checks() fails e and e.message == words
+      expect as_ines.check_lot("B1", :blue, 1) fails e and e.message == words
+    }
+
+    expect north.history().size == 1 and north.checks().size == 1
+  })
+}
+
 test "only the lab can tell what someone's email address is" with scenarios {
   set_time_limit(5m)
   two_worlds.run(play, worlds => {
@@ -94,6 +153,11 @@ fn send_writes(inspector: TestClient, customer_id: Str) {
 
   renaming = Server.customers.rename(customer_id, calls.Edit.of("North", "Mine"))
   expect inspector.send(renaming) fails e and e.kind is :forbidden
+  guess = tolerances.Tolerance { customer_id, family: none, limit: none, change_id: none }
+  expect inspector.send(Server.tolerances.retire(calls.Seen.of(guess))) fails e
+    and e.kind is :forbidden
+  lot = lots.Lot { code: "N-1", hue: :blue, reading: 1 }
+  expect inspector.send(Server.lots.check(customer_id, lot)) fails e and e.kind is :forbidden
   expect inspector.send(Server.people.move_inspector("someone", customer_id)) fails e
     and e.kind is :forbidden
 }

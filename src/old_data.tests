@@ -6,9 +6,11 @@ import server/saved_state
 import server/scenarios
 import server/store
 import ../share/color { Reading }
+import ./account { signed_in }
+import ./helpers { Bench, dyed }
 import ./main { scene_settings, serve }
 import ./roles { Role }
-import ./state { Customer, Sample, UserName, Verdict }
+import ./state { Customer, Label, Sample, UserName, Verdict, lab_owner }
 
 // That release's tables, without today's rules.
 type OldState {
@@ -46,6 +48,18 @@ fn add_invitations(edit db: OldState, edit tx: saved_state.Tx, password: members
   }
 }
 
+fn add_samples(edit db: OldState, edit tx: saved_state.Tx) {
+  db.customers.put("north", Customer { name: "North Mills" })
+  for (code, hue, reading, judged) in dyed {
+    (id, label) = (tx.new_id(), Label { code, shade: "Navy", fabric: "", hue })
+    db.samples.put(id, Private("north", Sample { label, recorded_by: "", recorded_at: tx.now }))
+    db.readings.put(id, Private(lab_owner, reading))
+    if judged is some(mark) {
+      db.verdicts.put((id, "ines"), Verdict { mark, remark: "", given_at: tx.now })
+    }
+  }
+}
+
 fn save_old_data() {
   with saved_state.Store = database.open(state.store_options) {
     password = members.hash_password("a-password", database)
@@ -57,6 +71,7 @@ fn save_old_data() {
       (draft, admin) => {
         draft.state.names.put(admin.id, "Lab manager")
         add_invitations(edit draft.state, edit draft.tx, password)
+        add_samples(edit draft.state, edit draft.tx)
       },
     )
   }
@@ -69,4 +84,17 @@ fn serve_old_data() -> u8 {
 
 pub fn play_on_old_data(scene: fn()) {
   scenarios.run(serve_old_data, settings: scene_settings(), scene)
+}
+
+test "old data opens with each family's cutoff, no tolerances and no lots" with scenarios {
+  set_time_limit(2m)
+  play_on_old_data(() => {
+    north = Bench { tess: signed_in("admin"), customer_id: "north" }
+    expect north.cutoffs() == [0.7, 0.6, 1.5, none]
+    expect north.report().in_force is none
+      and north.history().is_empty()
+      and north.checks().is_empty()
+    north.set_tolerance(north.tess, :red, 1.5)
+    expect north.check_lot("L1", :red, 1.5) == "Ship at 1.50"
+  })
 }
