@@ -1,5 +1,5 @@
 #!/usr/bin/env python3
-"""Gives the built server a customer with 5,000 judged samples, and checks the cutoff."""
+"""Gives the built server a customer with 5,000 judged samples, and checks the cutoffs."""
 import random
 import time
 from concurrent.futures import ThreadPoolExecutor
@@ -7,6 +7,7 @@ from concurrent.futures import ThreadPoolExecutor
 from built_server import invite_and_join, run
 
 SAMPLE_COUNT = 5_000
+HUES = "red orange yellow green teal blue purple pink brown white gray black".split()
 
 
 def strictest_best(samples):
@@ -26,7 +27,8 @@ def check(lab):
 
     def record_and_judge(number):
         reading, passed = samples[number]
-        label = {"code": f"N-{number}", "shade": "Navy", "fabric": "Twill", "hue": "blue"}
+        hue = HUES[number % len(HUES)]
+        label = {"code": f"N-{number}", "shade": "Navy", "fabric": "Twill", "hue": hue}
         details = {**label, "reading": reading / 100}
         sample_id = lab("samples/record", customer_id=customer_id, details=details)
         seen = {"id": sample_id, "label": label}
@@ -41,6 +43,13 @@ def check(lab):
     assert len(ines("home/contents")["inspector"]["entries"]) == SAMPLE_COUNT
     print(f"The three largest screens took {time.monotonic() - started:.2f} s in all.")
     assert (summary["wrong"], round(float(summary["cutoff"]) * 100)) == strictest_best(samples)
+
+    started = time.monotonic()
+    rows = lab("reports/by_family", id=customer_id)["rows"]
+    print(f"The table of families took {time.monotonic() - started:.2f} s.")
+    families = [samples] + [samples[first :: len(HUES)] for first in range(len(HUES))]
+    found = [(row["cutoff_wrong"], round(float(row["cutoff"]) * 100)) for row in rows]
+    assert found == [strictest_best(family) for family in families]
 
 
 run(check)
