@@ -92,18 +92,18 @@ pub fn Lab.tolerance_changes(
 pub fn Lab.may_change_tolerances(self) -> Bool { @is_manager }
 
 // Gives the newest first.
-pub fn Lab.lot_check_keys(self, db: State, customer_id: Str) -> List<(Text, Text)> {
-  db.lot_checks.all().under(customer_id).keys().reversed()
+pub fn Lab.lot_check_ids(self, db: State, customer_id: Str) -> List<Text> {
+  db.lot_checks.all().under(customer_id).reversed().map(row => row.key().1)
 }
 
-pub fn Lab.lot_check(self, db: State, key: (Text, Text)) -> LotCheck {
-  db.lot_checks.get(key) else panic("a check is never deleted")
+pub fn Lab.lot_check(self, db: State, customer_id: Str, id: Str) -> LotCheck {
+  db.lot_checks.get((customer_id, id)) else panic("a check is never deleted")
 }
 
 // Whether the same customer has a later check with this code.
-pub fn Lab.is_checked_again(self, db: State, key: (Text, Text), code: Str) -> Bool {
-  same_code = db.lot_checks.all_with_key(it => it.code, (key.0, spelling_key(code)))
-  same_code.after(key).limit(1).count() > 0
+pub fn Lab.is_checked_again(self, db: State, customer_id: Str, id: Str, code: Str) -> Bool {
+  same_code = db.lot_checks.all_with_key(it => it.code, (customer_id, spelling_key(code)))
+  same_code.after((customer_id, id)).limit(1).count() > 0
 }
 
 // The lab may look inside any row.

@@ -97,3 +97,30 @@ pub spec fn is_best_cutoff(db: State, ids: [Text], cutoff: Reading?) -> Bool {
     and (every other in 0..10_000 { fewest <= disagreements(db, ids, other) })
     and (every stricter in 0..found.units { fewest < disagreements(db, ids, stricter) })
 }
+
+// ## Tolerances and lots
+
+pub spec fn own_limit(db: State, customer_id: Str, family: Family) -> Reading? {
+  db.tolerances.row((customer_id, family?.name else "all"))?.limit
+}
+
+// A family's own, or else the one for all colors, or else none.
+pub spec fn limit_in_force(db: State, customer_id: Str, family: Family) -> Reading? {
+  own = own_limit(db, customer_id, family)
+  if own is none { own_limit(db, customer_id, none) } else { own }
+}
+
+// The two states differ in no tolerance but this one.
+pub spec fn changes_only_limit(
+  customer_id: Str,
+  family: Family,
+  before: State,
+  after: State,
+) -> Bool {
+  every id: Text {
+    every other: Family {
+      (id == customer_id and other == family)
+        or own_limit(after, id, other) == own_limit(before, id, other)
+    }
+  }
+}

@@ -22,10 +22,13 @@ pub data Report {
   may_change_tolerance: Bool,
 }
 
-// It has each of the family's samples once, and no others, and the best cutoff for those.
+// It has each of the family's samples once, and no others, the best cutoff for those, and the
+// family's tolerance.
 spec fn Report.is_as_saved(self, db: State) -> Bool {
   ids = facts.family_ids(db, @customer.id, @family)
-  are_as_saved(@samples, db, ids) and facts.is_best_cutoff(db, ids, @cutoff)
+  are_as_saved(@samples, db, ids)
+    and facts.is_best_cutoff(db, ids, @cutoff)
+    and tolerances.is_in_force(@in_force, db, @customer.id, @family)
 }
 
 spec fn are_as_saved(described: [LabSample], db: State, ids: [Text]) -> Bool {
@@ -143,24 +146,61 @@ pub data FamilyRow {
 
 pub FamilyRow is fields.Fields
 
+spec fn FamilyRow.is_as_saved(self, db: State, customer_id: Str) -> Bool {
+  ids = facts.family_ids(db, customer_id, @family)
+  @decided == ids.count(id => facts.has_majority(db, id))
+    and facts.is_best_cutoff(db, ids, @cutoff)
+    and tolerances.is_in_force(@in_force, db, customer_id, @family)
+    and (if @cutoff is some(line) { @cutoff_wrong == facts.disagreements(db, ids, line.units) })
+    and (if @in_force is some(it) {
+      @tolerance_wrong == facts.disagreements(db, ids, it.limit.units)
+    })
+}
+
 pub data Comparison { customer: Customer, rows: List<FamilyRow> }
 
 // There's a row for all colors, and for each family with samples or its own tolerance.
+spec fn has_row(db: State, customer_id: Str, family: Family) -> Bool {
+  family is none
+    or facts.family_ids(db, customer_id, family).size > 0
+    or facts.own_limit(db, customer_id, family) is not none
+}
+
 export query by_family(user: User, db: State, id: Text) -> Comparison {
+  claim if succeeds { result.rows.all(row => row.is_as_saved(db, id)) }
+  claim if succeeds {
+    every family: Family {
+      result.rows.any(row => row.family == family) == has_row(db, id, family)
+    }
+  }
+
   whole = for_customer(user, db, id)
-  var rows: List<FamilyRow> = [row_for(whole)]
-  for hue in Hue.all {
+  var rows: List<FamilyRow> = [row_for(db, whole)]
+  for done, hue in Hue.all {
+    invariant every family: Family {
+      is_done = if family is some(it) { Int(it) < done } else { true }
+      rows.any(row => row.family == family) == (is_done and has_row(db, id, family))
+    }
+
+    prove whole.samples.any(sample => sample.details.hue == hue)
+      == (facts.family_ids(db, id, hue).size > 0)
     has_own = tolerances.own(db, access.lab(user), id, hue).limit is not none
     if has_own or whole.samples.any(sample => sample.details.hue == hue) {
-      rows.push(row_for(for_customer(user, db, id, family: hue)))
+      rows.push(row_for(db, for_customer(user, db, id, family: hue)))
     }
   }
 
   Comparison { customer: whole.customer, rows }
 }
 
-fn row_for(report: Report) -> FamilyRow {
+fn row_for(db: State, report: Report) -> FamilyRow {
+  proved require report.is_as_saved(db)
+  claim result.family == report.family and result.is_as_saved(db, report.customer.id)
+
   points = points_of(report.samples)
+  spec ids = facts.family_ids(db, report.customer.id, report.family)
+  proof counts_agree(points, db, ids, report.cutoff?.units else 0)
+  proof counts_agree(points, db, ids, report.in_force?.limit.units else 0)
   FamilyRow {
     family: report.family,
     decided: points.count(point => point.tally.majority() is not none),

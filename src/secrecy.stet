@@ -8,6 +8,7 @@ import server/private_rows { Private }
 import server/store
 import ../share/color { Family, Reading }
 import ../share/verdict { Mark }
+import ./access
 import ./account
 import ./customers
 import ./facts
@@ -48,12 +49,16 @@ pub fn secrets_are_out_of_sight(
   colleague_id: Text,
   given: Verdict,
   take foreign: Private<Sample>,
+  take other: State,
 ) -> ProofOnly<Bool> fails nothing {
   claim result
 
   if user.role != Role.inspector.rank() { return proof_only(true) }
   employer = db.employers.get(user.id) else return proof_only(true)
   db.readings = readings
+  db.tolerances = other.tolerances
+  db.tolerance_changes = other.tolerance_changes
+  db.lot_checks = other.lot_checks
   if colleague_id != user.id { db.verdicts.put((sample_id, colleague_id), given) }
   if foreign.owner != employer and db.samples.get(sample_id)?.owner != employer {
     db.samples.put(sample_id, foreign)
@@ -156,6 +161,10 @@ pub type LabCall =
   | list_lots(customer_id: Text, query: data_table.Query)
 
 fn LabCall.make(self, user: User, edit db: State, edit tx: Tx) {
+  claim if access.lab(user) fails refusal {
+    fails calls.CallError(given) and identical(given, refusal)
+  }
+
   match self {
     :list_customers => _ = customers.list(user, db)
     :add_customer(name) => _ = customers.add(user, edit db, edit tx, name)

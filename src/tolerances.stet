@@ -5,6 +5,8 @@ import server/backend { Tx, User }
 import ../share/color { Family, Reading }
 import ./access { Lab }
 import ./account
+import ./facts
+import ./roles
 import ./state { State, ToleranceChange, tolerance_key }
 
 // A family's own tolerance, or the one for all colors. `change_id` tells a manager's form that it
@@ -13,12 +15,39 @@ pub data Tolerance { customer_id: Text, family: Family, limit: Reading?, change_
 
 pub data InForce { limit: Reading, is_borrowed: Bool }
 
+pub spec fn is_in_force(found: InForce?, db: State, customer_id: Str, family: Family) -> Bool {
+  found?.limit == facts.limit_in_force(db, customer_id, family)
+    and if found is some(it) {
+      it.is_borrowed == (facts.own_limit(db, customer_id, family) is none)
+    }
+}
+
+// Nobody has adopted or retired it since this was read.
+spec fn Tolerance.is_current(self, db: State) -> Bool {
+  saved = db.tolerances.row(tolerance_key(@customer_id, @family))
+  saved?.limit == @limit and saved?.change_id == @change_id
+}
+
+spec fn may_change(user: User, db: State, seen: Tolerance) -> Bool {
+  roles.is_manager(user.role) and db.customers.has(seen.customer_id) and seen.is_current(db)
+}
+
+// It now has this limit, no other has changed, and the history has grown just if that's news.
+spec fn Tolerance.becomes(self, limit: Reading?, before: State, after: State) -> Bool {
+  added = if limit == facts.own_limit(before, @customer_id, @family) { 0 } else { 1 }
+  facts.own_limit(after, @customer_id, @family) == limit
+    and facts.changes_only_limit(@customer_id, @family, before, after)
+    and after.tolerance_changes.size() == before.tolerance_changes.size() + added
+}
+
 pub fn own(db: State, lab: Lab, customer_id: Str, family: Family) -> Tolerance {
   saved = lab.tolerance(db, customer_id, family)
   Tolerance { customer_id, family, limit: saved?.limit, change_id: saved?.change_id }
 }
 
 pub fn in_force(db: State, lab: Lab, customer_id: Str, family: Family) -> InForce? {
+  claim is_in_force(result, db, customer_id, family)
+
   if own(db, lab, customer_id, family).limit is some(limit) {
     return InForce { limit, is_borrowed: false }
   }
@@ -34,10 +63,16 @@ export mutation adopt(
   seen: Seen<Tolerance>,
   limit: Reading,
 ) {
+  claim succeeds == may_change(user, old db, seen.value)
+  claim if succeeds { seen.value.becomes(limit, old db, db) }
+
   change(user, edit db, edit tx, seen, limit)
 }
 
 export mutation retire(user: User, edit db: State, edit tx: Tx, seen: Seen<Tolerance>) {
+  claim succeeds == may_change(user, old db, seen.value)
+  claim if succeeds { seen.value.becomes(none, old db, db) }
+
   change(user, edit db, edit tx, seen, none)
 }
 
