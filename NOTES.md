@@ -16,7 +16,7 @@ Invitations:
 - Nobody joins on an invitation once its known sender has been disabled, or has lost the right to send it.
 - Disabling or demoting someone never removes a person who has joined, a verdict, or another sender's invitation.
 - Invitations end together with the change to their sender's account, so none ends if that's refused. Someone who accepts at that moment either has joined and stays, or is refused.
-- No invitation gives its sender more than 1,000 unaccepted ones, so that they can always be disabled. Sending one's own again is always allowed.
+- No invitation gives its sender more than 1,000 unaccepted ones, so that they can always be disabled. That never stops them sending one of their own again.
 
 Samples and verdicts:
 - Only the lab changes customers, samples, readings and whom an inspector works for.
