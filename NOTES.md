@@ -25,6 +25,9 @@ Samples and verdicts:
 - Only an inspector of the sample's own customer gives it a verdict, in their own name, and at most one.
 - Nobody changes or removes another person's verdict, unless a manager deletes the whole sample.
 - A sample keeps its code while it has verdicts, since the code says which cloth was judged.
+- A correction never changes a verdict or its remark. The verdict counts while it waits for another look.
+- One inspector's answer never clears another's "Look again".
+- Correcting a reading never shows under "Look again", and puts nothing there, since inspectors learn nothing of readings.
 
 The cutoff:
 - A sample with tied verdicts, or with none, is left out. A majority is of the verdicts given so far, so one verdict is a majority.
@@ -49,6 +52,7 @@ Tolerances and lots:
 - A sample's family has to be chosen, though a run of samples keeps the last one. A lot's is chosen afresh for each check, since it decides the answer.
 - A tolerance is any valid reading, and needs no samples. Its form offers the cutoff that was on show when it opened, best or tried, with that one's warning.
 - Adopting the same value again, or retiring nothing, adds no entry. Giving a family the value that it was borrowing does, since that's then its own.
+- A form that has Retire says what that would leave in force, or that lots would be refused. It follows other managers' changes while it's open.
 - A manager's change is refused if that tolerance has changed since they opened its form, even if it has changed back. They're shown the new value, and may then save. A change to the one for all colors doesn't stop a family's form.
 - The table of tolerances has a row for all colors, and for each family with samples or its own tolerance. The row for all colors tries its tolerance on every sample, even in a family that has its own.
 - A check is superseded by a later one of that customer's with the same code, whatever its family. A refused check supersedes nothing.
@@ -57,6 +61,12 @@ Tolerances and lots:
 - An inspector may change or take back their verdict at any time. Their remark stays when they change it, and goes when they take it back.
 - A remark that hasn't been saved stays on the device, for that inspector alone, until they save or discard it. A click outside a dialog doesn't close it.
 - A judged sample's reading, shade, fabric and color family may still be corrected, and its verdicts stay.
+- A sample is under an inspector's "Look again", and not "Judged", while its shade, fabric or color family differs from what it was at their last press of Pass or Fail. Its card has each difference, then and now, and nothing in between. One that they haven't judged gets no notice.
+- Pass or Fail, even the same one again, moves it to "Judged" and keeps the remark. Taking the verdict back moves it to "To judge". Editing the remark moves nothing.
+- A change of spacing or of invisible characters isn't a difference, since the card would read "was Navy, now Navy". A change of case is one.
+- A verdict from before there was a "Look again" counts as given on the sample as it was at that upgrade.
+- A card that has been pressed stays in view until the inspector opens a pile, unless a correction then moves it to "Look again".
+- An inspector's search looks in all three piles, by a sample's present code, shade and fabric.
 - Labels aren't checked for readings. The form warns that inspectors see them.
 - The lab is warned if a cutoff rests on fewer than ten samples, or if nothing has passed or nothing has failed.
 - A stray reading that would squash the chart is drawn just past its right edge, and still counts. At most a quarter of the readings are treated as strays.
