@@ -58,6 +58,7 @@ export mutation judge(user: User, edit db: State, edit tx: Tx, seen: Seen<Cloth>
   id = seen.value.id
   current = entry(db, access.inspector(db, user), id)
   seen.check_unchanged(current.cloth)
+  db.earlier_labels.remove((id, user.id))
   if mark is some(given) {
     db.verdicts.put((id, user.id), Verdict {
       mark: given,

@@ -9,7 +9,7 @@ import ./access { Lab }
 import ./account
 import ./customers { Customer }
 import ./facts
-import ./state { Code, Fabric, Label, Sample, Shade, State, Verdict, lab_owner }
+import ./state { Code, EarlierLabel, Fabric, Label, Sample, Shade, State, Verdict, lab_owner }
 
 // What a technician types.
 pub data Details { code: Code, shade: Shade, fabric: Fabric, hue: Hue, reading: Reading }
@@ -132,9 +132,20 @@ export mutation correct(user: User, edit db: State, id: Text, change: Edit<Detai
 
   customer_id = lab.customer_of(db, id)
   check_code_is_free(db, customer_id, id, details.code)
+  if details.label() != saved.label() {
+    keep_label(edit db, id, Private(customer_id, EarlierLabel { label: saved.label() }))
+  }
+
   db.samples.put(id, Private(customer_id, Sample { ..lab.sample(db, id), label: details.label() }))
   db.readings.put(id, Private(lab_owner, details.reading))
   details
+}
+
+// A verdict that already has an earlier label was given on that one, and not on this.
+fn keep_label(edit db: State, id: Str, earlier: Private<EarlierLabel>) {
+  for key in db.verdicts.keys_in(:under(id)) {
+    if not db.earlier_labels.has(key) { db.earlier_labels.put(key, earlier) }
+  }
 }
 
 // `seen` has the tally, so this is refused if a verdict has come in meanwhile.
@@ -150,6 +161,7 @@ export mutation delete(user: User, edit db: State, seen: Seen<LabSample>) {
   }
 
   _ = db.verdicts.remove_range(:under(id))
+  _ = db.earlier_labels.remove_range(:under(id))
   db.readings.remove(id)
   db.samples.remove(id)
 }

@@ -57,6 +57,9 @@ pub SampleIndexes is store.Indexes<Text, Private<Sample>> {
 
 pub data Verdict { mark: Mark, remark: Remark, given_at: Moment }
 
+// The label that a verdict was given on, which has been corrected since.
+pub data EarlierLabel { label: Label }
+
 // `limit` is none once it has been retired. `change_id` is its latest entry in the history.
 pub data Tolerance { limit: Reading?, change_id: Text }
 
@@ -116,6 +119,10 @@ pub type State {
   // By sample id and inspector id, so nobody has two on one sample.
   pub verdicts: store.Table<(Text, Text), Verdict> = store.Table(),
 
+  // By the verdict's key, and owned by the sample's customer. A verdict with no row here was given
+  // on the label that its sample still has, so one that's older than this table needs none.
+  pub earlier_labels: store.Table<(Text, Text), Private<EarlierLabel>> = store.Table(),
+
   // By `tolerance_key`. There's no row until one has been adopted.
   pub tolerances: store.Table<(Text, Text), Tolerance> = store.Table(),
 
@@ -158,6 +165,7 @@ pub State is saved_state.Stored {
       samples: _,
       readings: _,
       verdicts: _,
+      earlier_labels: _,
       tolerances: _,
       tolerance_changes: _,
       lot_checks: _,
@@ -212,6 +220,35 @@ pub State is saved_state.Stored {
 
     kept_codes = tx.keeps_rule("a sample keeps its code while it has verdicts", keeps_codes)
     proved require kept_codes
+
+    // So do these two.
+    saves_labels = after.samples.all_changes(before.samples, (id, was, now) => {
+      (some(earlier), some(later)) = (was, now) else return true
+      reader = private_rows.read_as(earlier.owner)
+      earlier.read(reader)?.label == later.read(reader)?.label
+        or after.verdicts.keys_in(:under(id)).all(key => after.earlier_labels.has(key))
+    })
+
+    saves_true_labels = after.earlier_labels.all_changes(before.earlier_labels, (key, was, now) => {
+      added = now else return true
+      (none, some(sample)) = (was, before.samples.get(key.0)) else return false
+      reader = private_rows.read_as(sample.owner)
+      roles.is_lab(tx.role)
+        and after.verdicts.has(key)
+        and added.read(reader)?.label == sample.read(reader)?.label
+    })
+
+    kept_labels = tx.keeps_rule(
+      "a correction saves the label that each verdict was given on, which is never edited",
+      saves_labels and saves_true_labels,
+    )
+    proved require kept_labels
+
+    kept_looks = tx.keeps_rule(
+      "an earlier label goes with its verdict, and only its own inspector clears it",
+      clears_only_own_labels(before, after, tx.user_id),
+    )
+    proved require kept_looks
 
     kept_tolerances = tx.keeps_rule(
       "only a manager changes a tolerance, and never along with a sample or a verdict",
@@ -313,6 +350,16 @@ fn deletes_properly(before: State, after: State, rank: Int) -> Bool {
     if now is not none { return true }
     not after.is_judged(id) and (roles.is_manager(rank) or not before.is_judged(id))
   })
+}
+
+fn clears_only_own_labels(before: State, after: State, user_id: Str) -> Bool {
+  State { samples, verdicts, earlier_labels, .. } = after
+  earlier_labels.all_changes(before.earlier_labels, (key, _, now) => {
+    now is not none or key.1 == user_id or not samples.has(key.0)
+  })
+    and verdicts.all_changes(before.verdicts, (key, _, now) => {
+      now is not none or not earlier_labels.has(key)
+    })
 }
 
 fn has_same_samples(before: State, after: State) -> Bool {

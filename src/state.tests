@@ -43,8 +43,8 @@ fn put_verdict(edit db: State, sample_id: Str, user_id: Str, mark: Mark) {
   db.verdicts.put((sample_id, user_id), Verdict { mark, remark: "", given_at: Moment.epoch() })
 }
 
-fn put_sample(edit db: State, id: Str, customer_id: Str, code: Str) {
-  label = Label { code, shade: "Navy", fabric: "", hue: :blue }
+fn put_sample(edit db: State, id: Str, customer_id: Str, code: Str, shade: Str = "Navy") {
+  label = Label { code, shade, fabric: "", hue: :blue }
   sample = Sample { label, recorded_by: "tess", recorded_at: Moment.epoch() }
   db.samples.put(id, Private(customer_id, sample))
   put_reading(edit db, id, 1)
@@ -62,7 +62,10 @@ table role_of(user_id: Str) -> Role {
 
 // Returns whether the rules let `user_id` make this edit to the example.
 fn is_allowed(user_id: Str, make_edit: fn(edit State)) -> Bool {
-  before = example()
+  is_allowed_on(example(), user_id, make_edit)
+}
+
+fn is_allowed_on(before: State, user_id: Str, make_edit: fn(edit State)) -> Bool {
   var after = copy before
   var tx = saved_state.fake_tx(user_id, Moment.epoch(), role_of(user_id).rank())
   make_edit(edit after)
@@ -130,6 +133,56 @@ test "only a manager deletes a judged sample, and its verdicts go too" {
   expect is_allowed("max", db => delete_sample(edit db, "judged"))
   expect not is_allowed("tess", db => delete_sample(edit db, "judged"))
   expect not is_allowed("max", db => delete_sample(edit db, "judged", leaves_verdicts: true))
+}
+
+fn put_label(edit db: State, user_id: Str, shade: Str, owner: Str = "north") {
+  label = Label { code: "judged", shade, fabric: "", hue: :blue }
+  db.earlier_labels.put(("judged", user_id), Private(owner, EarlierLabel { label }))
+}
+
+// Ines judged it as Navy, and it's now Ink.
+fn corrected_example() -> State {
+  var db = example()
+  put_sample(edit db, "judged", "north", "judged", shade: "Ink")
+  put_label(edit db, "ines", "Navy")
+  db
+}
+
+// Returns whether the rules let Tess correct the judged sample, if she makes this edit too.
+fn may_correct(before: State, make_edit: fn(edit State)) -> Bool {
+  is_allowed_on(before, "tess", db => {
+    put_sample(edit db, "judged", "north", "judged", shade: "Slate")
+    make_edit(edit db)
+  })
+}
+
+test "a correction saves the label that each verdict was given on, which is never edited" {
+  expect may_correct(example(), db => put_label(edit db, "ines", "Navy"))
+  expect not may_correct(example(), _ => {})
+  expect not may_correct(example(), db => put_label(edit db, "ines", "Slate"))
+  expect not may_correct(example(), db => put_label(edit db, "ines", "Navy", owner: "south"))
+  expect not may_correct(example(), db => {
+    for user_id in ["ines", "ivo"] { put_label(edit db, user_id, "Navy") }
+  })
+
+  expect not is_allowed("ivo", db => put_label(edit db, "ines", "Navy"))
+  expect may_correct(corrected_example(), _ => {})
+  expect not may_correct(corrected_example(), db => put_label(edit db, "ines", "Ink"))
+}
+
+test "an earlier label goes with its verdict, and only its own inspector clears it" {
+  before = corrected_example()
+  for user_id in ["ines", "ivo", "tess", "max"] {
+    expect is_allowed_on(before, user_id, db => db.earlier_labels.remove(("judged", "ines")))
+      == (user_id == "ines")
+  }
+
+  expect not is_allowed_on(before, "ines", db => db.verdicts.remove(("judged", "ines")))
+  expect not is_allowed_on(before, "max", db => delete_sample(edit db, "judged"))
+  expect is_allowed_on(before, "max", db => {
+    delete_sample(edit db, "judged")
+    db.earlier_labels.remove(("judged", "ines"))
+  })
 }
 
 test "only a manager changes a tolerance, and never along with a sample or a verdict" {
