@@ -147,6 +147,12 @@ pub fn Inspector.own_verdict(self, db: State, sample_id: Str) -> Verdict? {
   db.verdicts.get((sample_id, @user_id))
 }
 
+// The label that their verdict was given on, if that has been corrected since.
+pub fn Inspector.earlier_label(self, db: State, sample_id: Str) -> Label? {
+  stored = try db.earlier_labels.get((sample_id, @user_id))
+  stored.read(@reader)?.label else panic("it has the same owner as its sample")
+}
+
 // ## Both
 
 // Gives their ids in the order that they were recorded.

@@ -1,5 +1,5 @@
 // What many scenes begin with.
-import calls { Seen }
+import calls { Edit, Seen }
 import test_tabs
 import extra/data_table
 import server/scenarios { TestClient }
@@ -35,6 +35,13 @@ pub fn navy(code: Str, reading: Reading) -> Details {
 // Returns the sample's id.
 pub fn Bench.record(self, code: Str, reading: Reading, hue: Hue = :blue) -> Text {
   @tess.send(Server.samples.record(@customer_id, Details { ..navy(code, reading), hue }))
+}
+
+pub fn Bench.correct(self, id: Str, make_edit: fn(edit Details)) {
+  saved = @tess.send(Server.samples.one(id)).sample.details
+  var details = copy saved
+  make_edit(edit details)
+  _ = @tess.send(Server.samples.correct(id, Edit.of(saved, details)))
 }
 
 pub fn Bench.report(self, family: Family = none) -> reports.Report {

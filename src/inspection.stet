@@ -1,6 +1,7 @@
 // Samples as an inspector sees them, and their verdicts. Nothing here touches a reading.
 import calls { Edit, Seen }
 import server/backend { Tx, User }
+import ../share/spelling { tidy }
 import ../share/verdict { Mark }
 import ./access { Inspector }
 import ./facts
@@ -10,7 +11,13 @@ import ./state { Label, Remark, State, Verdict }
 // What an inspector saw when they decided. `mark` is their own, if they've given one.
 pub data Cloth { id: Text, label: Label, mark: Mark? }
 
-pub data Entry { cloth: Cloth, remark: Remark }
+// The parts of a label that can be corrected once it has been judged.
+pub type Part = shade | fabric | family
+
+pub data Difference { key part: Part, was: Text, now: Text }
+
+// `differences` is what has changed since their verdict. If there are any, they should look again.
+pub data Entry { cloth: Cloth, remark: Remark, differences: List<Difference> }
 pub data Worklist { company: Text, entries: List<Entry> }
 
 // It has the sample's own label, and the mark that this inspector gave it.
@@ -32,7 +39,20 @@ pub spec fn Worklist.belongs_to(self, db: State, user: User) -> Bool {
 fn entry(db: State, inspector: Inspector, id: Str) -> Entry {
   own = inspector.own_verdict(db, id)
   cloth = Cloth { id, label: inspector.label(db, id), mark: own?.mark }
-  Entry { cloth, remark: own?.remark else "" }
+  earlier = if own is none { none } else { inspector.earlier_label(db, id) }
+  differences: List<Difference> = if earlier is some(was) { compare(was, cloth.label) } else { [] }
+  Entry { cloth, remark: own?.remark else "", differences }
+}
+
+// A change that can't be seen, such as a stray space, isn't a difference.
+fn compare(was: Label, now: Label) -> List<Difference> {
+  parts = [
+    Difference { part: :shade, was: tidy(was.shade), now: tidy(now.shade) },
+    Difference { part: :fabric, was: tidy(was.fabric), now: tidy(now.fabric) },
+    Difference { part: :family, was: was.hue.label, now: now.hue.label },
+  ]
+
+  parts.filter(it => it.was != it.now)
 }
 
 // Gives the samples in the order that they were recorded.
@@ -45,7 +65,7 @@ export query worklist(user: User, db: State) -> Worklist {
   Worklist { company: inspector.company(db), entries }
 }
 
-// Gives or changes the caller's verdict. With no mark, it takes that back.
+// Gives, repeats or changes the caller's verdict. With no mark, it takes that back.
 export mutation judge(user: User, edit db: State, edit tx: Tx, seen: Seen<Cloth>, mark: Mark?) {
   spec own = (seen.value.id, user.id)
   claim succeeds == (facts.inspects(old db, user, own.0) and seen.value.is_as_saved(old db, user))
