@@ -1,7 +1,8 @@
 // What inspectors are told when a sample that they've judged is corrected.
 import calls { Edit, Seen }
 import tasks
-import server/scenarios { TestClient }
+import test_tabs { BrowserTab, css }
+import server/scenarios { TestClient, becomes_true, kill, start, wait }
 import ./account { signed_in }
 import ./helpers { Bench, cloth, give }
 import ./inspection
@@ -58,7 +59,7 @@ test "a correction changes no verdict, and none of the lab's figures" {
     Panel { north, ids, .. } = Panel()
     opinions = north.tess.send(Server.samples.one(ids[2])).opinions
     table = north.tess.send(Server.reports.by_family(north.customer_id))
-    scenarios.wait(1h)
+    wait(1h)
     north.correct(ids[2], it => { it.shade = "Ink" })
     expect north.tess.send(Server.samples.one(ids[2])).opinions == opinions
     expect north.tess.send(Server.reports.by_family(north.customer_id)) == table
@@ -127,5 +128,159 @@ test "when two answers race with a correction, nobody is left unaware of it" {
         ) | (400, "passed", "S2 shade: Navy > Slate")
       }
     })
+  })
+}
+
+// ## The page
+
+// Gives their counts as "1, 0, 3".
+pub fn counts(inspector: TestClient) -> Text {
+  tab = inspector.open_tab("/")
+  found = tab.texts(css("[role=tab]")).map(label => label.cut('(').1?.replace(")", "") else "?")
+  tab.close()
+  found.join(", ")
+}
+
+pub fn open_pile(inspector: TestClient, pile: Str) -> BrowserTab {
+  tab = inspector.open_tab("/")
+  tab.click(pile)
+  tab
+}
+
+// Gives each card's code, then its differences, its verdict and its remark.
+pub fn cards(tab: BrowserTab) -> Text {
+  tab.texts(css(".cloth :is(h2, .notice p, [aria-pressed=true], .remark)")).join(" | ")
+}
+
+fn figures(bench: Bench) -> Text {
+  shown = bench.open_report().texts(css(".stats dd"))
+  "{shown[0]}, {shown[2]}"
+}
+
+test "a corrected sample moves to Look again, and its verdicts still count" with test_tabs {
+  play(() => {
+    Panel { north, pat, quin, ids } = Panel()
+    expect pat.open_tab("/").texts(css("[role=tab]"))
+      == ["To judge (1)", "Look again (0)", "Judged (3)"]
+    north.correct(ids[1], it => { it.shade = "Ink" })
+    if each(false, true) {
+      kill()
+      start([])
+    }
+
+    expect counts(pat) == "1, 1, 2" and counts(quin) == "2, 1, 1"
+    tab = open_pile(pat, "Look again (1)")
+    expect cards(tab) == "S2 | Shade: was Navy, now Ink | Pass"
+    tab.click("Judged (2)")
+    expect cards(tab) == "S1 | Pass | S3 | Fail | “Too red”"
+    tab.type("Find a sample", "ink")
+    expect cards(tab) == "S2 | Shade: was Navy, now Ink | Pass"
+    expect figures(north) == "ΔE 0.80, 3 of 3"
+  })
+}
+
+test "an answer clears only that inspector's notice, even if it's the same one" with test_tabs {
+  play(() => {
+    Panel { north, pat, quin, ids } = Panel()
+    north.correct(ids[1], it => { it.shade = "Ink" })
+    open_pile(pat, "Look again (1)").click("Pass S2")
+    expect counts(pat) == "1, 0, 3" and counts(quin) == "2, 1, 1"
+    open_pile(quin, "Look again (1)").click("Fail S2")
+    expect counts(quin) == "2, 0, 2" and north.report().samples[1].tally.is_tied()
+    expect figures(north) == "ΔE 0.40, 2 of 2"
+
+    north.correct(ids[1], it => { it.shade = "Slate" })
+    expect cards(open_pile(pat, "Look again (1)")) == "S2 | Shade: was Ink, now Slate | Pass"
+    expect cards(open_pile(quin, "Look again (1)")) == "S2 | Shade: was Ink, now Slate | Fail"
+  })
+}
+
+test "several corrections show only then and now, and a remark moves nothing" with test_tabs {
+  play(() => {
+    Panel { north, pat, quin, ids } = Panel()
+    north.correct(ids[2], it => { it.fabric = "Satin" })
+    expect cards(quin.open_tab("/")) == "S3 | S4"
+    north.correct(ids[2], it => { (it.fabric, it.hue) = ("Poplin", :purple) })
+    notice = "Fabric: was Twill, now Poplin | Color family: was Blue, now Purple"
+    tab = open_pile(pat, "Look again (1)")
+    expect cards(tab) == "S3 | {notice} | Fail | “Too red”"
+    tab.click("Remark on S3")
+    tab.type("What you saw on S3", "Too dull")
+    tab.click("Save")
+    expect cards(tab) == "S3 | {notice} | Fail | “Too dull”" and counts(pat) == "1, 1, 2"
+    expect cards(quin.open_tab("/")) == "S3 | S4"
+
+    tab.click("Fail S3")
+    tab.click("Judged (3)")
+    expect cards(tab) == "S1 | Pass | S2 | Pass | S3 | Fail | “Too dull”"
+    expect cards(quin.open_tab("/")) == "S3 | S4"
+  })
+}
+
+test "there's no notice once it's corrected back, or if that came before the verdict"
+    with test_tabs {
+  play(() => {
+    Panel { north, pat, ids, .. } = Panel()
+    for shade in ["Ink", "Navy"] {
+      north.correct(ids[0], it => { it.shade = shade })
+    }
+
+    expect counts(pat) == "1, 0, 3"
+    north.correct(ids[3], it => { it.shade = "Ink" })
+    tab = pat.open_tab("/")
+    tab.click("Pass S4")
+    expect counts(pat) == "0, 0, 4"
+    tab.click("Judged (4)")
+    expect cards(tab) == "S1 | Pass | S2 | Pass | S3 | Fail | “Too red” | S4 | Pass"
+    tab.click("Look again (0)")
+    expect tab.is_visible("Nothing to look at again")
+  })
+}
+
+test "a cleared fabric is told as none, and taking the verdict back ends the notice"
+    with test_tabs {
+  play(() => {
+    Panel { north, pat, ids, .. } = Panel()
+    north.correct(ids[1], it => { it.fabric = each("", " ") })
+    tab = open_pile(pat, "Look again (1)")
+    expect cards(tab) == "S2 | Fabric: was Twill, now none | Pass"
+    tab.click("Take back S2")
+    expect cards(tab) == "S2" and not tab.is_visible("Fabric: was Twill, now none")
+    expect counts(pat) == "2, 0, 2"
+    tab.click("To judge (2)")
+    expect cards(tab) == "S2 | S4"
+  })
+}
+
+test "a press that a second correction overtakes is refused, and the notice stays" with test_tabs {
+  play(() => {
+    Panel { north, pat, ids, .. } = Panel()
+    north.correct(ids[1], it => { it.shade = "Ink" })
+    tab = open_pile(pat, "Look again (1)")
+    tab.set_network(:late_request(2s))
+    tab.click("Pass S2")
+    north.correct(ids[1], it => { it.shade = "Slate" })
+    wait(10s)
+    expect tab.has_text(css("body"), "has changed since") and counts(pat) == "1, 1, 2"
+    expect cards(tab) == "S2 | Shade: was Navy, now Slate | Pass"
+  })
+}
+
+test "a correction takes a card out of Judged as they watch, even one just pressed" with test_tabs {
+  play(() => {
+    Panel { north, quin, ids, .. } = Panel()
+    tab = open_pile(quin, "Judged (2)")
+    tab.click("Fail S2")
+    tab.click("Remark on S1")
+    tab.type("What you saw on S1", "A bit red")
+    for id in ids[..2] {
+      north.correct(id, it => { it.shade = "Ink" })
+    }
+
+    expect becomes_true(15s, () => tab.is_visible("Look again (2)"))
+    expect cards(tab) == "" and tab.is_visible("Your verdicts need another look")
+    tab.click("Look again (2)")
+    tab.click("Remark on S1")
+    expect tab.value("What you saw on S1") == "A bit red"
   })
 }

@@ -9,3 +9,6 @@
 
 /* This is as high before a verdict as after, so that the cards below don't move. */
 .after { display: flex; align-items: center; height: 1.5rem; font-size: 0.875rem }
+
+/* For the same reason, a notice keeps its room once it has been answered. */
+.answered { visibility: hidden }

@@ -4,7 +4,7 @@ import drafts
 import editing { Draft }
 import icons { Icon }
 import ../../share/verdict { Mark }
-import ../../src/inspection { Cloth, Entry }
+import ../../src/inspection { Cloth, Difference, Entry, Part }
 import ./sample_parts { Swatch }
 
 pub view ClothCard(entry: Entry, on.press) {
@@ -12,9 +12,11 @@ pub view ClothCard(entry: Entry, on.press) {
   live decision = calls.deciding_on(entry.cloth)
   var is_remarking = false
   var expected = entry.cloth  // what the last press will leave, once it's saved
+  var answered: List<Difference> = []  // the notice that was showing at a press
 
   fn judge(mark: Mark?) {
     on.press()
+    if not entry.differences.is_empty() { @answered = entry.differences }
 
     // allow(unchecked-edit): a press that follows an unanswered one is on the label which that had.
     seen = if save.running { Seen.of(@expected) } else { @decision.seen }
@@ -40,6 +42,11 @@ pub view ClothCard(entry: Entry, on.press) {
         </p>
       </hgroup>
     </div>
+    if not entry.differences.is_empty() {
+      <div class="alert warning notice"><Changes differences={entry.differences}/></div>
+    } else if not @answered.is_empty() {
+      <div class="alert answered" aria-hidden="true"><Changes differences={@answered}/></div>
+    }
     <div class="marks" aria-busy={save.running}>
       for mark in Mark.all {
         <button
@@ -68,6 +75,23 @@ pub view ClothCard(entry: Entry, on.press) {
       </div>
     }
   </li>
+}
+
+table part_label(part: Part) -> Str {
+  :shade => "Shade"
+  :fabric => "Fabric"
+  :family => "Color family"
+}
+
+fn or_none(value: Str) -> Text { if value.is_empty() { "none" } else { value } }
+
+view Changes(differences: List<Difference>) {
+  <div>
+    <strong>"Corrected since your verdict"</strong>
+    for it in differences {
+      <p>"{part_label(it.part)}: was {or_none(it.was)}, now {or_none(it.now)}"</p>
+    }
+  </div>
 }
 
 view RemarkForm(entry: Entry, on.close) {

@@ -10,11 +10,13 @@ import ./layout { Empty }
 
 table Pile | label: Str {
   waiting  | "To judge"
+  again    | "Look again"
   judged   | "Judged"
 }
 
 fn pile_of(entry: Entry) -> Pile {
-  if entry.cloth.mark is none { :waiting } else { :judged }
+  if entry.cloth.mark is none { return :waiting }
+  if entry.differences.is_empty() { :judged } else { :again }
 }
 
 fn is_match(entry: Entry, search: Str) -> Bool {
@@ -27,13 +29,16 @@ pub view InspectorHome(worklist: Worklist) {
   var search = ""
 
   // A card stays put once it's been pressed, or a double click would judge the one that followed.
+  // A correction still moves it.
   var pressed = Set<Text>()
 
-  // A search looks in both piles, since whoever holds the cloth may not know which it's in.
+  // A search looks in every pile, since whoever holds the cloth may not know which it's in.
   live shown = worklist.entries.filter(entry => {
     if not @search.is_blank() { return is_match(entry, @search) }
-    pile_of(entry) == @pile or @pressed.has(entry.cloth.id)
+    pile_of(entry) == @pile or (@pressed.has(entry.cloth.id) and pile_of(entry) != :again)
   })
+
+  fn size_of(counted: Pile) -> Int { worklist.entries.count(entry => pile_of(entry) == counted) }
 
   fn open(chosen: Pile) { (@pile, @search, @pressed) = (chosen, "", Set<Text>()) }
 
@@ -59,7 +64,7 @@ pub view InspectorHome(worklist: Worklist) {
     on.select={open(value)}
   >
     view label(tab) {
-      "{tab.label} ({worklist.entries.count(entry => pile_of(entry) == tab)})"
+      "{tab.label} ({size_of(tab)})"
     }
   </tabs.Tabs>
   <tabs.Panel id="piles">
@@ -69,6 +74,12 @@ pub view InspectorHome(worklist: Worklist) {
       <Empty title="No sample matches">"Check the code on the cloth."</Empty>
     } else if @pile is :waiting {
       <Empty title="Nothing to judge">"Samples appear here as the lab records them."</Empty>
+    } else if @pile is :again {
+      <Empty title="Nothing to look at again">
+        "A sample appears here if the lab corrects its shade, fabric or color family after your verdict."
+      </Empty>
+    } else if size_of(:again) > 0 {
+      <Empty title="Your verdicts need another look">"They're under Look again."</Empty>
     } else {
       <Empty title="No verdicts yet">"You can change yours here once you've given them."</Empty>
     }
