@@ -17,6 +17,9 @@ h1 { font-family: "Iowan Old Style", Charter, Georgia, serif; font-size: 2.1rem 
 h1, hgroup, dialog :is(h2, p) { overflow-wrap: anywhere }
 main > header > input[type=search] { width: min(18rem, 100%) }
 
+/* On a narrow phone, a pile's count goes under its name, and no pile is scrolled out of sight. */
+[role=tab] { flex-shrink: 1; height: auto; padding-block: 0.25rem; white-space: normal }
+
 .cards {
   display: grid;
   grid-template-columns: repeat(auto-fill, minmax(min(19rem, 100%), 1fr));

@@ -41,6 +41,36 @@ test "each screen fits, with the longest words that are accepted" {
   })
 }
 
+test "the three piles fit, and an answer moves no card" {
+  set_time_limit(2m)
+  play(() => {
+    bench = Bench()
+    ines = bench.inspector("ines")
+    for number in 0..30 {
+      id = bench.record("N-{number}", 1)
+      if number < 20 { give(ines, id, :passed) }
+      words = if number == 0 { "W".repeat(60) } else { Text("Ink") }
+      if number < 10 {
+        bench.correct(id, it => { (it.shade, it.fabric, it.hue) = (words, words, :red) })
+      }
+    }
+
+    tab = ines.open_tab("/")
+    tab.click("Look again (10)")
+    for width in [390, 320] {
+      tab.resize(width, 800)
+      for part in ["html", "[role=tablist]", ".cloth:first-child"] {
+        expect not tab.overflows_horizontally(css(part))
+      }
+    }
+
+    before = tab.bounding_boxes(css(".cloth")).map(box => box.height)
+    tab.click("Pass N-0")
+    expect tab.is_visible("Look again (9)")
+    expect tab.bounding_boxes(css(".cloth")).map(box => box.height) == before
+  })
+}
+
 test "tolerances and lots fit too, with their forms" {
   set_time_limit(2m)
   play(() => {

@@ -1,5 +1,6 @@
 .cloth { --gap: 0.85rem; overflow-wrap: anywhere }
 .heading { --swatch-size: 3.25rem; display: flex; align-items: center; gap: 0.9rem }
+.alert p { margin: 0.25rem 0 0 }
 .marks { display: grid; grid-template-columns: 1fr 1fr; gap: 0.5rem }
 .marks button { min-height: 2.75rem }
 .marks[aria-busy=true] { opacity: 0.6 }
