@@ -37,6 +37,24 @@ test "nothing that an inspector reads or does tells them a reading or a cutoff" 
   })
 }
 
+test "an inspector can't tell that a reading which they judged has been corrected" with scenarios {
+  set_time_limit(5m)
+  two_worlds.run(play, worlds => {
+    north = Bench()
+    (ines, id) = (north.inspector("ines"), north.record("N-1", 1))
+    give(ines, id, :passed)
+    correcting = Server.samples.correct(id, calls.Edit.of(navy("N-1", 1), navy("N-1", 4.75)))
+    _ = worlds.secretly(
+      owner: north.tess,
+      outsiders: [copy ines],
+      () => north.tess.post_call(correcting),
+    )
+    _ = ines.send(Server.inspection.worklist())
+    north.correct(id, it => { it.shade = "Ink" })
+    send_writes(ines, north.customer_id)
+  })
+}
+
 test "an inspector can't tell what a colleague's verdict is" with scenarios {
   set_time_limit(5m)
   two_worlds.run(play, worlds => {
