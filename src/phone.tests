@@ -87,6 +87,10 @@ test "tolerances and lots fit too, with their forms" {
     tab.click("Adopt a tolerance")
     expect not tab.overflows_horizontally(css("dialog[open]"))
     tab.click("Cancel")
+    tab.type("Color family", "All colors")
+    tab.click("Replace or retire")
+    expect not tab.overflows_horizontally(css("dialog[open]"))
+    tab.click("Cancel")
     tab.click("Tolerances")
     expect fits_phone(tab) and not tab.overflows_horizontally(css("#families"))
     tab.click("Lots")

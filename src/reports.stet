@@ -19,6 +19,7 @@ pub data Report {
   cutoff: Reading?,
   own_tolerance: Tolerance,
   in_force: InForce?,
+  left_by_retiring: Reading?,
   may_change_tolerance: Bool,
 }
 
@@ -65,6 +66,7 @@ export query for_customer(user: User, db: State, id: Text, family: Family = none
     cutoff: cutoff.best(points),
     own_tolerance: tolerances.own(db, lab, id, family),
     in_force: tolerances.in_force(db, lab, id, family),
+    left_by_retiring: tolerances.left_by_retiring(db, lab, id, family),
     may_change_tolerance: lab.may_change_tolerances(),
   }
 }

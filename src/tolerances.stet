@@ -55,6 +55,11 @@ pub fn in_force(db: State, lab: Lab, customer_id: Str, family: Family) -> InForc
   InForce { limit: try own(db, lab, customer_id, none).limit, is_borrowed: true }
 }
 
+// What would be in force if this family's own were retired. It could only be a borrowed one.
+pub fn left_by_retiring(db: State, lab: Lab, customer_id: Str, family: Family) -> Reading? {
+  if family is none { none } else { own(db, lab, customer_id, none).limit }
+}
+
 // This replaces any that's there.
 export mutation adopt(
   user: User,

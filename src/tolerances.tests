@@ -153,6 +153,37 @@ test "the form offers the best cutoff or the one being tried, with its warning" 
   })
 }
 
+fn retiring(tab: BrowserTab) -> Text { tab.texts(css("#retiring")).join("") }
+
+test "the form says what retiring would leave, and keeps that up to date" with test_tabs {
+  play(() => {
+    Mill { north, south, ann, .. } = Mill()
+    south.set_tolerance(ann, none, 3)
+    tab = open_family(ann, north, "Blue")
+    tab.click("Adopt a tolerance")
+    expect retiring(tab) == ""
+    tab.type(field, "0.60")
+    tab.click("Adopt")
+    wait(1m)
+    tab.click("Replace or retire")
+    expect retiring(tab) == "Retiring it leaves no tolerance, so blue lots would be refused."
+
+    north.set_tolerance(ann, none, 1)
+    expect becomes_true(
+      15s,
+      () => retiring(tab) == "Retiring it leaves ΔE 1.00, borrowed from all colors.",
+    )
+    tab.click("Retire")
+    expect shown(tab) == "ΔE 1.00, borrowed from all colors"
+
+    tab.type("Color family", "All colors")
+    wait(1m)
+    tab.click("Replace or retire")
+    expect retiring(tab)
+      == "Retiring it leaves families without their own with no tolerance, so their lots would be refused."
+  })
+}
+
 test "a verdict doesn't change what an open form offers, or stop it" with test_tabs {
   play(() => {
     mill = Mill()

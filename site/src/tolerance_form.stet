@@ -12,6 +12,16 @@ fn describe(in_force: InForce?) -> Text {
   if found.is_borrowed { "ΔE {found.limit}, borrowed from all colors" } else { "ΔE {found.limit}" }
 }
 
+fn describe_retiring(report: Report) -> Text {
+  hue = report.family else {
+    return "Retiring it leaves families without their own with no tolerance, so their lots would be refused."
+  }
+
+  limit = report.left_by_retiring
+    else return "Retiring it leaves no tolerance, so {hue.name} lots would be refused."
+  "Retiring it leaves {describe(InForce { limit, is_borrowed: true })}."
+}
+
 pub view ToleranceBar(report: Report, trial: Reading?) {
   var is_changing = false
 
@@ -75,12 +85,14 @@ view ToleranceDialog(report: Report, trial: Reading?, on.close) {
       />
       <small class="muted">"{@offer.source} A lot ships at or under its tolerance."</small>
       if @offer.warning is some(words) { <p class="alert warning">{words}</p> }
+      if @can_retire { <p id="retiring" role="status">{describe_retiring(report)}</p> }
       <footer>
         <button type="button" on.click={on.close()}>"Cancel"</button>
         if @can_retire {
           <button
             type="button"
             class="danger"
+            aria-describedby="retiring"
             on.click={
               await Server.tolerances.retire(@decision.seen)
               on.close()
