@@ -7,7 +7,6 @@ import ./corrections { told }
 import ./helpers { Bench, give }
 import ./inspection
 import ./main { play }
-import ./samples
 import ./state
 
 // With two values of each, a sample is often corrected back.

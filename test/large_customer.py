@@ -1,5 +1,5 @@
 #!/usr/bin/env python3
-"""Gives the built server a customer with 5,000 judged samples, and checks the cutoffs."""
+"""Gives the built server 5,000 judged samples, checks their cutoffs, and corrects them all."""
 import random
 import time
 from concurrent.futures import ThreadPoolExecutor
@@ -33,9 +33,10 @@ def check(lab):
         sample_id = lab("samples/record", customer_id=customer_id, details=details)
         seen = {"id": sample_id, "label": label}
         ines("inspection/judge", seen=seen, mark="passed" if passed else "failed")
+        return sample_id, details
 
     with ThreadPoolExecutor(16) as pool:
-        list(pool.map(record_and_judge, range(SAMPLE_COUNT)))
+        recorded = list(pool.map(record_and_judge, range(SAMPLE_COUNT)))
 
     started = time.monotonic()
     [summary] = lab("home/contents")["lab"]
@@ -50,6 +51,21 @@ def check(lab):
     families = [samples] + [samples[first :: len(HUES)] for first in range(len(HUES))]
     found = [(row["cutoff_wrong"], round(float(row["cutoff"]) * 100)) for row in rows]
     assert found == [strictest_best(family) for family in families]
+
+    def correct(sample):
+        sample_id, details = sample
+        corrected = {**details, "shade": "I" * 60, "fabric": "S" * 60}
+        lab("samples/correct", id=sample_id, change={"was": details, "now": corrected})
+
+    with ThreadPoolExecutor(16) as pool:
+        list(pool.map(correct, recorded))
+
+    started = time.monotonic()
+    entries = ines("home/contents")["inspector"]["entries"]
+    print(f"The list took {time.monotonic() - started:.2f} s with every sample corrected.")
+    told = [[(it["was"], it["now"]) for it in entry["differences"]] for entry in entries]
+    assert told == [[("Navy", "I" * 60), ("Twill", "S" * 60)]] * SAMPLE_COUNT
+    assert lab("home/contents")["lab"] == [summary]
 
 
 run(check)

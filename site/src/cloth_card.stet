@@ -11,7 +11,7 @@ pub view ClothCard(entry: Entry, on.press) {
   live label = entry.cloth.label
   live decision = calls.deciding_on(entry.cloth)
   var is_remarking = false
-  var expected = entry.cloth  // what the last press will leave, once it's saved
+  var expected = entry.cloth           // what the last press will leave, once it's saved
   var answered: List<Difference> = []  // the notice that was showing at a press
 
   fn judge(mark: Mark?) {
@@ -78,12 +78,14 @@ pub view ClothCard(entry: Entry, on.press) {
 }
 
 table part_label(part: Part) -> Str {
-  :shade => "Shade"
+  :shade  => "Shade"
   :fabric => "Fabric"
   :family => "Color family"
 }
 
-fn or_none(value: Str) -> Text { if value.is_empty() { "none" } else { value } }
+fn or_none(value: Str) -> Text {
+  if value.is_empty() { "none" } else { value }
+}
 
 view Changes(differences: List<Difference>) {
   <div>

@@ -13,9 +13,8 @@ fn describe(in_force: InForce?) -> Text {
 }
 
 fn describe_retiring(report: Report) -> Text {
-  hue = report.family else {
-    return "Retiring it leaves families without their own with no tolerance, so their lots would be refused."
-  }
+  hue = report.family
+    else return "Retiring it leaves families without their own with no tolerance, so their lots would be refused."
 
   limit = report.left_by_retiring
     else return "Retiring it leaves no tolerance, so {hue.name} lots would be refused."
@@ -85,7 +84,9 @@ view ToleranceDialog(report: Report, trial: Reading?, on.close) {
       />
       <small class="muted">"{@offer.source} A lot ships at or under its tolerance."</small>
       if @offer.warning is some(words) { <p class="alert warning">{words}</p> }
-      if @can_retire { <p id="retiring" role="status">{describe_retiring(report)}</p> }
+      if @can_retire {
+        <p id="retiring" role="status">{describe_retiring(report)}</p>
+      }
       <footer>
         <button type="button" on.click={on.close()}>"Cancel"</button>
         if @can_retire {

@@ -63,9 +63,7 @@ pub view InspectorHome(worklist: Worklist) {
     selected={@pile}
     on.select={open(value)}
   >
-    view label(tab) {
-      "{tab.label} ({size_of(tab)})"
-    }
+    view label(tab) { "{tab.label} ({size_of(tab)})" }
   </tabs.Tabs>
   <tabs.Panel id="piles">
     if not @shown.is_empty() {
