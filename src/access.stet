@@ -114,7 +114,7 @@ pub fn Lab.open<T: Copy + Owned>(self, stored: Private<T>) -> T {
 // ## Inspectors
 
 // A caller who inspects for a customer. Their Reader opens that company's rows, and no others.
-pub check Inspector { user_id: Text, reader: Reader }
+pub check Inspector { pub readonly user_id: Text, reader: Reader }
 
 pub fn inspector(db: State, user: User) -> Inspector {
   claim succeeds == (not roles.is_lab(user.role) and db.employers.has(user.id))
@@ -150,7 +150,7 @@ pub fn Inspector.own_verdict(self, db: State, sample_id: Str) -> Verdict? {
 // The label that their verdict was given on, if that has been corrected since.
 pub fn Inspector.earlier_label(self, db: State, sample_id: Str) -> Label? {
   stored = try db.earlier_labels.get((sample_id, @user_id))
-  stored.read(@reader)?.label else panic("it has the same owner as its sample")
+  stored.read(@reader)?.label
 }
 
 // ## Both

@@ -57,6 +57,13 @@ pub spec fn label(db: State, sample_id: Str) -> Label? {
   stored.read(private_rows.read_as(stored.owner))?.label
 }
 
+// The label that someone's verdict was given on. It's none if they have no verdict.
+pub spec fn judged_label(db: State, sample_id: Str, user_id: Str) -> Label? {
+  if db.verdicts.row((sample_id, user_id)) is none { return none }
+  stored = db.earlier_labels.row((sample_id, user_id)) else return label(db, sample_id)
+  stored.read(private_rows.read_as(try db.samples.row(sample_id)?.owner))?.label
+}
+
 pub spec fn reading(db: State, sample_id: Str) -> Reading? {
   stored = try db.readings.row(sample_id)
   stored.read(private_rows.read_as(stored.owner))
@@ -108,6 +115,11 @@ pub spec fn own_limit(db: State, customer_id: Str, family: Family) -> Reading? {
 pub spec fn limit_in_force(db: State, customer_id: Str, family: Family) -> Reading? {
   own = own_limit(db, customer_id, family)
   if own is none { own_limit(db, customer_id, none) } else { own }
+}
+
+// What would be in force if a family's own were retired, or the one for all colors.
+pub spec fn limit_left(db: State, customer_id: Str, family: Family) -> Reading? {
+  if family is not none { own_limit(db, customer_id, none) } else { none }
 }
 
 // The two states differ in no tolerance but this one.

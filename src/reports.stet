@@ -24,12 +24,13 @@ pub data Report {
 }
 
 // It has each of the family's samples once, and no others, the best cutoff for those, and the
-// family's tolerance.
+// family's tolerance, with what retiring that would leave.
 spec fn Report.is_as_saved(self, db: State) -> Bool {
   ids = facts.family_ids(db, @customer.id, @family)
   are_as_saved(@samples, db, ids)
     and facts.is_best_cutoff(db, ids, @cutoff)
     and tolerances.is_in_force(@in_force, db, @customer.id, @family)
+    and @left_by_retiring == facts.limit_left(db, @customer.id, @family)
 }
 
 spec fn are_as_saved(described: [LabSample], db: State, ids: [Text]) -> Bool {

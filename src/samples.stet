@@ -123,6 +123,16 @@ export mutation correct(user: User, edit db: State, id: Text, change: Edit<Detai
     facts.label(db, id)?.code == facts.label(old db, id)?.code
   }
 
+  // No verdict changes, and none comes to look as if it had been given on the new label.
+  claim identical(db.verdicts, old db.verdicts)
+  claim if succeeds {
+    every sample_id: Text {
+      every user_id: Text {
+        facts.judged_label(db, sample_id, user_id) == facts.judged_label(old db, sample_id, user_id)
+      }
+    }
+  }
+
   lab = access.lab(user)
   saved = describe(db, lab, id).details
   details = change.over(saved)
@@ -143,7 +153,25 @@ export mutation correct(user: User, edit db: State, id: Text, change: Edit<Detai
 
 // A verdict that already has an earlier label was given on that one, and not on this.
 fn keep_label(edit db: State, id: Str, earlier: Private<EarlierLabel>) {
-  for key in db.verdicts.keys_in(:under(id)) {
+  claim identical(db, State { ..old db, earlier_labels: db.earlier_labels })
+  claim every key: (Text, Text) {
+    is_new = key.0 == id and db.verdicts.has(key) and not (old db).earlier_labels.has(key)
+    identical(
+      db.earlier_labels.row(key),
+      if is_new { some(earlier) } else { (old db).earlier_labels.row(key) },
+    )
+  }
+
+  keys = db.verdicts.keys_in(:under(id))
+  for done, key in keys {
+    invariant every other: (Text, Text) {
+      was = (old db).earlier_labels.row(other)
+      identical(
+        db.earlier_labels.row(other),
+        if keys[..done].has(other) and was is none { some(earlier) } else { was },
+      )
+    }
+
     if not db.earlier_labels.has(key) { db.earlier_labels.put(key, earlier) }
   }
 }

@@ -18,7 +18,7 @@ import ./lots { Lot }
 import ./reports
 import ./roles { Role }
 import ./samples { Details, LabSample }
-import ./state { CustomerName, Remark, Sample, State, Verdict }
+import ./state { CustomerName, EarlierLabel, Remark, Sample, State, Verdict }
 import ./tolerances { Tolerance }
 
 // This is all that an inspector may know. The two states may differ in anything else: readings,
@@ -37,6 +37,7 @@ spec fn sample_looks_alike(one: State, other: State, user: User, id: Str) -> Boo
   facts.inspects(other, user, id)
     and facts.label(one, id) == facts.label(other, id)
     and one.verdicts.row((id, user.id)) == other.verdicts.row((id, user.id))
+    and facts.judged_label(one, id, user.id) == facts.judged_label(other, id, user.id)
 }
 
 // So that nobody gets a leak past these proofs by adding it to `look_alike`, this changes each
@@ -48,6 +49,7 @@ pub fn secrets_are_out_of_sight(
   sample_id: Text,
   colleague_id: Text,
   given: Verdict,
+  take earlier: Private<EarlierLabel>,
   take foreign: Private<Sample>,
   take other: State,
 ) -> ProofOnly<Bool> fails nothing {
@@ -59,12 +61,34 @@ pub fn secrets_are_out_of_sight(
   db.tolerances = other.tolerances
   db.tolerance_changes = other.tolerance_changes
   db.lot_checks = other.lot_checks
-  if colleague_id != user.id { db.verdicts.put((sample_id, colleague_id), given) }
+  if colleague_id != user.id {
+    db.verdicts.put((sample_id, colleague_id), given)
+    db.earlier_labels.put((sample_id, colleague_id), earlier)
+  }
+
   if foreign.owner != employer and db.samples.get(sample_id)?.owner != employer {
     db.samples.put(sample_id, foreign)
   }
 
   proof_only(look_alike(old db, db, user))
+}
+
+// Nor does the lab's correcting a reading leave any trace that an inspector may know of.
+pub fn corrected_reading_is_out_of_sight(
+  edit db: State,
+  user: User,
+  technician: User,
+  id: Text,
+  change: Edit<Details>,
+) -> ProofOnly<Bool> fails nothing {
+  claim result
+
+  _ = samples.correct(technician, edit db, id, change) catch _ { return proof_only(true) }
+  proof_only(
+    if not roles.is_lab(user.role) and facts.label(old db, id) == facts.label(db, id) {
+      look_alike(old db, db, user)
+    }
+  )
 }
 
 pub fn own_account_tells_nothing(one: State, other: State, user: User) -> ProofOnly<Bool>

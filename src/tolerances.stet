@@ -77,6 +77,10 @@ export mutation adopt(
 export mutation retire(user: User, edit db: State, edit tx: Tx, seen: Seen<Tolerance>) {
   claim succeeds == may_change(user, old db, seen.value)
   claim if succeeds { seen.value.becomes(none, old db, db) }
+  claim if succeeds {
+    facts.limit_in_force(db, seen.value.customer_id, seen.value.family)
+      == facts.limit_left(old db, seen.value.customer_id, seen.value.family)
+  }
 
   change(user, edit db, edit tx, seen, none)
 }
