@@ -1,6 +1,6 @@
 # Where the Eye Says No
 
-A web app for a fabric lab. Technicians record dyed samples, each with an instrument's reading of how far it is from its target (ΔE). Each customer's inspectors pass or fail the real cloth, without seeing the readings. The app finds the cutoff that disagrees with the fewest of their majority verdicts, and shows the lab a chart, the samples on the wrong side of the line, and what any other cutoff would do. It does that for all colors, or for one color family.
+A web app for a fabric lab. Technicians record dyed samples, each with an instrument's reading of how far it is from its target (ΔE). Each customer's inspectors pass or fail the real cloth, without seeing the readings. The app finds the cutoff that disagrees with the fewest of their majority verdicts, and shows the lab a chart, the samples on the wrong side of the line, and what any other cutoff would do. It does that for all colors, or for one color family. If the lab corrects a sample's shade, fabric or family, each inspector who had judged it finds it under "Look again", with what changed.
 
 A best cutoff moves with the verdicts, so the lab works to *tolerances*, which a manager adopts for all colors or for one family. Each production lot is checked against the one in force, and the answer, Ship or Hold, is kept.
 
@@ -18,18 +18,22 @@ NOTES.md has the rules. To read the code, start with share/cutoff.stet, src/stat
 | A cutoff above 0.00 is never higher than the highest reading that a majority has passed | It's a claim on the search, in share/cutoff.stet |
 | The table of tolerances has a row for just all colors and the families with samples or their own tolerance. Each has the best cutoff, the tolerance in force, whether that's borrowed, and how many majority verdicts each gets wrong | At what the server sends. The rows' order, that none comes twice, and that the table opens are only tested |
 | Adopting or retiring succeeds just when a manager asks and saw that tolerance as it is. It's saved as it was sent, no other changes, and the history gains an entry just if the value is new | That the form sends what the manager saw when they opened it, and the history's screen, are only tested |
+| What the lab is sent as left by retiring a tolerance is what retiring it then would leave in force | At what the server sends. The form's sentence is only tested. Another manager may still change the one for all colors before the press arrives |
 | A lot's check succeeds just when the lab asks and a tolerance is in force. It's Ship at or under that, and Hold above it. What the technician is told is what's saved, and no sample, verdict or tolerance changes | At what the server sends. Showing it is only tested |
 | Each listed check has the lot, the answer and the tolerance that were saved | Which checks are listed, their order, the search, the checker's name and "Superseded" are only tested |
 | An inspector's list has all of their company's samples and no others, with only their own verdicts and remarks | At what the server sends |
-| No reply or refusal to an inspector depends on a reading, a tolerance, a lot, a colleague's verdict or another company. That covers their list, their account's details, any run of verdicts and remarks, and the lab's calls about customers, samples, reports, tolerances and lots, which always refuse them | It covers the calls that are listed in src/secrecy.stet, and takes the samples' ids as given. The ids, and the calls about people and passwords, are only tested. Nothing checks how long a reply takes |
+| With each sample, an inspector is sent just those of its shade, fabric and family that differ from when they gave their verdict, with the values then and now. One that they haven't judged has none | At what the server sends. Which spacing and invisible characters are ignored, the differences' order, the piles and their counts are only tested |
+| A correction changes no verdict or remark, nor the record of what each was given on. Pass or Fail clears that inspector's differences and nobody else's, and a remark or a refused press clears none | At what the server saves |
+| No reply or refusal to an inspector depends on a reading, a tolerance, a lot, a colleague's verdict or another company, and correcting a reading leaves them no trace. That covers their list, their account's details, any run of verdicts and remarks, and the lab's calls about customers, samples, reports, tolerances and lots, which always refuse them | It covers the calls that are listed in src/secrecy.stet, and takes the samples' ids as given. The ids, and the calls about people and passwords, are only tested. Nothing checks how long a reply takes |
 | A sample, a correction, a verdict and a remark are each saved as they were sent, and changing a verdict keeps its remark. A verdict is accepted whenever its inspector may give it and saw the sample as it is | That the other changes are accepted is only tested |
 | Moving an inspector puts them in the company that was chosen, and moves nobody else. An invitation lets nobody into any company but the one that was chosen | That an invitation goes to the right person, and gives them that company, is only tested |
 | An invitation is saved under whoever sent it, and nobody sends one in another's name | The name that People shows for them is only tested |
 | Disabling or demoting someone changes no verdict, and no name, company or sender of anyone whom they didn't invite | It covers the app's own tables. The accounts are in Stet's, so that those stay is only tested |
 | The step that ends a sender's invitations picks just the unaccepted ones that they could no longer send | That disabling and demoting take that step, and that the link is then refused, are only tested. The compiler refuses any other code that disables someone or sets a role |
-| Only the lab changes customers, samples, readings and whom an inspector works for. A customer is never deleted | These last five rows hold of every change. Rows that another release saved aren't checked |
+| Only the lab changes customers, samples, readings and whom an inspector works for. A customer is never deleted | These last six rows hold of every change. Rows that another release saved aren't checked |
 | A sample has one reading, stays with its customer, and keeps its code while it has verdicts | |
 | Only an inspector of a sample's own company gives it a verdict. Nobody else changes that, unless a manager deletes the sample | |
+| Whatever corrects a judged sample's label saves the one that each verdict was given on. That's never edited, and only that inspector clears it, unless the sample is deleted | |
 | Only a manager changes a tolerance, and never along with a sample, a reading or a verdict. Each such change adds a true entry to the history, in their name. No entry is edited or removed | |
 | A new check has the tolerance then in force, the answer that follows from it, and who made it and when. No check is edited or deleted | |
 
@@ -42,13 +46,14 @@ NOTES.md has the rules. To read the code, start with share/cutoff.stet, src/stat
 **Only tested:**
 - The page. Its figures, chart, wrong-side lists and spreadsheet are compared with an example that was worked out by hand, and with a plain model, on drawn samples and on a customer with 2,000.
 - The screens for families, tolerances and lots, against examples that were worked out by hand. What the server sends them is also compared with a plain model, over drawn histories of two customers.
-- That data from before tolerances opens, even with a sender who is over the cap.
+- The three piles and their cards, against examples that were worked out by hand. What the server sends them is also compared with a plain model, over drawn corrections and answers.
+- That data from before tolerances opens, even with a sender who is over the cap, and that its verdicts start under "Judged".
 - That a quick second press is the one that's saved, that typing outlasts a stray click, and that the screens fit a phone.
 - Which codes and names count as the same, and which of the spreadsheet's cells are marked as text. No real spreadsheet has opened the file.
 - Who may invite, promote or disable whom.
 - That nobody joins on an invitation whose sender has lost the right to send it. The tests try drawn histories of five accounts, restarts, races with accepting and with sending, and older invitations that have no sender.
 - That People asks before it ends an invitation, and lists the right addresses.
-- Races, lost replies and crashes, for samples, verdicts and lots, and a race between two managers' tolerances.
+- Races, lost replies and crashes, for samples, verdicts and lots, a race between two managers' tolerances, and one between a correction and two answers.
 
 The proofs trust Stet's store and sign-in, and say nothing of a call that panics.
 
@@ -58,7 +63,7 @@ Nothing stops them from:
 - Moving an inspector to another company, or promoting someone whom a colleague invited. People doesn't show who did that.
 - Shutting out all the other managers, if they're a manager.
 - Typing a reading into a code, a shade or a fabric, where inspectors see it.
-- Correcting a judged sample's shade, fabric or color family to that of other cloth, or its reading to a false one. Its verdicts still count.
+- Correcting a judged sample's shade, fabric or color family to that of other cloth, or its reading to a false one. Its verdicts still count. Its inspectors are asked to look again, but never about a reading.
 - Checking a held lot again with a false reading, or under a family with a looser tolerance. The earlier check stays in the list, marked Superseded.
 
 ## The page's parts
@@ -75,6 +80,7 @@ For a hosting service, run `stet release --verify --target x86_64-linux-gnu` and
 - DATA is the folder that it saves in, which has to be on a disk that lasts. After the first start, set DATA_THERE=1, so that it won't start empty if that disk is missing. Back it up with `out/backup --from FOLDER --to NEW_FOLDER`, and never with cp.
 - Invitations sent by a release that had no "Invited by" column don't end with their sender, so withdraw a leaver's by hand. Once a sender has been saved, such a release won't start on the data unless it's told to drop them (`stet doc STORE-MIGRATIONS.back`).
 - Once a tolerance has been adopted, a release from before tolerances won't start on the data unless it's told to drop them, and the lots with them.
+- Once a judged sample's shade, fabric or family has been corrected, a release from before "Look again" may not start on the data unless it's told to drop the table earlier_labels. That empties the pile, and loses no verdict.
 - A sender who had over 1,000 unaccepted invitations before the cap keeps them. Disabling one was measured with 50,000, and ran out of memory with 200,000, so withdraw most of such a flood first.
 - ADMIN_EMAIL and ADMIN_PASSWORD add a manager. Use an address that's yours, since its mail can reset the password. If no manager can sign in, a new address adds another.
 - SMTP is the mail relay's HOST:PORT, and SMTP_LOGIN is user:password@HOST if it needs a login. MAIL_FROM is the sender's address, and SITE_URL is where a mail's links lead.
