@@ -11,32 +11,64 @@ Open http://127.0.0.1:8081 and sign in, as the lab's first manager. Add a custom
 NOTES.md has the rules. To read the code, start with share/cutoff.stet, src/state.stet (the data and its rules) and src/access.stet (who may see what). The claims are written in the terms of src/facts.stet. The page is in site/src/.
 
 ## What's proved and what's tested
-| What's proved | Where the proof stops |
-|-|-|
-| The cutoff that the lab is sent is the best for that customer's saved samples, or for those of the chosen family. None from 0.00 to 99.99 disagrees with fewer majority verdicts, and every stricter one disagrees with more. Tied samples don't count, and there's a cutoff whenever some sample has a majority | At what the server sends. Drawing it is only tested |
-| A report has each of the customer's samples once, or each of the chosen family's, and no others, each with its own reading, and with each verdict counted once. The first screen has every customer, with its own cutoff and counts. The lab is never refused a customer's report | Customers' names and order, that the first screen opens, and the list of who said what on a sample's screen are only tested |
-| A cutoff above 0.00 is never higher than the highest reading that a majority has passed | It's a claim on the search, in share/cutoff.stet |
-| The table of tolerances has a row for just all colors and the families with samples or their own tolerance. Each has the best cutoff, the tolerance in force, whether that's borrowed, and how many majority verdicts each gets wrong | At what the server sends. The rows' order, that none comes twice, and that the table opens are only tested |
-| Adopting or retiring succeeds just when a manager asks and saw that tolerance as it is. It's saved as it was sent, no other changes, and the history gains an entry just if the value is new | That the form sends what the manager saw when they opened it, and the history's screen, are only tested |
-| What the lab is sent as left by retiring a tolerance is what retiring it then would leave in force | At what the server sends. The form's sentence is only tested. Another manager may still change the one for all colors before the press arrives |
-| A lot's check succeeds just when the lab asks and a tolerance is in force. It's Ship at or under that, and Hold above it. What the technician is told is what's saved, and no sample, verdict or tolerance changes | At what the server sends. Showing it is only tested |
-| Each listed check has the lot, the answer and the tolerance that were saved | Which checks are listed, their order, the search, the checker's name and "Superseded" are only tested |
-| An inspector's list has all of their company's samples and no others, with only their own verdicts and remarks | At what the server sends |
-| With each sample, an inspector is sent just those of its shade, fabric and family that differ from when they gave their verdict, with the values then and now. One that they haven't judged has none | At what the server sends. Which spacing and invisible characters are ignored, the differences' order, the piles and their counts are only tested |
-| A correction changes no verdict or remark, nor the record of what each was given on. Pass or Fail clears that inspector's differences and nobody else's, and a remark or a refused press clears none | At what the server saves |
-| No reply or refusal to an inspector depends on a reading, a tolerance, a lot, a colleague's verdict or another company, and correcting a reading leaves them no trace. That covers their list, their account's details, any run of verdicts and remarks, and the lab's calls about customers, samples, reports, tolerances and lots, which always refuse them | It covers the calls that are listed in src/secrecy.stet, and takes the samples' ids as given. The ids, and the calls about people and passwords, are only tested. Nothing checks how long a reply takes |
-| A sample, a correction, a verdict and a remark are each saved as they were sent, and changing a verdict keeps its remark. A verdict is accepted whenever its inspector may give it and saw the sample as it is | That the other changes are accepted is only tested |
-| Moving an inspector puts them in the company that was chosen, and moves nobody else. An invitation lets nobody into any company but the one that was chosen | That an invitation goes to the right person, and gives them that company, is only tested |
-| An invitation is saved under whoever sent it, and nobody sends one in another's name | The name that People shows for them is only tested |
-| Disabling or demoting someone changes no verdict, and no name, company or sender of anyone whom they didn't invite | It covers the app's own tables. The accounts are in Stet's, so that those stay is only tested |
-| The step that ends a sender's invitations picks just the unaccepted ones that they could no longer send | That disabling and demoting take that step, and that the link is then refused, are only tested. The compiler refuses any other code that disables someone or sets a role |
-| Only the lab changes customers, samples, readings and whom an inspector works for. A customer is never deleted | These last six rows hold of every change. Rows that another release saved aren't checked |
-| A sample has one reading, stays with its customer, and keeps its code while it has verdicts | |
-| Only an inspector of a sample's own company gives it a verdict. Nobody else changes that, unless a manager deletes the sample | |
-| Whatever corrects a judged sample's label saves the one that each verdict was given on. That's never edited, and only that inspector clears it, unless the sample is deleted | |
-| Only a manager changes a tolerance, and never along with a sample, a reading or a verdict. Each such change adds a true entry to the history, in their name. No entry is edited or removed | |
-| A new check has the tolerance then in force, the answer that follows from it, and who made it and when. No check is edited or deleted | |
+The proofs are about the server: what it does with a call, what it saves and what it sends back. **What a form fills in and sends, and what a screen shows, are only tested.** The proofs also trust Stet's store and sign-in, and say nothing of a call that panics. REVIEWS.md has the bugs that reviews have found.
 
+### Cutoffs
+| What's proved | What's only tested |
+|-|-|
+| The cutoff is the best for the customer's samples, or for those of the chosen family. None from 0.00 to 99.99 disagrees with fewer majority verdicts, and every stricter one disagrees with more | |
+| Tied samples don't count, and there's a cutoff whenever some sample has a majority | |
+| A cutoff above 0.00 is never higher than the highest reading that a majority has passed | |
+| The lab can always get a customer's report. It has each of the customer's samples once, or each of the chosen family's, and no others. Each has its own reading, and each verdict is counted once | The list of who said what about a sample |
+| The lab's first screen is sent every customer, each with its own cutoff and counts | The customers' names and order, and that the lab is never refused this list |
+
+### Tolerances and lots
+| What's proved | What's only tested |
+|-|-|
+| Only a manager adopts or retires a tolerance. Their change is saved if the tolerance is still as they saw it, and refused if not. No other tolerance changes | That the form sends what they saw when they opened it |
+| No change to a sample, a reading or a verdict changes a tolerance | |
+| The history gains a true entry, in the manager's name, when a tolerance gets a new value, and at no other time. No entry is edited or removed | Listing the history |
+| The table of tolerances has a row for all colors, a row for each family with samples or its own tolerance, and no others. Each has the best cutoff, the tolerance in force, whether that's borrowed, and how many majority verdicts each gets wrong | The rows' order, that none comes twice, and that the lab is never refused the table |
+| Retiring a tolerance leaves in force what the server said it would, unless the one for all colors has changed since. If it has, Retire still goes ahead | |
+| Only the lab checks a lot. The check is accepted if a tolerance is in force, and refused if not. The answer is Ship at or under that tolerance, and Hold above it | |
+| A check is saved with the answer that was given, the tolerance used, and who made it and when. It changes no sample, verdict or tolerance, and is never edited or deleted | |
+| Each listed check has the lot, the answer and the tolerance that were saved | Which checks are listed, their order, the search, the checker's name and "Superseded" |
+
+### Samples and verdicts
+| What's proved | What's only tested |
+|-|-|
+| Only the lab changes customers, samples and readings. A customer is never deleted | |
+| A sample has one reading, stays with its customer, and keeps its code while it has verdicts | |
+| A sample, a correction, a verdict and a remark are each saved as the server received them. Changing a verdict keeps its remark | That a valid sample, correction or remark is accepted |
+| Only an inspector of a sample's own company gives it a verdict. Nobody changes or removes another person's, unless a manager deletes the sample | |
+| An inspector's press of Pass or Fail is accepted if the sample's code, shade, fabric and family, and their own verdict, are still as they saw them. It's refused if not | |
+| An inspector's list has all of their company's samples and no others, with only their own verdicts and remarks | |
+| A correction changes no verdict or remark, and the app remembers the shade, fabric and family that each verdict was given on | |
+| An inspector is told which of those three differ from when they gave their verdict, with the values then and now. They're told of none for a sample that they haven't judged | A shade or a fabric is first tidied of extra spaces and invisible characters. That this hides no real change is only tested. So are the differences' order, and which pile a sample is in |
+| Pass or Fail clears that inspector's differences, and nobody else's. A remark or a refused press clears none | |
+
+### What inspectors can't learn
+| What's proved | What's only tested |
+|-|-|
+| What an inspector is sent doesn't depend on any reading, tolerance or lot, on a colleague's verdict, or on another company. That covers their list, their account's details, and the replies to their verdicts and remarks | That samples' ids give nothing away, and nor do the calls about people and passwords |
+| Correcting only a reading changes nothing in those replies | |
+| The lab's calls about customers, samples, reports, tolerances and lots always refuse an inspector, in words that don't depend on what's saved | |
+
+These cover the calls that are listed in src/secrecy.stet, so a new call isn't covered until it's added there. They don't stop the lab from typing a reading into a code, a shade or a fabric, and nothing checks how long a reply takes.
+
+### People
+| What's proved | What's only tested |
+|-|-|
+| Only the lab changes whom an inspector works for. Moving one puts them in the company that was chosen, and moves nobody else | |
+| An invitation lets nobody into any company but the one that was chosen | That it goes to the right person, and gives them that company |
+| An invitation is saved under whoever sent it, and nobody sends one in another's name | The name that People shows for the sender |
+| Disabling or demoting someone changes no verdict. Nor does it change the name, company or sender of anyone whom they didn't invite | That other people's accounts stay, and that those whom they invited keep their name and company once they've joined |
+| When a sender's invitations are ended, the ones picked are the unaccepted ones that they could no longer send, and no others | That disabling or demoting someone does end them, and that the links are then refused |
+| Nothing but Disable disables someone. A role is changed only by making someone a manager or a technician, or by inviting them | |
+
+Rules about saved data are proved of each change that this release makes. Data that another release saved isn't checked against them.
+
+### The rest
 **Checked at run time,** on every change, and tested:
 - Nobody who has accepted an invitation crosses between the lab and a customer. That goes by account, so it also rests on there being no way to delete one and invite its address again, which is only tested. The tests try disabled accounts, repeated invitations, a race with accepting, and drawn histories of an account.
 - Once someone has joined, the record of who invited them never changes.
@@ -54,8 +86,6 @@ NOTES.md has the rules. To read the code, start with share/cutoff.stet, src/stat
 - That nobody joins on an invitation whose sender has lost the right to send it. The tests try drawn histories of five accounts, restarts, races with accepting and with sending, and older invitations that have no sender.
 - That People asks before it ends an invitation, and lists the right addresses.
 - Races, lost replies and crashes, for samples, verdicts and lots, a race between two managers' tolerances, and one between a correction and two answers.
-
-The proofs trust Stet's store and sign-in, and say nothing of a call that panics.
 
 ## What it trusts the lab's staff not to do
 Nothing stops them from:
