@@ -38,3 +38,40 @@ I saw each of these. Most are named in README.md or NOTES.md, and all may be del
 - **A reading that's typed into a shade reaches inspectors,** as in "was Navy, now Navy 0.85".
 - **Pressing the pile that's already open does nothing.** It doesn't clear a search, or the cards just pressed. So a sample that was judged from a search stayed under "Look again", though it had never been corrected.
 - **A code or a customer's name can be invisible.** A lone U+200E is accepted as either.
+
+## 2027-01-08, at 26b81ba
+
+The code is as it was for the review above, so I looked elsewhere, and didn't try its three bugs again.
+
+### What I tried
+- **Older releases:** I built 20aa7a1, a0d6a17 and cb0ed0d, and opened the data of each in this one. I went back and forward again, once dropping earlier_labels, and left pages open through an upgrade. No verdict was lost.
+- **Running it:** a mail relay that's down or refuses an address, odd email addresses, a restart with mail waiting, a demoted first manager, two servers on one folder, and a journal that's cut short or damaged.
+- **The built page, in Chromium:** a session that ends under an open form, a shared browser, invitation links, cards that move under a finger or while a remark is typed, the slider with Back and reload, odd URLs, the lot form on a short phone screen, and a real download.
+- **Size, in Chromium:** with 5,000 judged samples, nothing took over 2 s. With 20,000, the report took about 5 s to open, and as long to move the line from end to end.
+- **Not tried:** out/backup and the Dockerfile, since `stet deploy docker` lacks one of its tools here. Nor is there a spreadsheet program.
+
+I found no wrong cutoff, no lot answered against the tolerance in force, and no leak to an inspector.
+
+### Bugs, worst first
+**1. After signing in again, an old tolerance form overwrites another manager's change.** Seen in Chromium and in a scene.
+- **Input:** Blue has 1.00, and all colors 1.50. Manager M opens Blue's form and types 1.20. M's session ends, because M changes their password on another device or because it expires. Manager A tightens Blue to 0.50. M signs in on the same page, and presses Adopt once.
+- **Right answer:** The press is refused, and Blue stays at 0.50, as it does when the session hasn't ended. NOTES.md says that a manager's change is refused if that tolerance has changed since they opened its form.
+- **What it did:** It saved 1.20 with no message, and a blue lot at 1.10 then shipped. Retire went through too, and left 1.50. The form's "In force now" did read 0.50, but nothing said that it had changed.
+- **Also with no sign-in,** in a scene: M's press never reaches the server (`:lost_request(1000)`), A's change comes 10 s later, and the network is back 2 minutes after that. M is told only "This may or may not have been saved", and the next press overwrites A's change.
+- **Also for an inspector:** an unjudged card's shade was corrected to Ink while their session had ended. After signing in, their first Pass was saved as given on Ink. With no sign-in between, that press is stopped once.
+- **In a scene,** with Ann's form open in `tab`: `signed_in("ann").send(Server.account.change_password("a-password", "another-password")); north.set_tolerance(signed_in("admin"), none, 0.5); wait(5s); sign_in_by_form(tab, "ann", "another-password"); wait(5s); tab.click("Adopt")`.
+
+**2. The lab's Shade filter leaves out a sample whose shade has a stray space.** This is small.
+- **Input:** Record W1 and W3 with the shade `Ink`, and W2 with `Ink `, which ends in a space. In the table of samples, filter Shade by Ink.
+- **Right answer:** Ink is offered once, and gives all three. They look the same on every screen, and the table's search and "Look again" both take them for one shade.
+- **What it did:** It offered Ink twice, and the first gave only W1 and W3. Two spaces, a no-break space or a soft hyphen inside a shade each add another choice that looks the same.
+
+### For the owner to decide
+I saw each of these, and all may be deliberate.
+- **The lot form keeps showing a Ship that has been superseded.** T checked L1 at 0.50, and a colleague then checked it at 3.00, which was held. T's form still had its large Ship. Only the list behind it said Superseded.
+- **A weak cutoff is only flagged under Cutoffs and in the tolerance form.** One pass at 3.50 gave a card with "ΔE 3.50", and a row under Tolerances with "0 of 1" wrong. Neither said that nothing had failed. NOTES.md says that the lab is warned, but not where.
+- **On a slow connection, the tolerance form can open for the previous family.** With a 1.5 s delay, a manager chose Red, opened the form and pressed Enter. That replaced the tolerance for all colors, as the form's heading said. If they wait, it turns into Red's form, and their typed 0.45 becomes 1.50, with a notice.
+- **Older samples may be Blue by accident.** The first release's form started on Blue, so a Scarlet sample was saved as that. Such samples now count toward Blue's cutoff, and README.md doesn't say to look them over.
+- **This release won't start on some of the first release's data,** if two codes or two customers' names differ only in the kind of space. It changes nothing, and its log gives the ids to mend in the old release. README.md doesn't mention that.
+- **Every manager whom the settings add is named "Lab manager".** With two of them, a tolerance's history doesn't tell which one changed it. Nobody's name can be changed once they've joined.
+- **An invitation whose mail is refused looks as if it was sent.** The relay refused the address, and People still said Invited. Only the server's log has the failure.
