@@ -91,6 +91,24 @@ pub fn click_beside_dialog(tab: test_tabs.BrowserTab) {
   tab.pointer_up()
 }
 
+// Presses each key wherever the focus is, as in "S 3 tab".
+pub fn press_keys(tab: test_tabs.BrowserTab, keys: Str) {
+  for key in keys.words() { tab.press(key) }
+}
+
+// Sends a form with Enter, and presses those keys during the 0.3 s that its save takes.
+pub fn send_slowly(tab: test_tabs.BrowserTab, early_keys: Str) {
+  tab.set_network(:late_request(300ms))
+  tab.press_in("Reading (ΔE)", "enter")
+  press_keys(tab, early_keys)
+  test_tabs.wait(5s)
+}
+
+// Whether a notice says that this typing was left out.
+pub fn was_left_out(tab: test_tabs.BrowserTab, typed: Str) -> Bool {
+  tab.screen().contains("didn't take what you typed: “{typed}”")
+}
+
 // Cutoffs of 1.00 and 1.60 each get two samples wrong, and none does better. So the answer is 1.00,
 // with C and G on the wrong side. Each + is a pass, and each - a fail.
 pub fn worked_example() -> Bench {

@@ -2,7 +2,7 @@ import calls { Seen }
 import tasks
 import test_tabs { BrowserTab, css }
 import server/scenarios { kill, start, wait }
-import ./helpers { Bench, Mill, give, table_rows }
+import ./helpers { Bench, Mill, give, send_slowly, table_rows, was_left_out }
 import ./inspection
 import ./main { play }
 
@@ -178,6 +178,16 @@ test "a technician checks a run of lots, and is told each answer" with test_tabs
       "l1 | Ship | Blue | 1.00 | 1.00 | tess | Mar 1, 2027, 10:00 AM",
       "L1 | Hold Superseded | Red | 1.51 | 1.50 | tess | Mar 1, 2027, 9:00 AM",
     ]
+  })
+}
+
+test "a reading that's typed during a check doesn't become the next lot's code" with test_tabs {
+  play(() => {
+    tab = begin_check(adopted().north)
+    fill(tab, "L1", "Red", "3")
+    send_slowly(tab, "L 2 tab 0 . 5")
+    expect tab.value("Lot code") == "" and was_left_out(tab, "L2")
+    expect tab.value("Reading (ΔE)") == "0.5"
   })
 }
 

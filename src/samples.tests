@@ -1,7 +1,9 @@
 import tasks
 import test_tabs { BrowserTab, css }
 import server/scenarios { wait }
-import ./helpers { Bench, click_beside_dialog, cloth, give, navy }
+import ./helpers {
+  Bench, click_beside_dialog, cloth, give, navy, press_keys, send_slowly, was_left_out,
+}
 import ./main { play }
 import ./reports
 import ./inspection
@@ -53,6 +55,70 @@ test "a technician records a run of samples, and types the shade only once" with
     expect tab.texts(css("#samples tbody tr > :nth-child(4)")) == ["0.00", "1.20"]
     expect bench.report().samples[1].details
       == Details { code: "N-2", shade: "Moss", fabric: "", hue: :green, reading: 0 }
+  })
+}
+
+const sample_fields: [Str] = [
+  "Code on the cloth", "Reading (ΔE)", "Target shade", "Fabric (optional)",
+]
+
+// Takes an entry such as "S1|0.4|Navy|Twill|Blue".
+pub fn fill(tab: BrowserTab, entry: Str) {
+  parts = entry.split('|').list()
+  for i, field in sample_fields { tab.type(field, parts[i]) }
+  tab.click(css(".hues label", text: parts[4]))
+}
+
+pub fn filled(tab: BrowserTab) -> Text {
+  family = tab.texts(css(".hues label:has(:checked)")).join("")
+  "{sample_fields.map(field => tab.value(field)).join("|")}|{family}"
+}
+
+pub fn recorded(bench: Bench) -> List<Text> {
+  bench.report().samples.map(sample => {
+    Details { code, reading, shade, fabric, hue } = sample.details
+    Text("{code}|{reading}|{shade}|{fabric}|{hue.label}")
+  })
+}
+
+fn begin_run(bench: Bench, early_keys: Str = "") -> BrowserTab {
+  tab = bench.open_report()
+  tab.click("Record samples")
+  fill(tab, "S1|0.40|Navy|Twill|Blue")
+  send_slowly(tab, early_keys)
+  tab
+}
+
+test "a key that's pressed during a save leaves the run's shade, fabric and family" with test_tabs {
+  play(() => {
+    bench = Bench()
+    tab = begin_run(bench, early_keys: each("", "S"))
+    expect filled(tab).ends_with("||Navy|Twill|Blue")
+    fill(tab, "S2|0.80|Scarlet|Satin|Red")
+    send_slowly(tab, "S")
+    press_keys(tab, "3 tab 1 . 2 enter")
+    expect recorded(bench)
+      == ["S1|0.40|Navy|Twill|Blue", "S2|0.80|Scarlet|Satin|Red", "S3|1.20|Scarlet|Satin|Red"]
+  })
+}
+
+test "a reading that's typed during a save doesn't become the code" with test_tabs {
+  play(() => {
+    tab = begin_run(Bench())
+    fill(tab, "S2|0.80|Scarlet|Satin|Red")
+    send_slowly(tab, "S 3 tab 1 . 2")
+    expect filled(tab) == "|1.2|Scarlet|Satin|Red" and was_left_out(tab, "S3")
+  })
+}
+
+test "a refused sample stays in the form, whatever is typed during its save" with test_tabs {
+  play(() => {
+    tab = begin_run(Bench())
+    fill(tab, "S1|0.80|Scarlet|Satin|Red")
+    send_slowly(tab, "S 3 tab 1 . 2")
+    expect tab.is_visible("This customer already has a sample with that code.")
+    expect filled(tab) == "S1|0.80|Scarlet|Satin|Red"
+    expect was_left_out(tab, "S3") and was_left_out(tab, "1.2")
   })
 }
 
