@@ -147,7 +147,7 @@ fn open_lots(bench: Bench) -> BrowserTab {
   tab
 }
 
-fn begin_check(bench: Bench) -> BrowserTab {
+pub fn begin_check(bench: Bench) -> BrowserTab {
   tab = open_lots(bench)
   tab.click("Check a lot")
   tab
