@@ -27,6 +27,7 @@ Samples and verdicts:
 - A sample keeps its code while it has verdicts, since the code says which cloth was judged.
 - A correction never changes a verdict or its remark. The verdict counts while it waits for another look.
 - One inspector's answer never clears another's "Look again".
+- A run of samples keeps the shade, fabric and family of the last one saved, however fast the technician types.
 - Correcting a reading never shows under "Look again", and puts nothing there, since inspectors learn nothing of readings.
 
 The cutoff:
@@ -50,6 +51,7 @@ Tolerances and lots:
 - A customer has no cutoff until one of its samples has a majority.
 - A customer's screen opens on all colors. Choosing a family narrows it, and clears any cutoff being tried. The first screen's cards and the spreadsheet always cover all colors.
 - A sample's family has to be chosen, though a run of samples keeps the last one. A lot's is chosen afresh for each check, since it decides the answer.
+- Typing during a sample's or a lot's save counts as the next one's, starting at its code. What's typed for the last field that they reach is entered after the save. The rest is left out with a notice, as is all of it if the save is refused.
 - A tolerance is any valid reading, and needs no samples. Its form offers the cutoff that was on show when it opened, best or tried, with that one's warning.
 - Adopting the same value again, or retiring nothing, adds no entry. Giving a family the value that it was borrowing does, since that's then its own.
 - A form that has Retire says what that would leave in force, or that lots would be refused. It follows other managers' changes while it's open.

@@ -111,6 +111,13 @@ test "a reading that's typed during a save doesn't become the code" with test_ta
   })
 }
 
+test "a shade that's typed during a save replaces the last one" with test_tabs {
+  play(() => {
+    tab = begin_run(Bench(), early_keys: "S 2 tab 1 tab I n k")
+    expect filled(tab) == "||Ink|Twill|Blue"
+  })
+}
+
 test "a refused sample stays in the form, whatever is typed during its save" with test_tabs {
   play(() => {
     tab = begin_run(Bench())

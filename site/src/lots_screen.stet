@@ -85,15 +85,20 @@ view CheckDialog(customer: Customer, on.close) {
   var draft = Draft<Lot>.blank()
   var told: Check? = none
 
+  fn check_lot(lot: Lot) {
+    // This comes before the wait, so that keys which are pressed during it reach their own fields.
+    Window.focus("code")
+    @told = await Server.lots.check(customer.id, lot)
+  }
+
   <dialog.AlertDialog aria-label="Lot" on.close={on.close()}>
     <form
       edits={edit @draft}
       key={customer.id}
       on.input={@told = none}
       on.submit={
-        @told = await Server.lots.check(customer.id, form)
+        await check_lot(form)
         form.reset()
-        Window.focus("code")
       }
     >
       <h2>"Check a lot for {customer.name}"</h2>

@@ -14,3 +14,7 @@
 .hues input::before, .hues input::after { content: none }
 .hues input:checked { box-shadow: 0 0 0 2px var(--popover), 0 0 0 4px var(--foreground) }
 .hues :global(.field-error) { grid-column: 1 / -1 }
+
+/* A field that a save has cleared isn't a mistake. One that stops a press says aria-invalid. */
+.run :global(input:user-invalid:not([aria-invalid="true"])) { --ring: inherit; border-color: var(--input) }
+.run :global(input:user-invalid:not([aria-invalid="true"]):focus) { border-color: var(--ring) }

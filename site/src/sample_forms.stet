@@ -6,33 +6,23 @@ import ../../src/customers { Customer }
 import ../../src/samples { Details, LabSample }
 import ./layout { Field }
 
-// This stays open for a run of samples, and starts each with the last one's shade, fabric and
-// family.
+// This stays open for a run of samples. A save clears only the code and the reading, so the next
+// has the last one's shade, fabric and family.
 pub view RecordDialog(customer: Customer, on.close) {
   var last: Details? = none
-  var draft = Draft<Details>.blank().preset((edit next) => {
-    if @last is some(previous) {
-      next.hue.set(previous.hue)
-      next.shade.set(previous.shade)
-      next.fabric.set(previous.fabric)
-    }
-  })
+  var draft = Draft<Details>.blank()
 
   fn record(details: Details) {
+    // This comes before the wait, so that keys which are pressed during it reach their own fields.
+    Window.focus("code")
     _ = await Server.samples.record(customer.id, details)
     @last = details
+    editing.enter(edit @draft.code, "")
+    editing.enter(edit @draft.reading, "")
   }
 
   <dialog.AlertDialog aria-label="New sample" on.close={on.close()}>
-    <form
-      edits={edit @draft}
-      key={customer.id}
-      on.submit={
-        await record(form)
-        form.reset()
-        Window.focus("code")
-      }
-    >
+    <form class="run" edits={edit @draft} key={customer.id} on.submit={await record(form)}>
       <h2>"New sample for {customer.name}"</h2>
       <SampleFields details={edit @draft}/>
       <p role="status" class="success">
