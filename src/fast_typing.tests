@@ -42,8 +42,9 @@ fn Typist.send(self, early_count: Int) {
   @tab.set_network(@delay)
   @press()
 
-  // Once part of an entry has been left out, the page stops one press.
-  if @tab.screen().contains("Please check the form before you send it.") {
+  // Once part of an entry has been left out, the page stops presses for a moment. In Chromium
+  // that goes by the real clock.
+  while @tab.screen().contains("Please check the form before you send it.") {
     wait(3s)
     @press()
   }
