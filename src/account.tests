@@ -1,6 +1,6 @@
 // Scenes get their users from `signed_in`, and from people.tests.
 import test_tabs { BrowserTab, open_tab }
-import server/scenarios { Checkpoint, TestClient, anonymous, as_user, becomes_true, last_as_reply }
+import server/scenarios { Checkpoint, TestClient, anonymous, as_user, becomes_true, last_as_reply, wait }
 import ./main { play }
 import ./people { invited }
 
@@ -22,6 +22,19 @@ pub fn sign_in_by_form(tab: BrowserTab, name: Str, password: Str) {
   tab.type("Email", "{name}@example.com")
   tab.type("Password", password)
   tab.click("Sign in")
+}
+
+// Changes their password on another device, which signs out their pages.
+pub fn end_sessions(name: Str) {
+  signed_in(name).send(Server.account.change_password("a-password", "another-password"))
+  wait(5s)
+}
+
+// Follows `end_sessions`, on a page that it signed out.
+pub fn sign_in_again(tab: BrowserTab, name: Str) {
+  wait(5s)
+  sign_in_by_form(tab, name, "another-password")
+  wait(5s)
 }
 
 test "signing in takes the right password, which its owner can change" with scenarios, test_tabs {

@@ -1,5 +1,6 @@
 import test_tabs { css }
 import server/scenarios { becomes_true, wait }
+import ./account { end_sessions, sign_in_again }
 import ./helpers { Bench, cloth, give, navy }
 import ./main { play }
 import ./people { id_of }
@@ -144,6 +145,23 @@ test "a press is stopped once if the lab has just changed the card" with test_ta
     expect tab.has_text(css("body"), "has changed since") and cloth(ines, id).mark is none
     tab.click("Pass N-7")
     expect cloth(ines, id).mark == :passed
+  })
+}
+
+test "a press is stopped once if the card changed while they were signed out" with test_tabs {
+  play(() => {
+    bench = Bench()
+    (ines, id, _) = (bench.inspector("ines"), bench.record("S1", 1), bench.record("S2", 1))
+    tab = ines.open_tab("/")
+    end_sessions("ines")
+    bench.correct(id, it => { it.shade = "Ink" })
+    sign_in_again(tab, "ines")
+    tab.click("Pass S1")
+    expect tab.is_visible("To judge (2)") and tab.has_text(css("body"), "has changed since")
+    tab.click("Pass S1")
+    expect tab.texts(css("[role=tab]")) == ["To judge (1)", "Look again (0)", "Judged (1)"]
+    tab.click("Pass S2")
+    expect tab.is_visible("Judged (2)")
   })
 }
 

@@ -1,7 +1,7 @@
 import tasks
 import test_tabs { BrowserTab, css }
 import server/scenarios { TestClient, becomes_true, wait }
-import ./account { signed_in }
+import ./account { end_sessions, sign_in_again, signed_in }
 import ./helpers { Bench, Mill, give, navy, table_rows }
 import ./main { play }
 import ./samples
@@ -233,6 +233,65 @@ test "a manager whose form is out of date is refused, and shown the new value" w
     wait(5s)
     tab.click(button)
     expect shown(tab) == if button == "Adopt" { "ΔE 1.40" } else { "None" }
+  })
+}
+
+// Blue has 1.00 and all colors 1.50, and Ann has typed 1.20 in Blue's form.
+fn begin_loosening() -> (Bench, BrowserTab) {
+  Mill { north, ann, .. } = Mill()
+  north.set_tolerance(ann, none, 1.5)
+  north.set_tolerance(ann, :blue, 1)
+  tab = open_family(ann, north, "Blue")
+  tab.click("Replace or retire")
+  tab.type(field, "1.20")
+  (north, tab)
+}
+
+test "a form that's out of date is refused once after a new sign-in too" with test_tabs {
+  (button, left) = each(("Adopt", "1.20"), ("Retire", "borrowed 1.50"))
+  is_changed_back = each(false, true)
+  play(() => {
+    (north, tab) = begin_loosening()
+    end_sessions("ann")
+    north.set_tolerance(signed_in("admin"), :blue, 0.5)
+    if is_changed_back { north.set_tolerance(signed_in("admin"), :blue, 1) }
+    (in_force, history) = (if is_changed_back { "1.00" } else { "0.50" }, north.history())
+    sign_in_again(tab, "ann")
+    tab.click(button)
+    expect north.history() == history and north.check_lot("L1", :blue, 1.1) == "Hold at {in_force}"
+    expect tab.screen().contains("since you opened")
+    expect tab.has_text(css("dialog"), "In force now: ΔE {in_force}")
+    tab.click(button)
+    expect limits(north) == "1.50, {left}, borrowed 1.50"
+  })
+}
+
+test "a new sign-in doesn't stop a form whose tolerance is unchanged" with test_tabs {
+  play(() => {
+    (north, tab) = begin_loosening()
+    end_sessions("ann")
+    sign_in_again(tab, "ann")
+    tab.click("Adopt")
+    expect limits(north) == "1.50, 1.20, borrowed 1.50"
+  })
+}
+
+test "a form that's out of date is refused once after a press that was lost" with test_tabs {
+  play(() => {
+    (north, tab) = begin_loosening()
+    tab.set_network(:lost_request(1000))
+    tab.click("Adopt")
+    wait(10s)
+    north.set_tolerance(signed_in("admin"), :blue, 0.5)
+    wait(2m)
+    tab.set_network(:ok)
+    wait(10s)
+    expect tab.screen().contains("may or may not have been saved")
+    tab.click("Adopt")
+    expect limits(north) == "1.50, 0.50, borrowed 1.50"
+    expect tab.screen().contains("since you opened")
+    tab.click("Adopt")
+    expect limits(north) == "1.50, 1.20, borrowed 1.50"
   })
 }
 
