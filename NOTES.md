@@ -10,6 +10,7 @@ Who may see and do what:
 - A **technician** sees every customer, sample, reading, verdict, tolerance and lot. They add customers, record and correct samples, check lots, and invite, move and disable inspectors. People's "Invited by" column is the lab's check on that.
 - A **manager** does all that, looks after the lab's own accounts, adopts and retires tolerances, and may delete a sample that has been judged. Any manager may demote or disable another.
 - Anyone else sees only the sign-in form. Nobody joins without an invitation.
+- Nobody's first press goes through on a tolerance or a sample that someone else has changed under their open form or card, whatever interrupted them, and however long ago. They're told, and may then press again.
 - Nobody who has been in the lab becomes an inspector, since they have seen the readings. Nor does an inspector join the lab. That goes for a disabled account too.
 
 Invitations:
@@ -67,6 +68,7 @@ Tolerances and lots:
 - Pass or Fail, even the same one again, moves it to "Judged" and keeps the remark. Taking the verdict back moves it to "To judge". Editing the remark moves nothing.
 - A change of spacing or of invisible characters isn't a difference, since the card would read "was Navy, now Navy". A change of case is one.
 - A verdict from before there was a "Look again" counts as given on the sample as it was at that upgrade.
+- A correction that's undone as a card or a sample's screen shows it still stops one press. If the page showed neither change, the sample is just as they saw it, and nothing is stopped.
 - A card that has been pressed stays in view until the inspector opens a pile, unless a correction then moves it to "Look again".
 - An inspector's search looks in all three piles, by a sample's present code, shade and fabric.
 - Labels aren't checked for readings. The form warns that inspectors see them.

@@ -57,7 +57,8 @@ fn Desk.is_press_saved(self) -> Bool {
 }
 
 fn Desk.expect_one_refusal(self) {
-  expect not @is_press_saved() and @tab.screen().contains("since you opened")
+  words = if @press is :adopt | :retire { "since you opened the form" } else { "since you saw it" }
+  expect not @is_press_saved() and @tab.screen().contains(words)
   expect @is_press_saved()
 }
 

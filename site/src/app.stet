@@ -13,6 +13,9 @@ import ./sample_screen
 import ./tolerances_screen
 import ./welcome { Welcome }
 
+// A decision goes through ./decision, which a sign-in or a lost press can't get past.
+claim never uses calls.deciding_on
+
 // The page's settings, which an ordinary app leaves as they are.
 const config = site.Config {}
 

@@ -5,11 +5,12 @@ import editing { Draft }
 import icons { Icon }
 import ../../share/verdict { Mark }
 import ../../src/inspection { Cloth, Difference, Entry, Part }
+import ./decision { deciding_on }
 import ./sample_parts { Swatch }
 
 pub view ClothCard(entry: Entry, on.press) {
   live label = entry.cloth.label
-  live decision = calls.deciding_on(entry.cloth)
+  live decision = deciding_on(entry.cloth)
   var is_remarking = false
   var expected = entry.cloth           // what the last press will leave, once it's saved
   var answered: List<Difference> = []  // the notice that was showing at a press
@@ -28,7 +29,8 @@ pub view ClothCard(entry: Entry, on.press) {
   action save(seen: Seen<Cloth>, mark: Mark?) {
     overlap if running
 
-    await Server.inspection.judge(seen, mark)
+    await @decision.send(() => await Server.inspection.judge(seen, mark))
+    @decision.allow_for(cloth => { cloth.mark = mark })
   }
 
   <li class="card stack cloth" tabindex="-1">

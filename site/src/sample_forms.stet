@@ -1,5 +1,7 @@
 // The forms in which a technician types a sample's details.
+import calls { Edit }
 import editing { Draft }
+import form_state
 import widgets/dialog
 import ../../share/color { Hue }
 import ../../src/customers { Customer }
@@ -36,15 +38,20 @@ pub view RecordDialog(customer: Customer, on.close) {
   </dialog.AlertDialog>
 }
 
-pub view CorrectDialog(sample: LabSample, on.close) {
+pub view CorrectDialog(sample: LabSample, on.save: Details, on.close) {
   var draft = Draft.of(sample.details)
+
+  fn correct(change: Edit<Details>) {
+    await Server.samples.correct(sample.id, change)
+    on.save(form_state.typed(change))
+  }
 
   <dialog.AlertDialog aria-label="Correct this sample" on.close={on.close()}>
     <form
       edits={edit @draft}
       key={sample.id}
       on.submit={
-        await Server.samples.correct(sample.id, form)
+        await correct(form)
         on.close()
       }
     >

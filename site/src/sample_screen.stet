@@ -1,11 +1,11 @@
 // One sample as the lab sees it, with each inspector's verdict.
 import avatar { Avatar }
-import calls
 import icons { Icon }
 import locale
 import router
 import widgets/dialog
-import ../../src/samples { LabSample, Opinion, SamplePage }
+import ../../src/samples { Opinion, SamplePage }
+import ./decision { deciding_on }
 import ./layout { Empty, Shell }
 import ./sample_forms { CorrectDialog }
 import ./sample_parts { Swatch, tally_text }
@@ -13,7 +13,17 @@ import ./sample_parts { Swatch, tally_text }
 view SampleScreen(id: Text) at "/samples/{id}" in Shell {
   live page = await Server.samples.one(id)
   live details = @page.sample.details
+  live deletion = deciding_on(@page.sample)
   var is_correcting = false
+
+  fn delete() {
+    question = "Delete {@details.code}?"
+    detail = "Its reading and any verdicts go with it, and can't be brought back."
+    if await dialog.confirm(question, detail: detail, accept: "Delete it", is_destructive: true) {
+      await @deletion.send(() => await Server.samples.delete(@deletion.seen))
+      router.replace("/customers/{@page.customer.id}")
+    }
+  }
 
   <title>{@details.code}</title>
   <main class="flow">
@@ -31,11 +41,15 @@ view SampleScreen(id: Text) at "/samples/{id}" in Shell {
       </hgroup>
       <button on.click={@is_correcting = true}><Icon name={icons.pencil}/>"Correct"</button>
       if @page.may_delete {
-        <DeleteButton sample={@page.sample} customer_id={@page.customer.id}/>
+        <button class="ghost" on.click={await delete()}><Icon name={icons.trash}/>"Delete"</button>
       }
     </header>
     if @is_correcting {
-      <CorrectDialog sample={@page.sample} on.close={@is_correcting = false}/>
+      <CorrectDialog
+        sample={@page.sample}
+        on.save={@deletion.allow_for(sample => { sample.details = value })}
+        on.close={@is_correcting = false}
+      />
     }
     <Facts page={@page}/>
     <section id="verdicts">
@@ -48,21 +62,6 @@ view SampleScreen(id: Text) at "/samples/{id}" in Shell {
       </ul>
     </section>
   </main>
-}
-
-view DeleteButton(sample: LabSample, customer_id: Str) {
-  live decision = calls.deciding_on(sample)
-
-  fn delete() {
-    question = "Delete {sample.details.code}?"
-    detail = "Its reading and any verdicts go with it, and can't be brought back."
-    if await dialog.confirm(question, detail: detail, accept: "Delete it", is_destructive: true) {
-      await Server.samples.delete(@decision.seen)
-      router.replace("/customers/{customer_id}")
-    }
-  }
-
-  <button class="ghost" on.click={await delete()}><Icon name={icons.trash}/>"Delete"</button>
 }
 
 view Facts(page: SamplePage) {

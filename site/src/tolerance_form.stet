@@ -1,9 +1,9 @@
 // The tolerance in force for the family on show, and the form in which a manager changes it.
-import calls
 import widgets/dialog
 import ../../share/color { Reading, family_label }
 import ../../src/reports { Report }
 import ../../src/tolerances { InForce }
+import ./decision { deciding_on }
 import ./findings { caution }
 import ./layout { Field }
 
@@ -61,12 +61,17 @@ view ToleranceDialog(report: Report, trial: Reading?, on.close) {
   // These are vars, so that nobody else's change moves a number or a button under their hand.
   var offer = Offer(report, trial)
   var can_retire = report.own_tolerance.limit is not none
-  live decision = calls.deciding_on(report.own_tolerance)
+  live decision = deciding_on(report.own_tolerance)
+
+  fn adopt(limit: Reading) {
+    await @decision.send(() => await Server.tolerances.adopt(@decision.seen, limit))
+  }
 
   <dialog.AlertDialog aria-label="Tolerance" on.close={on.close()}>
     <form
       on.submit={
-        await Server.tolerances.adopt(@decision.seen, form)
+        // allow(unchecked-edit): the call is refused if the tolerance that it replaces has changed.
+        await adopt(form)
         on.close()
       }
     >
@@ -95,7 +100,7 @@ view ToleranceDialog(report: Report, trial: Reading?, on.close) {
             class="danger"
             aria-describedby="retiring"
             on.click={
-              await Server.tolerances.retire(@decision.seen)
+              await @decision.send(() => await Server.tolerances.retire(@decision.seen))
               on.close()
             }
           >
