@@ -161,6 +161,9 @@ pub fn fill(tab: BrowserTab, code: Str, family: Str?, reading: Str) {
 
 fn told(tab: BrowserTab) -> List<Text> { tab.texts(css(".answer > *")) }
 
+// Gives the plain line that takes the large answer's place.
+fn last_check(tab: BrowserTab) -> Text { tab.texts(css("#last-check")).join("") }
+
 test "a technician checks a run of lots, and is told each answer" with test_tabs {
   play(() => {
     tab = begin_check(adopted().north)
@@ -188,6 +191,31 @@ test "a reading that's typed during a check doesn't become the next lot's code" 
     send_slowly(tab, "L 2 tab 0 . 5")
     expect tab.value("Lot code") == "" and was_left_out(tab, "L2")
     expect tab.value("Reading (ΔE)") == "0.5"
+  })
+}
+
+test "an answer stays as a plain line once the next lot is begun, however early" with test_tabs {
+  play(() => {
+    Mill { north, ann, .. } = Mill()
+    north.set_tolerance(ann, :red, 1.5)
+    tab = begin_check(north)
+    fill(tab, "L1", "Red", "3.00")
+    send_slowly(tab, "L")
+    expect last_check(tab) == "Last check: L1, Hold" and tab.value("Lot code") == "L"
+    fill(tab, "L2", "Red", "0.50")
+    expect last_check(tab) == "Last check: L1, Hold" and told(tab).is_empty()
+    tab.click("Check")
+    expect told(tab) == ["Ship", "L2 (Red) reads ΔE 0.50. The tolerance is 1.50."]
+    expect last_check(tab) == ""
+
+    wait(5s)
+    fill(tab, "L3", "Gray", "0.50")
+    tab.click("Check")
+    expect tab.is_visible("No tolerance is in force for Gray. A manager must adopt one.")
+    expect last_check(tab) == "Last check: L2, Ship" and told(tab).is_empty()
+    tab.click("Close")
+    tab.click("Check a lot")
+    expect last_check(tab) == "" and told(tab).is_empty()
   })
 }
 
