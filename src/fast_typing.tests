@@ -94,7 +94,7 @@ test "however fast the next sample is typed, no key strays and the run keeps its
   })
 }
 
-test "however fast the next lot is typed, no key strays" {
+test "however fast the next lot is typed, no key strays and the last answer shows" {
   set_time_limit(2m)
   (sending, delay) = (each(Sending.all), each(delays))
   play(() => {
@@ -103,13 +103,28 @@ test "however fast the next lot is typed, no key strays" {
     tab = lots.begin_check(bench)
     typist = Typist { tab, code_field: "Lot code", button: "Check", sending, delay }
     for early_count in reverse 0..=next_entry.size {
+      (code, is_held) = (Text("L{early_count}"), early_count % 2 == 1)
+      answer = if is_held { "Hold" } else { "Ship" }
+
       // Gray has no tolerance, so it's refused.
       for family in ["Red", "Gray"] {
-        lots.fill(tab, "L{early_count}", family, "3")
+        lots.fill(tab, code, family, if is_held { "3" } else { "1" })
         typist.send(early_count)
-        expect bench.checks(search: "L{early_count}").size == 1
+        expect bench.checks(search: code).map(it => Text(it.answer.label)) == [answer]
+        expect_answer(tab, code, answer, is_large: family == "Red" and early_count == 0)
         typist.finish_entry(early_count)
+        expect_answer(tab, code, answer, is_large: false)
       }
     }
   })
+}
+
+// An answer is only large until the next lot is begun, even by keys that were then left out.
+fn expect_answer(tab: BrowserTab, code: Str, answer: Str, is_large: Bool) {
+  (large, line) = (lots.told(tab), lots.last_check(tab))
+  if is_large {
+    expect large.size == 2 and large[0] == answer and large[1].starts_with(code) and line == ""
+  } else {
+    expect line == "Last check: {code}, {answer}" and large.is_empty()
+  }
 }

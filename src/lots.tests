@@ -159,10 +159,10 @@ pub fn fill(tab: BrowserTab, code: Str, family: Str?, reading: Str) {
   if family is some(label) { tab.click(css(".hues label", text: label)) }
 }
 
-fn told(tab: BrowserTab) -> List<Text> { tab.texts(css(".answer > *")) }
+pub fn told(tab: BrowserTab) -> List<Text> { tab.texts(css(".answer > *")) }
 
 // Gives the plain line that takes the large answer's place.
-fn last_check(tab: BrowserTab) -> Text { tab.texts(css("#last-check")).join("") }
+pub fn last_check(tab: BrowserTab) -> Text { tab.texts(css("#last-check")).join("") }
 
 test "a technician checks a run of lots, and is told each answer" with test_tabs {
   play(() => {
