@@ -219,6 +219,19 @@ test "an answer stays as a plain line once the next lot is begun, however early"
   })
 }
 
+test "a code that's pasted during a check begins the next lot too" with test_tabs {
+  play(() => {
+    tab = begin_check(adopted().north)
+    fill(tab, "L1", "Red", "1")
+    tab.set_network(:late_request(300ms))
+    tab.click("Check")
+    tab.paste("Lot code", "L2")
+    tab.press("tab")
+    wait(5s)
+    expect last_check(tab) == "Last check: L1, Ship" and told(tab).is_empty()
+  })
+}
+
 test "a refused check says that a manager must adopt one, and shows no answer" with test_tabs {
   play(() => {
     Mill { north, ann, .. } = Mill()

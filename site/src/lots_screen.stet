@@ -79,23 +79,31 @@ view AnswerBadges(check: Check) {
   }
 }
 
-// This stays open for a run of lots. An answer goes as soon as the next lot is begun, so that it
-// can't be taken for that one's.
+// This stays open for a run of lots. An answer shrinks to a line as soon as the next lot is begun,
+// so that it can't be taken for that one's.
 view CheckDialog(customer: Customer, on.close) {
   var draft = Draft<Lot>.blank()
   var told: Check? = none
+  var entry_count = 0  // of keys, pastes and choices, even those that a busy form leaves out
+  var told_after = 0   // how many there had been when the told check was sent
 
   fn check_lot(lot: Lot) {
     // This comes before the wait, so that keys which are pressed during it reach their own fields.
     Window.focus("code")
+    sent_after = @entry_count
     @told = await Server.lots.check(customer.id, lot)
+    @told_after = sent_after
   }
 
   <dialog.AlertDialog aria-label="Lot" on.close={on.close()}>
     <form
       edits={edit @draft}
       key={customer.id}
-      on.input={@told = none}
+      on.keydown={
+        if event.key.char_count() == 1 and not (event.ctrl or event.meta) { @entry_count += 1 }
+      }
+      on.paste={@entry_count += 1}
+      on.input={@entry_count += 1}
       on.submit={
         await check_lot(form)
         form.reset()
@@ -103,7 +111,9 @@ view CheckDialog(customer: Customer, on.close) {
     >
       <h2>"Check a lot for {customer.name}"</h2>
       <div role="status">
-        if @told is some(check) { <AnswerPanel check={check}/> }
+        if @told is some(check) {
+          <LastAnswer check={check} is_large={@entry_count == @told_after}/>
+        }
       </div>
       <div class="field-grid">
         <Field
@@ -130,6 +140,14 @@ view CheckDialog(customer: Customer, on.close) {
       </footer>
     </form>
   </dialog.AlertDialog>
+}
+
+view LastAnswer(check: Check, is_large: Bool) {
+  if is_large {
+    <AnswerPanel check={check}/>
+  } else {
+    <p id="last-check">"Last check: {check.lot.code}, " <AnswerBadges check={check}/></p>
+  }
 }
 
 view AnswerPanel(check: Check) {
