@@ -1,7 +1,7 @@
 import calls { Seen }
 import tasks
 import test_tabs { BrowserTab, css }
-import server/scenarios { kill, start, wait }
+import server/scenarios { becomes_true, kill, start, wait }
 import ./helpers { Bench, Mill, give, send_slowly, table_rows, was_left_out }
 import ./inspection
 import ./main { play }
@@ -229,6 +229,33 @@ test "a code that's pasted during a check begins the next lot too" with test_tab
     tab.press("tab")
     wait(5s)
     expect last_check(tab) == "Last check: L1, Ship" and told(tab).is_empty()
+  })
+}
+
+pub fn is_colored(tab: BrowserTab) -> Bool { tab.is_visible(css("dialog :is(.ship, .hold)")) }
+
+test "the form's answer is marked once a colleague's check supersedes it" with test_tabs {
+  (is_next_begun, search) = (each(false, true), each("", "L9"))
+  play(() => {
+    Mill { north, ann, .. } = adopted()
+    (colleague, tab) = (Bench { ..north, tess: ann }, open_lots(north))
+    tab.type("Find by code", search)
+    wait(2s)
+    tab.click("Check a lot")
+    fill(tab, "L1", "Red", "0.50")
+    tab.click("Check")
+    if is_next_begun { tab.press("L") }
+    _ = colleague.check_lot("L2", :red, 3)
+    wait(5s)
+    expect is_colored(tab) and not tab.has_text(css("dialog"), "Superseded")
+
+    _ = colleague.check_lot("l1", :red, 3)
+    expect becomes_true(1s, () => not is_colored(tab))
+    if is_next_begun {
+      expect last_check(tab) == "Last check: L1, Ship Superseded"
+    } else {
+      expect told(tab) == ["Ship", "Superseded", "L1 (Red) reads ΔE 0.50. The tolerance is 1.50."]
+    }
   })
 }
 
