@@ -45,7 +45,7 @@ Tolerances and lots:
 - The tolerance in force for a family is its own, or else the one for all colors, or else none. The best cutoff never stands in.
 - A lot's answer follows the tolerance in force when its check was saved: Ship at or under it, and Hold above it. With none in force, nothing is saved.
 - A check is never edited or deleted, so its answer and its tolerance never change.
-- The lot form shows the answer to its last saved check, with that lot's code.
+- The lot form shows the answer to its last saved check, with that lot's code, and says so if it's superseded.
 - A lot isn't a sample. Nobody judges it, it affects no cutoff, and it may share a sample's code.
 
 ## Other rules
@@ -59,7 +59,7 @@ Tolerances and lots:
 - A form that has Retire says what that would leave in force, or that lots would be refused. It follows other managers' changes while it's open.
 - A manager's change is refused if that tolerance has changed since they opened its form, even if it has changed back. They're shown the new value, and may then save. A change to the one for all colors doesn't stop a family's form.
 - The table of tolerances has a row for all colors, and for each family with samples or its own tolerance. The row for all colors tries its tolerance on every sample, even in a family that has its own.
-- A check is superseded by a later one of that customer's with the same code, whatever its family. A refused check supersedes nothing.
+- A check is superseded by a later one of that customer's with the same code, whatever its family. Its answer then loses its color, in the list and in an open form. A refused check supersedes nothing.
 - A lot's answer is large until the next lot is begun, even by typing that's then left out. It's then a line, such as "Last check: L1, Hold", until there's another answer or the form is closed. A refused check leaves that line.
 - Searching the checks finds those whose code contains what's typed, compared as codes are.
 - Codes, and customers' names, are compared without regard to case, extra spaces, the kind of space, or invisible characters.

@@ -97,7 +97,7 @@ pub fn Lab.lot_check_ids(self, db: State, customer_id: Str) -> List<Text> {
 }
 
 pub fn Lab.lot_check(self, db: State, customer_id: Str, id: Str) -> LotCheck {
-  db.lot_checks.get((customer_id, id)) else panic("a check is never deleted")
+  db.lot_checks.get((customer_id, id)) else fail calls.not_found("There's no such check.")
 }
 
 // Whether the same customer has a later check with this code.

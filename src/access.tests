@@ -125,6 +125,7 @@ test "an inspector is refused tolerances and lots in the same words for any cust
     Mill { north, south, ann, ines, .. } = Mill()
     north.set_tolerance(ann, none, 1)
     _ = north.check_lot("B1", :blue, 5)
+    check_id = north.checks()[0].id
     words = "That's only for the lab's staff."
     for bench in [copy north, south] {
       (seen, as_ines) = (calls.Seen.of(bench.report().own_tolerance), Bench { ..bench, tess: ines })
@@ -134,6 +135,7 @@ test "an inspector is refused tolerances and lots in the same words for any cust
       expect as_ines.report(family: :blue) fails e and e.message == words
       expect as_ines.history() fails e and e.message == words
       expect as_ines.checks() fails e and e.message == words
+      expect ines.send(Server.lots.one(bench.customer_id, check_id)) fails e and e.message == words
       expect as_ines.check_lot("B1", :blue, 1) fails e and e.message == words
     }
 

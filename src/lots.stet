@@ -95,6 +95,14 @@ fn describe(db: State, lab: Lab, customer_id: Str, id: Str) -> Check {
   }
 }
 
+// The lot form follows this, to learn if its answer has been superseded.
+export query one(user: User, db: State, customer_id: Text, id: Text) -> Check {
+  claim succeeds == (roles.is_lab(user.role) and db.lot_checks.has((customer_id, id)))
+  claim if succeeds { result.id == id and result.is_as_saved(db, customer_id) }
+
+  describe(db, access.lab(user), customer_id, id)
+}
+
 pub data CheckList { customer: Customer, found: data_table.ServerPage<Check> }
 
 // Checks are never deleted, so they're sent a page at a time, with the newest first.

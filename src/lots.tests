@@ -2,6 +2,7 @@ import calls { Seen }
 import tasks
 import test_tabs { BrowserTab, css }
 import server/scenarios { becomes_true, kill, start, wait }
+import ./account { end_sessions, sign_in_again }
 import ./helpers { Bench, Mill, give, send_slowly, table_rows, was_left_out }
 import ./inspection
 import ./main { play }
@@ -84,6 +85,18 @@ test "codes are compared and searched as a sample's are, within one customer" {
     expect north.checks().map(it => it.is_superseded) == [false, false, false, true, true]
     expect north.checks(search: " lot\u{a0}7").size == 4 and north.checks(search: "red").is_empty()
     expect listed(north, search: "8") == ["Lot 8 Ship at 1.50"]
+  })
+}
+
+test "one check is given as the list has it, and only under its own customer" {
+  play(() => {
+    Mill { north, south, .. } = adopted()
+    for code in ["L1", "L2", "l1"] { _ = north.check_lot(code, :red, 1) }
+    for listed_check in north.checks() {
+      expect north.tess.send(Server.lots.one(north.customer_id, listed_check.id)) == listed_check
+      expect north.tess.send(Server.lots.one(south.customer_id, listed_check.id)) fails e
+        and e.kind is :not_found
+    }
   })
 }
 
@@ -256,6 +269,19 @@ test "the form's answer is marked once a colleague's check supersedes it" with t
     } else {
       expect told(tab) == ["Ship", "Superseded", "L1 (Red) reads ΔE 0.50. The tolerance is 1.50."]
     }
+  })
+}
+
+test "an answer that's superseded while they're signed out is marked afterward" with test_tabs {
+  play(() => {
+    Mill { north, ann, .. } = adopted()
+    tab = begin_check(north)
+    fill(tab, "L1", "Red", "0.50")
+    tab.click("Check")
+    end_sessions("tess")
+    _ = Bench { ..north, tess: ann }.check_lot("L1", :red, 3)
+    sign_in_again(tab, "tess")
+    expect told(tab)[..2] == ["Ship", "Superseded"] and not is_colored(tab)
   })
 }
 

@@ -1,7 +1,7 @@
 // Screens at a phone's width. These run in Chromium, since they need a layout.
 import calls { Edit }
 import test_tabs { BrowserTab, css }
-import server/scenarios
+import server/scenarios { becomes_true }
 import ../share/color { Reading }
 import ./account { signed_in }
 import ./helpers { Bench, give }
@@ -98,6 +98,11 @@ test "tolerances and lots fit too, with their forms" {
     lots.fill(tab, code, "Orange", "99.99")
     tab.click("Check")
     expect tab.is_visible(css(".answer")) and not tab.overflows_horizontally(css("dialog[open]"))
+    _ = bench.check_lot(code, :orange, 1)
+    expect becomes_true(5s, () => lots.told(tab).has("Superseded"))
+    expect not tab.overflows_horizontally(css("dialog[open]"))
+    tab.type("Lot code", "L")
+    expect lots.last_check(tab) != "" and not tab.overflows_horizontally(css("dialog[open]"))
     tab.click("Close")
     expect fits_phone(tab) and not tab.overflows_horizontally(css("#checks tbody tr:last-child"))
   })

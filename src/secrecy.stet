@@ -182,6 +182,7 @@ pub type LabCall =
   | retire(seen: Seen<Tolerance>)
   | history(customer_id: Text)
   | check_lot(customer_id: Text, lot: Lot)
+  | lot(customer_id: Text, id: Text)
   | list_lots(customer_id: Text, query: data_table.Query)
 
 fn LabCall.make(self, user: User, edit db: State, edit tx: Tx) {
@@ -203,6 +204,7 @@ fn LabCall.make(self, user: User, edit db: State, edit tx: Tx) {
     :retire(seen) => tolerances.retire(user, edit db, edit tx, seen)
     :history(id) => _ = tolerances.history(user, db, id)
     :check_lot(id, lot) => _ = lots.check(user, edit db, edit tx, id, lot)
+    :lot(customer_id, id) => _ = lots.one(user, db, customer_id, id)
     :list_lots(id, query) => _ = lots.list(user, db, id, query)
   }
 }

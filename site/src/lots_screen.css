@@ -1,5 +1,6 @@
 .ship { --tone: var(--pass) }
 .hold { --tone: var(--fail) }
+.superseded { --tone: var(--muted-foreground) }
 .ship, .hold { background: color-mix(in srgb, var(--tone) 10%, transparent) }
 strong.badge, .answer strong { color: var(--tone) }
 

@@ -112,7 +112,11 @@ view CheckDialog(customer: Customer, on.close) {
       <h2>"Check a lot for {customer.name}"</h2>
       <div role="status">
         if @told is some(check) {
-          <LastAnswer check={check} is_large={@entry_count == @told_after}/>
+          <LastAnswer
+            customer_id={customer.id}
+            told={check}
+            is_large={@entry_count == @told_after}
+          />
         }
       </div>
       <div class="field-grid">
@@ -142,17 +146,22 @@ view CheckDialog(customer: Customer, on.close) {
   </dialog.AlertDialog>
 }
 
-view LastAnswer(check: Check, is_large: Bool) {
+// This asks for the check itself, since a search or a page may keep it out of the list.
+view LastAnswer(customer_id: Text, told: Check, is_large: Bool) {
+  live latest = Server.lots.one(customer_id, told.id)
+  live check = @latest else told
+
   if is_large {
-    <AnswerPanel check={check}/>
+    <AnswerPanel check={@check}/>
   } else {
-    <p id="last-check">"Last check: {check.lot.code}, " <AnswerBadges check={check}/></p>
+    <p id="last-check">"Last check: {@check.lot.code}, " <AnswerBadges check={@check}/></p>
   }
 }
 
 view AnswerPanel(check: Check) {
-  <div class="answer {check.answer.name}">
+  <div class="answer {if check.is_superseded { "superseded" } else { check.answer.name }}">
     <strong>{check.answer.label}</strong>
+    if check.is_superseded { " " <span class="badge">"Superseded"</span> }
     <p>
       "{check.lot.code} ({check.lot.hue.label}) reads ΔE {check.lot.reading}. "
       "The tolerance is {check.limit}."
