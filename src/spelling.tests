@@ -5,7 +5,7 @@ import server/scenarios
 import ./helpers { Bench, navy }
 import ./main { play }
 import ./customers
-import ./samples
+import ./samples { Details }
 
 with scenarios
 
@@ -26,6 +26,34 @@ test "a code that was recorded with two spaces is found as it's shown" with test
     tab = bench.inspector("ines").open_tab("/")
     tab.type("Find a sample", "Lot 7")
     expect tab.count(css(".cloth")) == 1
+  })
+}
+
+// Records W1, W2 and so on, and gives each choice of the Shade filter with the codes that it finds.
+fn filter_choices(shades: [Text]) -> List<Text> {
+  bench = Bench()
+  for i, shade in shades {
+    details = Details { ..navy("W{i + 1}", 1), shade }
+    _ = bench.tess.send(Server.samples.record(bench.customer_id, details))
+  }
+
+  tab = bench.open_report()
+  tab.click("Filter by Shade")
+  var choices: List<Text> = []
+  for number in 1..=tab.count(css(":popover-open [type=checkbox]")) {
+    box = css(":popover-open label:nth-of-type({number}) > [type=checkbox]")
+    tab.click(box)
+    choices.push("{tab.name_of(box)}: {tab.texts(css("#samples .sample-name")).sorted().join(" ")}")
+    tab.click(box)
+  }
+
+  choices.sorted()
+}
+
+test "the Shade filter has one choice for shades that differ only in spacing" with test_tabs {
+  play(() => {
+    shades: List<Text> = ["Ink", "Ink ", "Ink", "ink", "Sea Green", "Sea  Green", "Sea\u{a0}Green"]
+    expect filter_choices(shades) == ["Ink: W1 W2 W3", "Sea Green: W5 W6 W7", "ink: W4"]
   })
 }
 
