@@ -112,3 +112,23 @@ test "any spelling of a code finds its sample" (saved: Spelling, sought: Spellin
     expect worklist.count(css(".cloth")) == 1 and report.count(css("#samples .sample-name")) == 1
   })
 }
+
+type Shades = List<Spelling> where 1 <= it.size <= 6
+
+test "one choice of the Shade filter finds every spelling of a shade" (shades: Shades)
+    with test_tabs {
+  set_time_limit(2m)
+  play(() => {
+    var expected: List<Text> = []
+    for (shade, is_upper) in [("LOT 7", true), ("Lot 7", false)] {
+      var codes: List<Text> = []
+      for i, it in shades {
+        if it.is_upper == is_upper { codes.push("W{i + 1}") }
+      }
+
+      if not codes.is_empty() { expected.push("{shade}: {codes.join(" ")}") }
+    }
+
+    expect filter_choices(shades.map(it => it.text())) == expected
+  })
+}
