@@ -63,6 +63,7 @@ Tolerances and lots:
 - A lot's answer is large until the next lot is begun, even by typing that's then left out. It's then a line, such as "Last check: L1, Hold", until there's another answer or the form is closed. A refused check leaves that line.
 - Searching the checks finds those whose code contains what's typed, compared as codes are.
 - Codes, and customers' names, are compared without regard to case, extra spaces, the kind of space, or invisible characters.
+- The lab's Shade filter has one choice for shades that differ only in spacing or invisible characters. A difference of case makes two, and a shade with nothing visible has none.
 - An inspector may change or take back their verdict at any time. Their remark stays when they change it, and goes when they take it back.
 - A remark that hasn't been saved stays on the device, for that inspector alone, until they save or discard it. A click outside a dialog doesn't close it.
 - A judged sample's reading, shade, fabric and color family may still be corrected, and its verdicts stay.

@@ -27,8 +27,8 @@ fn Row.new(sample: LabSample, cutoff: Reading?) -> Row {
   Details { code, shade, fabric, hue, reading } = sample.details
   Row {
     id: sample.id,
-    code: tidy(code),  // so that a search finds it as it's shown
-    shade,
+    code: tidy(code),    // so that a search finds it as it's shown
+    shade: tidy(shade),  // so that the filter has one choice for those that look the same
     fabric,
     hue,
     reading,
