@@ -82,6 +82,9 @@ export mutation check(
 }
 
 fn describe(db: State, lab: Lab, customer_id: Str, id: Str) -> Check {
+  claim succeeds == db.lot_checks.has((customer_id, id))
+  claim if succeeds { result.id == id and result.is_as_saved(db, customer_id) }
+
   LotCheck { code, hue, reading, answer, limit, checked_by, checked_at } =
     lab.lot_check(db, customer_id, id)
   Check {

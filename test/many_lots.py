@@ -49,5 +49,10 @@ def check(lab):
         assert row == told[row["id"]] | {"is_superseded": row["lot"]["code"] in later_codes}
         later_codes.add(row["lot"]["code"])
 
+    started = time.monotonic()
+    for row in listed[::100]:
+        assert lab("lots/one", customer_id=customer_id, id=row["id"]) == row
+    print(f"Asking for 100 checks, one at a time, took {time.monotonic() - started:.2f} s.")
+
 
 run(check)
