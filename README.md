@@ -33,6 +33,7 @@ The proofs are about the server: what it does with a call, what it saves and wha
 | Only the lab checks a lot. The check is accepted if a tolerance is in force, and refused if not. The answer is Ship at or under that tolerance, and Hold above it | |
 | A check is saved with the answer that was given, the tolerance used, and who made it and when. It changes no sample, verdict or tolerance, and is never edited or deleted | |
 | Each listed check has the lot, the answer and the tolerance that were saved | Which checks are listed, their order, the search, the checker's name and "Superseded" |
+| The lab can always ask for one saved check, as the lot form does, and gets its lot, answer and tolerance | Whether it's marked "Superseded", and that the form shows it |
 
 ### Samples and verdicts
 | What's proved | What's only tested |
@@ -80,6 +81,9 @@ Rules about saved data are proved of each change that this release makes. Data t
 - The screens for families, tolerances and lots, against examples that were worked out by hand. What the server sends them is also compared with a plain model, over drawn histories of two customers.
 - The three piles and their cards, against examples that were worked out by hand. What the server sends them is also compared with a plain model, over drawn corrections and answers.
 - That data from before tolerances opens, even with a sender who is over the cap, and that its verdicts start under "Judged".
+- That a run of samples keeps its shade, fabric and family, that no early key lands in another field, and that the lot form keeps its last answer. The tests put a save's reply between each two keys of the next entry. The form's "Superseded" is compared with a plain model, over drawn checks and outages.
+- That a first press of Adopt, Retire, Pass or Delete is refused if someone else has changed its record, through a new sign-in, an outage, a restart, a long break or a lost press.
+- That the Shade filter has one choice for each shade, over drawn spellings.
 - That a quick second press is the one that's saved, that typing outlasts a stray click, and that the screens fit a phone.
 - Which codes and names count as the same, and which of the spreadsheet's cells are marked as text. No real spreadsheet has opened the file.
 - Who may invite, promote or disable whom.
@@ -97,7 +101,7 @@ Nothing stops them from:
 - Checking a held lot again with a false reading, or under a family with a looser tolerance. The earlier check stays in the list, marked Superseded.
 
 ## The page's parts
-It uses Stet's look, data table, dialogs, menus, tabs, toasts, tooltips, drafts and icons. Stet has no chart, so that's our own. A company or a family is chosen with a plain select and not the combobox, since the lists are short. A customer's three screens are joined by links and not tabs, since each has its own address and data. The shortcuts widget is left out so that a stray key can't give a verdict.
+It uses Stet's look, data table, dialogs, menus, tabs, toasts, tooltips, drafts and icons. Stet has no chart, so that's our own. A company or a family is chosen with a plain select and not the combobox, since the lists are short. A customer's three screens are joined by links and not tabs, since each has its own address and data. The shortcuts widget is left out so that a stray key can't give a verdict. site/src/decision.stet takes the place of `calls.deciding_on`, which lets an old press through after a sign-in.
 
 A customer's screen loads all of its samples at once. The server is tested with 5,000, and the page with 2,000. Its lots are sent a page at a time. With 100,000, a page and a search took 0.2 s together.
 

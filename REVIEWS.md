@@ -1,5 +1,7 @@
 # Reviews
 
+Of the bugs below, the first review's 2 and 3 are still open, and the rest have been fixed. So have two of the points for the owner: the Hold that could go unseen, and the lot form's superseded Ship.
+
 ## 2027-01-08, at b7a0691
 
 ### What I tried
