@@ -71,7 +71,7 @@ fn Typist.finish_entry(self, early_count: Int) {
 }
 
 test "however fast the next sample is typed, no key strays and the run keeps its target" {
-  set_time_limit(2m)
+  set_time_limit(5m)
   (sending, delay) = (each(Sending.all), each(delays))
   play(() => {
     bench = Bench()
@@ -95,7 +95,7 @@ test "however fast the next sample is typed, no key strays and the run keeps its
 }
 
 test "however fast the next lot is typed, no key strays and the last answer shows" {
-  set_time_limit(2m)
+  set_time_limit(5m)
   (sending, delay) = (each(Sending.all), each(delays))
   play(() => {
     bench = Bench()

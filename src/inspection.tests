@@ -153,7 +153,9 @@ test "a press is stopped once if the card changed while they were signed out" wi
     bench = Bench()
     (ines, id, _) = (bench.inspector("ines"), bench.record("S1", 1), bench.record("S2", 1))
     tab = ines.open_tab("/")
+    tab.click("To judge (2)")  // In a real browser, a page that nobody has touched would reload.
     end_sessions("ines")
+    expect tab.is_visible("Your session has ended.")
     bench.correct(id, it => { it.shade = "Ink" })
     sign_in_again(tab, "ines")
     tab.click("Pass S1")

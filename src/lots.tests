@@ -232,13 +232,14 @@ test "an answer stays as a plain line once the next lot is begun, however early"
   })
 }
 
-test "a code that's pasted during a check begins the next lot too" with test_tabs {
+test "a code that's left out, typed or pasted, begins the next lot too" with test_tabs {
+  is_pasted = each(false, true)
   play(() => {
     tab = begin_check(adopted().north)
     fill(tab, "L1", "Red", "1")
     tab.set_network(:late_request(300ms))
     tab.click("Check")
-    tab.paste("Lot code", "L2")
+    if is_pasted { tab.paste("Lot code", "L2") } else { tab.press("L") }
     tab.press("tab")
     wait(5s)
     expect last_check(tab) == "Last check: L1, Ship" and told(tab).is_empty()
