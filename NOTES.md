@@ -1,7 +1,7 @@
 # Notes
 
 ## Open questions
-None.
+- Should a sample that's corrected and then corrected back stop a first press, even if the page didn't show both changes, as when its inspector was signed out? It doesn't, since the sample is then just as they saw it. Stopping it would take a saved revision on each sample, as a tolerance has.
 
 ## Rules that always hold
 Who may see and do what:
@@ -71,7 +71,8 @@ Tolerances and lots:
 - Pass or Fail, even the same one again, moves it to "Judged" and keeps the remark. Taking the verdict back moves it to "To judge". Editing the remark moves nothing.
 - A change of spacing or of invisible characters isn't a difference, since the card would read "was Navy, now Navy". A change of case is one.
 - A verdict from before there was a "Look again" counts as given on the sample as it was at that upgrade.
-- A correction that's undone as a card or a sample's screen shows it still stops one press. If the page showed neither change, the sample is just as they saw it, and nothing is stopped.
+- A correction that's undone still stops one press, if the card or the sample's screen has shown both changes.
+- A page that's loaded afresh has no open form or card, so no earlier change stops a press on it. That includes one that nobody had clicked or typed in when its sign-in ended, since it then reloads as the sign-in form.
 - A card that has been pressed stays in view until the inspector opens a pile, unless a correction then moves it to "Look again".
 - An inspector's search looks in all three piles, by a sample's present code, shade and fabric.
 - Labels aren't checked for readings. The form warns that inspectors see them.
