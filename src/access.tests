@@ -1,15 +1,15 @@
 import server/access_test
 import server/scenarios { TestClient, anonymous }
 import server/two_worlds
-import ./account { signed_in }
-import ./helpers { Bench, Mill, cloth, give, navy }
-import ./main { play }
-import ./people { invited }
 import ./customers
-import ./samples
+import ./helpers/accounts { invited, signed_in }
+import ./helpers/bench { Bench, Mill, cloth, give, navy }
 import ./inspection
 import ./lots
+import ./main { play }
+import ./people
 import ./reports
+import ./samples
 import ./tolerances
 
 // This fails if an inspector can see or change what's another company's, or use what's only for the

@@ -3,11 +3,11 @@ import calls { Edit, Seen }
 import tasks
 import test_tabs { BrowserTab, css }
 import server/scenarios { TestClient, becomes_true, kill, start, wait }
-import ./account { signed_in }
-import ./helpers { Bench, cloth, give }
+import ./helpers/accounts { id_of, signed_in }
+import ./helpers/bench { Bench, cloth, give }
 import ./inspection
 import ./main { play }
-import ./people { id_of }
+import ./people
 import ./reports
 import ./samples
 

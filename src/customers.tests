@@ -1,9 +1,9 @@
 import test_tabs { css }
 import server/scenarios { anonymous }
-import ./account { signed_in }
-import ./helpers { Bench }
+import ./helpers/accounts { invited, signed_in }
+import ./helpers/bench { Bench }
 import ./main { play }
-import ./people { invited }
+import ./people
 
 test "a technician adds customers, which are listed by name" with scenarios, test_tabs {
   play(() => {

@@ -2,8 +2,8 @@
 // model, which remembers the technician's last check and whether that lot has been checked since.
 import test_tabs { BrowserTab, css }
 import server/scenarios { kill, start, wait }
-import ./account { signed_in }
-import ./helpers { Bench }
+import ./helpers/accounts { signed_in }
+import ./helpers/bench { Bench }
 import ./lots
 import ./main { play }
 

@@ -4,7 +4,7 @@ import calls { Edit }
 import server/scenarios { TestClient, kill, start }
 import ../share/verdict { Mark }
 import ./corrections { told }
-import ./helpers { Bench, give }
+import ./helpers/bench { Bench, give }
 import ./inspection
 import ./main { play }
 import ./state

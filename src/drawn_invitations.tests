@@ -1,8 +1,8 @@
 // Draws what five people do to each other's accounts. After each step, People is compared with a
 // plain model of NOTES.md's rules, and at the end every link is tried.
 import server/scenarios { TestClient, checkpoint, kill, start }
-import ./account { mailed_code, signed_in }
-import ./invitations { Office, accept }
+import ./helpers/accounts { accept, invite, mailed_code, signed_in }
+import ./helpers/bench { Office }
 import ./main { play }
 import ./people
 import ./roles { Role }

@@ -3,8 +3,8 @@
 import calls { Edit, Seen }
 import server/scenarios { TestClient, kill, start }
 import ../share/color { DeltaE, Family, Hue, Reading }
-import ./account { signed_in }
-import ./helpers { Bench, give }
+import ./helpers/accounts { signed_in }
+import ./helpers/bench { Bench, give }
 import ./main { play }
 import ./reports
 import ./samples { Details }

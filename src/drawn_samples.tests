@@ -7,7 +7,7 @@ import test_tabs { BrowserTab, css }
 import server/scenarios
 import ../share/color { DeltaE, Reading }
 import ../share/verdict { Mark }
-import ./helpers { Bench, give }
+import ./helpers/bench { Bench, give }
 import ./inspection { Cloth }
 import ./main { play }
 import ./state { Label }

@@ -2,7 +2,7 @@
 import csv
 import test_tabs { BrowserTab, css }
 import server/scenarios
-import ./helpers { Mill }
+import ./helpers/bench { Mill }
 import ./main { play }
 
 with scenarios, test_tabs

@@ -3,8 +3,8 @@
 import test_server { NetworkMode }
 import test_tabs { BrowserTab, css }
 import server/scenarios { wait }
-import ./account { signed_in }
-import ./helpers { Bench }
+import ./helpers/accounts { signed_in }
+import ./helpers/bench { Bench }
 import ./lots
 import ./main { play }
 import ./samples

@@ -2,10 +2,9 @@
 // interrupted them. Add each new button that decides on a saved record.
 import test_tabs { BrowserTab }
 import server/scenarios { kill, start, wait }
-import ./account { end_sessions, sign_in_again, signed_in }
-import ./helpers { Bench, give }
+import ./helpers/accounts { end_sessions, invited, sign_in_again, signed_in }
+import ./helpers/bench { Bench, give }
 import ./main { play }
-import ./people { invited }
 
 with scenarios, test_tabs
 

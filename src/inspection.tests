@@ -1,9 +1,9 @@
 import test_tabs { css }
 import server/scenarios { becomes_true, wait }
-import ./account { end_sessions, sign_in_again }
-import ./helpers { Bench, cloth, give, navy }
+import ./helpers/accounts { end_sessions, id_of, sign_in_again }
+import ./helpers/bench { Bench, cloth, give, navy }
 import ./main { play }
-import ./people { id_of }
+import ./people
 import ./samples
 
 with scenarios

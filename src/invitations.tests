@@ -5,48 +5,19 @@ import server/members
 import server/password_reset
 import server/saved_state
 import server/scenarios { TestClient, anonymous, checkpoint, kill, start, wait }
-import ./account { mailed_code, signed_in }
 import ./customers
-import ./helpers { Bench, give }
+import ./helpers/accounts {
+  accept, begin_invitation, choose, id_of, mailed_code, person, signed_in,
+}
+import ./helpers/bench { Bench, Office, cloth, give }
 import ./main { play, scene_settings, serve }
 import ./old_data { play_on_old_data }
-import ./people { Person, choose, invited }
+import ./people
 import ./reset
 import ./roles { Role }
 import ./state { database }
 
 with scenarios, test_tabs
-
-// The first manager has invited Bo as a manager, and Tess as a technician.
-pub data Office { admin: TestClient, bo: TestClient, bo_id: Text, north: Bench }
-
-pub fn Office.new() -> Office {
-  (bo, bo_id) = invited("bo", :manager)
-  Office { admin: signed_in("admin"), bo, bo_id, north: Bench() }
-}
-
-// Returns the code in their link.
-fn Office.invite(self, sender: TestClient, name: Str, role: Role) -> Text {
-  since = checkpoint()
-  sender.send(Server.people.invite(role, name, "{name}@example.com", @north.customer_id))
-  mailed_code(name, since)
-}
-
-fn Office.person(self, name: Str) -> Person? {
-  @admin.send(Server.people.list()).first_where(it => it.email == "{name}@example.com")
-}
-
-fn Office.id_of(self, name: Str) -> Text { @person(name)?.id else panic("not listed") }
-
-// Returns false if the link is refused.
-pub fn accept(code: Str) -> Bool {
-  anonymous().send(Server.reset.set_password(code, "a-password")) catch e {
-    expect e.message.starts_with("This link has been used or has expired.")
-    return false
-  }
-
-  true
-}
 
 test "a manager who is disabled or demoted can't come back by a second address" {
   is_demoted = each(false, true)
@@ -60,7 +31,7 @@ test "a manager who is disabled or demoted can't come back by a second address" 
     }
 
     expect not accept(code)
-    expect office.person("x") is none
+    expect person(office.admin, "x") is none
   })
 }
 
@@ -71,10 +42,10 @@ test "a disabled technician lets in no more inspectors, and one who has joined s
     expect accept(office.invite(north.tess, "i", :inspector))
     code = office.invite(north.tess, "j", :inspector)
     give(signed_in("i"), north.record("N-1", 1.2), :passed)
-    office.admin.send(Server.people.set_disabled(office.id_of("tess"), true))
+    office.admin.send(Server.people.set_disabled(id_of(office.admin, "tess"), true))
 
     expect not accept(code)
-    expect office.person("i") is some(i) and i.status is :active and i.invited_by == "tess"
+    expect person(office.admin, "i") is some(i) and i.status is :active and i.invited_by == "tess"
     expect Bench { ..north, tess: office.admin }.report().cutoff == 1.2
   })
 }
@@ -98,11 +69,11 @@ test "an ended invitation doesn't come back with its sender, but its address is 
     anonymous().send(Server.reset.send_link("x@example.com"))
     wait(1m)
     expect since.outgoing_calls("MAIL").is_empty()
-    expect not accept(code) and office.person("x") is none
+    expect not accept(code) and person(office.admin, "x") is none
 
     fresh_code = office.invite(office.admin, "x", :inspector)
     expect not accept(code) and accept(fresh_code)
-    x = office.person("x") else panic("not listed")
+    x = person(office.admin, "x") else panic("not listed")
     expect (x.role, x.company, x.invited_by) == (:inspector, "North", "Lab manager")
   })
 }
@@ -114,13 +85,13 @@ test "sending an invitation again takes it over, and changing the invitee doesn'
     _ = office.invite(office.bo, "x", :technician)
     resent = office.invite(office.admin, "x", :technician)
     promoted = office.invite(office.bo, "y", :technician)
-    office.admin.send(Server.people.set_manager(office.id_of("y"), true))
+    office.admin.send(Server.people.set_manager(id_of(office.admin, "y"), true))
     moved = office.invite(office.bo, "z", :inspector)
-    office.admin.send(Server.people.move_inspector(office.id_of("z"), south_id))
+    office.admin.send(Server.people.move_inspector(id_of(office.admin, "z"), south_id))
 
     office.admin.send(Server.people.set_disabled(office.bo_id, true))
     expect [resent, promoted, moved].map(code => accept(code)) == [true, false, false]
-    expect office.person("x")?.invited_by == "Lab manager"
+    expect person(office.admin, "x")?.invited_by == "Lab manager"
   })
 }
 
@@ -128,10 +99,10 @@ test "an invitation ends even if it has expired, or its invitee is disabled" {
   play(() => {
     office = Office()
     for name in ["x", "y"] { _ = office.invite(office.bo, name, :manager) }
-    office.admin.send(Server.people.set_disabled(office.id_of("y"), true))
+    office.admin.send(Server.people.set_disabled(id_of(office.admin, "y"), true))
     wait(200h)
     office.admin.send(Server.people.set_disabled(office.bo_id, true))
-    expect office.person("x") is none and office.person("y") is none
+    expect person(office.admin, "x") is none and person(office.admin, "y") is none
   })
 }
 
@@ -147,7 +118,7 @@ test "a refused change ends no invitation, and a restart forgets no sender" {
         and e.kind is :forbidden
     }
 
-    expect ["x", "i"].all(name => office.person(name)?.status == :invited)
+    expect ["x", "i"].all(name => person(office.admin, name)?.status == :invited)
     kill()
     start([])
     office.admin.send(Server.people.set_disabled(office.bo_id, true))
@@ -242,10 +213,11 @@ test "demoting a manager lists and ends only their invitations to the lab" {
     expect listed(tab) == "m@example.com, t@example.com"
     answer(tab, "Make a technician")
 
-    expect office.person("bo")?.role == :technician
+    expect person(office.admin, "bo")?.role == :technician
     expect codes.map(code => accept(code)) == [false, false, true]
-    expect helpers.cloth(signed_in("i"), sample_id).label.code == "N-1"
-    expect office.person("other")?.status == :invited and office.person("joined")?.status == :active
+    expect cloth(signed_in("i"), sample_id).label.code == "N-1"
+    expect person(office.admin, "other")?.status == :invited
+      and person(office.admin, "joined")?.status == :active
   })
 }
 
@@ -259,7 +231,7 @@ test "People doesn't ask when no invitation would end" {
     technician_tab = office.north.tess.open_tab("/people")
     choose(technician_tab, "i", "Disable")
     expect not tab.is_visible(question) and not technician_tab.is_visible(question)
-    expect ["bo", "i"].all(name => office.person(name)?.status == :disabled)
+    expect ["bo", "i"].all(name => person(office.admin, name)?.status == :disabled)
   })
 }
 
@@ -271,7 +243,8 @@ test "an invitation that's accepted while People asks doesn't stop the change" {
     choose(tab, "bo", "Disable")
     expect accept(code)
     answer(tab, "Disable")
-    expect office.person("bo")?.status == :disabled and office.person("x")?.status == :active
+    expect person(office.admin, "bo")?.status == :disabled
+      and person(office.admin, "x")?.status == :active
   })
 }
 
@@ -290,7 +263,7 @@ test "an invitation that's sent while People asks is listed, and more can't hold
 
     _ = office.invite(office.bo, "z", :manager)
     answer(tab, if is_confirmed { item } else { "Cancel" })
-    expect ["x", "y", "z"].all(name => (office.person(name) is none) == is_confirmed)
+    expect ["x", "y", "z"].all(name => (person(office.admin, name) is none) == is_confirmed)
     expect rows(tab).has("bo|Manager|The lab|Lab manager|Active") == not is_confirmed
   })
 }
@@ -305,7 +278,7 @@ test "the question stays while new invitees push its row onto another page" {
     wait(10s)
     expect not tab.screen().contains("bo@example.com") and tab.screen().contains("i0@example.com")
     answer(tab, "Make a technician")
-    expect office.person("bo")?.role == :technician and office.person("x") is none
+    expect person(office.admin, "bo")?.role == :technician and person(office.admin, "x") is none
   })
 }
 
@@ -319,13 +292,13 @@ test "a list that may be too long to send back is confirmed along with any that 
     expect listed(tab).split(',').list().size == 1_001
     expect tab.has_text(question, "Any more invitations that they send")
     for name in ["0", "1"] {
-      office.admin.send(Server.people.withdraw(office.id_of(name)))
+      office.admin.send(Server.people.withdraw(id_of(office.admin, name)))
     }
 
     expect office.may_invite(office.bo, "x")
     answer(tab, "Disable")
     tab.type("Search", "")
-    expect rows(tab).size == 3 and office.person("bo")?.status == :disabled
+    expect rows(tab).size == 3 and person(office.admin, "bo")?.status == :disabled
   })
 }
 
@@ -336,7 +309,7 @@ const cap_message = "You have 1,000 invitations that haven't been accepted. With
 // Bo sent 1,001 before there was a cap.
 fn Office.over_the_cap() -> Office {
   admin = signed_in("admin")
-  Office { bo: signed_in("bo"), bo_id: people.id_of(admin, "bo"), admin, north: Bench() }
+  Office { bo: signed_in("bo"), bo_id: id_of(admin, "bo"), admin, north: Bench() }
 }
 
 // Returns false if the cap refuses it.
@@ -358,17 +331,17 @@ test "a sender of 1,000 unaccepted invitations can only send those again, until 
     tess = office.north.tess
     expect accept(office.invite(tess, "joined", :inspector))
     for n in 0..1_000 { expect office.may_invite(tess, "{n}") }
-    office.admin.send(Server.people.set_disabled(office.id_of("0"), true))
+    office.admin.send(Server.people.set_disabled(id_of(office.admin, "0"), true))
     wait(200h)  // They expire, and still count.
 
     since = checkpoint()
     tab = tess.open_tab("/people")
-    people.begin_invitation(tab, "x")
+    begin_invitation(tab, "x")
     tab.click("Invite")
     expect tab.has_text(question, cap_message)
     tab.close()
     wait(1m)
-    expect since.outgoing_calls("MAIL").is_empty() and office.person("x") is none
+    expect since.outgoing_calls("MAIL").is_empty() and person(office.admin, "x") is none
 
     // Taking over a colleague's would be one more, so theirs stays as it was.
     code = office.invite(office.bo, "y", :inspector)
@@ -376,7 +349,7 @@ test "a sender of 1,000 unaccepted invitations can only send those again, until 
 
     expect accept(office.invite(tess, "1", :inspector))
     expect office.may_invite(tess, "x") and not office.may_invite(tess, "z")
-    tess.send(Server.people.withdraw(office.id_of("2")))
+    tess.send(Server.people.withdraw(id_of(office.admin, "2")))
     expect tasks.map_index(3, i => office.may_invite(tess, "z{i}")).count(it => it) == 1
   })
 }
@@ -400,7 +373,7 @@ fn Office.shut_out_bo(self, is_demoted: Bool) -> Bool {
     @admin.post_call(Server.people.set_disabled(@bo_id, true))
   }
 
-  bo = @person("bo") else panic("not listed")
+  bo = person(@admin, "bo") else panic("not listed")
   reply.status() == 200 and if is_demoted { bo.role is :technician } else { bo.status is :disabled }
 }
 
@@ -414,7 +387,7 @@ test "someone who accepts just as their sender is shut out has either joined or 
       (has_joined, is_shut_out) =
         tasks.all(() => accept(code), () => office.shut_out_bo(is_demoted))
       expect is_shut_out
-      expect office.person("x")?.status == if has_joined { some(:active) } else { none }
+      expect person(office.admin, "x")?.status == if has_joined { some(:active) } else { none }
     })
   })
 }
@@ -432,7 +405,7 @@ test "an invitation that's sent just as its sender is shut out is either refused
       )
 
       expect status == 200 or status == if is_demoted { 403 } else { 401 }
-      expect is_shut_out and office.person("x") is none
+      expect is_shut_out and person(office.admin, "x") is none
     })
   })
 }
@@ -477,7 +450,7 @@ test "an invitation with no known sender runs its course, unless it's sent again
     var code = mailed_code("x", since)
     (admin, bo) = (signed_in("admin"), signed_in("bo"))
     north = Bench { tess: admin, customer_id: "" }
-    office = Office { bo_id: people.id_of(admin, "bo"), admin, bo, north }
+    office = Office { bo_id: id_of(admin, "bo"), admin, bo, north }
     expect admin.send(Server.people.list()).map(it => it.invited_by) == ["", "", ""]
     if is_sent_again { code = office.invite(bo, "x", :manager) }
     admin.send(Server.people.set_disabled(office.bo_id, true))

@@ -2,8 +2,8 @@ import calls { Seen }
 import tasks
 import test_tabs { BrowserTab, css }
 import server/scenarios { becomes_true, kill, start, wait }
-import ./account { end_sessions, sign_in_again }
-import ./helpers { Bench, Mill, give, send_slowly, table_rows, was_left_out }
+import ./helpers/accounts { end_sessions, sign_in_again }
+import ./helpers/bench { Bench, Mill, give, send_slowly, table_rows, was_left_out }
 import ./inspection
 import ./main { play }
 

@@ -8,9 +8,9 @@ import server/saved_state
 import server/scenarios
 import server/store
 import ../share/color { DeltaE, Reading }
-import ./account { signed_in }
 import ./corrections { cards, counts, open_pile }
-import ./helpers { Bench, dyed }
+import ./helpers/accounts { signed_in }
+import ./helpers/bench { Bench, dyed }
 import ./main { scene_settings, serve }
 import ./roles { Role }
 import ./state { Customer, Label, Sample, UserName, Verdict, lab_owner }

@@ -1,41 +1,18 @@
 import tasks
-import test_tabs { BrowserTab, css }
-import server/scenarios { TestClient, anonymous, checkpoint }
-import ./account { mailed_code, signed_in }
-import ./helpers { Bench }
+import test_tabs { css }
+import server/scenarios { anonymous, checkpoint }
+import ./account
+import ./customers
+import ./helpers/accounts {
+  accept, begin_invitation, choose, id_of, invite, invited, mailed_code, person, signed_in,
+}
+import ./helpers/bench { Bench }
+import ./inspection
 import ./main { play }
 import ./people
+import ./reports
 import ./reset
 import ./roles { Role }
-import ./customers
-import ./reports
-import ./inspection
-
-// Returns someone whom the first manager has invited, and their account's id.
-pub fn invited(name: Str, role: Role, customer_id: Text? = none) -> (TestClient, Text) {
-  (admin, since) = (signed_in("admin"), checkpoint())
-  admin.send(Server.people.invite(role, name, "{name}@example.com", customer_id))
-  anonymous().send(Server.reset.set_password(mailed_code(name, since), "a-password"))
-  (signed_in(name), id_of(admin, name))
-}
-
-pub fn id_of(staff: TestClient, name: Str) -> Text { copy person(staff, name).id }
-
-fn person(staff: TestClient, name: Str) -> Person {
-  everyone = staff.send(Server.people.list())
-  everyone.first_where(it => it.email == "{name}@example.com") else panic("not listed")
-}
-
-pub fn begin_invitation(tab: BrowserTab, name: Str) {
-  tab.click("Invite someone")
-  tab.type("Their name", name)
-  tab.type("Their email", "{name}@example.com")
-}
-
-pub fn choose(tab: BrowserTab, name: Str, item: Str) {
-  tab.click("Change {name}@example.com")
-  tab.click(item)
-}
 
 test "a manager invites a colleague, demotes them, and disables them" with scenarios, test_tabs {
   play(() => {
@@ -43,12 +20,12 @@ test "a manager invites a colleague, demotes them, and disables them" with scena
     begin_invitation(office, "ann")
     office.type("Their role", "manager")
     office.click("Invite")
-    anonymous().send(Server.reset.set_password(mailed_code("ann", since), "a-password"))
+    expect accept(mailed_code("ann", since))
 
     ann = signed_in("ann")
     expect ann.send(Server.account.me()).is_manager
     choose(office, "ann", "Make a technician")
-    expect person(ann, "ann").role is :technician
+    expect person(ann, "ann")?.role == :technician
     choose(office, "ann", "Disable")
     expect ann.send(Server.people.list()) fails e and e.kind is :signed_out
   })
@@ -66,9 +43,9 @@ test "a technician invites an inspector, moves them, and withdraws it" with scen
     expect tab.has_text(css("tbody tr:first-child"), "South")
     choose(tab, "ines", "Move to")
     tab.click("North")
-    expect person(tess, "ines").company == "South"
+    expect person(tess, "ines")?.company == "South"
     tab.click("Move")
-    expect person(tess, "ines").company == "North"
+    expect person(tess, "ines")?.company == "North"
     choose(tab, "ines", "Withdraw the invitation")
     expect not tab.is_visible("ines@example.com")
     expect not tab.is_visible("Change admin@example.com")
@@ -114,22 +91,6 @@ test "a manager can disable another, even the first, but not themselves" with sc
 
 // ## Crossing between the lab and a customer
 
-// Returns the code in their link.
-fn invite_pat(
-  staff: TestClient,
-  role: Role,
-  customer_id: Str,
-  email: Str = "pat@example.com",
-) -> Text {
-  since = checkpoint()
-  staff.send(Server.people.invite(role, "Pat", email, customer_id))
-  mailed_code("pat", since)
-}
-
-fn accept(code: Str) {
-  anonymous().send(Server.reset.set_password(code, "a-password"))
-}
-
 // Signs Pat in, and tries one thing that only the lab may do, and one that only an inspector may.
 fn expect_pat_to_be(role: Role, customer_id: Str) {
   pat = signed_in("pat")
@@ -149,7 +110,7 @@ test "a disabled account can't be brought back on the other side" with scenarios
     (_, id) = invited("pat", role, north)
     admin.send(Server.people.set_disabled(id, true))
     for email in ["pat@example.com", "PAT@Example.com"] {
-      expect invite_pat(admin, other, north, email) fails e and e.code == "taken"
+      expect invite(admin, "pat", other, north, email: email) fails e and e.code == "taken"
     }
 
     expect admin.send(Server.people.withdraw(id)) fails e and e.code == "in_use"
@@ -169,12 +130,11 @@ test "an invitation that's sent again has the new role, and ends the old link" w
   play(() => {
     admin = signed_in("admin")
     north = admin.send(Server.customers.add("North"))
-    (old_code, new_code) = (invite_pat(admin, first, north), invite_pat(admin, second, north))
-    expect accept(old_code) fails e and e.code == "bad-link"
-    accept(new_code)
+    (old_code, new_code) = (invite(admin, "pat", first, north), invite(admin, "pat", second, north))
+    expect not accept(old_code) and accept(new_code)
     expect_pat_to_be(second, north)
-    expect person(admin, "pat").role == second
-    expect invite_pat(admin, first, north) fails e and e.code == "taken"
+    expect person(admin, "pat")?.role == second
+    expect invite(admin, "pat", first, north) fails e and e.code == "taken"
   })
 }
 
@@ -182,7 +142,7 @@ test "when accepting races with a new invitation, just one of them is saved" wit
   play(() => {
     admin = signed_in("admin")
     north = admin.send(Server.customers.add("North"))
-    accepting = Server.reset.set_password(invite_pat(admin, :technician, north), "a-password")
+    accepting = Server.reset.set_password(invite(admin, "pat", :technician, north), "a-password")
     inviting = Server.people.invite(:inspector, "Pat", "pat@example.com", north)
     simulate(only: [], () => {
       (accepted, resent) = tasks.all(
@@ -190,7 +150,7 @@ test "when accepting races with a new invitation, just one of them is saved" wit
         () => admin.post_call(inviting).status() == 200,
       )
 
-      pat = person(admin, "pat")
+      pat = person(admin, "pat") else panic("not listed")
       expect accepted != resent
       expect (pat.status, pat.role)
         == if accepted { (:active, :technician) } else { (:invited, :inspector) }
@@ -238,15 +198,16 @@ test "whatever is done to an account, it stays on the side that it joined" (
   set_time_limit(5m)
   play(() => {
     (Bench { tess, customer_id }, admin) = (Bench(), signed_in("admin"))
-    var code = invite_pat(admin, first, customer_id), id = id_of(admin, "pat")
+    var code = invite(admin, "pat", first, customer_id), id = id_of(admin, "pat")
     var model: Pat? = Pat { role: first }, joined_as: Role? = none
     for (action, is_by_manager) in earlier + [(Action.accept, false)] + later {
       staff = if is_by_manager { admin } else { tess }
       var is_refused = false, should_be_refused = false
       {
         match action {
-          :invite(role) => (code, id) = (invite_pat(staff, role, customer_id), id_of(admin, "pat"))
-          :accept => accept(code)
+          :invite(role) =>
+            (code, id) = (invite(staff, "pat", role, customer_id), id_of(admin, "pat"))
+          :accept => is_refused = not accept(code)
           :withdraw => staff.send(Server.people.withdraw(id))
           :set_disabled(is_disabled) => staff.send(Server.people.set_disabled(id, is_disabled))
           :set_manager(is_manager) => staff.send(Server.people.set_manager(id, is_manager))

@@ -3,12 +3,12 @@ import calls { Edit }
 import test_tabs { BrowserTab, css }
 import server/scenarios { becomes_true }
 import ../share/color { Reading }
-import ./account { signed_in }
-import ./helpers { Bench, give }
+import ./helpers/accounts { choose, invited, signed_in }
+import ./helpers/bench { Bench, give }
 import ./inspection
 import ./lots
 import ./main { play }
-import ./people { choose, invited }
+import ./people
 import ./samples { Details }
 
 with scenarios, test_tabs

@@ -4,11 +4,12 @@ import csv
 import tasks
 import test_tabs { css }
 import server/scenarios { becomes_true, kill, start }
-import ./helpers { Bench, cloth, give, worked_example }
-import ./main { play }
-import ./people { id_of }
-import ./inspection
 import ../share/verdict
+import ./helpers/accounts { id_of }
+import ./helpers/bench { Bench, cloth, give, worked_example }
+import ./inspection
+import ./main { play }
+import ./people
 
 with scenarios
 

@@ -1,12 +1,13 @@
 import tasks
 import test_tabs { BrowserTab, css }
 import server/scenarios { wait }
-import ./helpers {
+import ./helpers/accounts { signed_in }
+import ./helpers/bench {
   Bench, click_beside_dialog, cloth, give, navy, press_keys, send_slowly, was_left_out,
 }
+import ./inspection
 import ./main { play }
 import ./reports
-import ./inspection
 
 with scenarios
 
@@ -268,7 +269,7 @@ test "a technician can't delete a judged sample, but a manager can" with test_ta
     deleting = Server.samples.delete(Seen.of(bench.report().samples[1]))
     expect bench.tess.send(deleting) fails e and e.message.contains("Only a manager can delete")
 
-    tab = account.signed_in("admin").open_tab("/samples/{far}")
+    tab = signed_in("admin").open_tab("/samples/{far}")
     tab.click("Delete")
     tab.click("Delete it")
     expect tab.address() == "/customers/{bench.customer_id}" and tab.is_visible("ΔE 1.00")
@@ -279,7 +280,7 @@ test "a technician can't delete a judged sample, but a manager can" with test_ta
 test "when a deletion and a verdict race, just one of them is saved" {
   play(() => {
     bench = Bench()
-    (admin, ines) = (account.signed_in("admin"), bench.inspector("ines"))
+    (admin, ines) = (signed_in("admin"), bench.inspector("ines"))
     judging = Server.inspection.judge(Seen.of(cloth(ines, bench.record("N-1", 1))), :passed)
     deleting = Server.samples.delete(Seen.of(bench.report().samples[0]))
     first = each(0, 1)

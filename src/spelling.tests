@@ -2,9 +2,9 @@
 import calls { Edit }
 import test_tabs { css }
 import server/scenarios
-import ./helpers { Bench, navy }
-import ./main { play }
 import ./customers
+import ./helpers/bench { Bench, navy }
+import ./main { play }
 import ./samples { Details }
 
 with scenarios

@@ -2,7 +2,7 @@
 import csv
 import test_tabs
 import server/scenarios
-import ./helpers { Bench }
+import ./helpers/bench { Bench }
 import ./main { play }
 import ./samples { Details }
 

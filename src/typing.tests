@@ -1,8 +1,8 @@
 // What a person has typed stays until they save it or say to drop it. Add each new form here.
 import test_tabs { BrowserTab, css }
 import server/scenarios
-import ./account { sign_in_by_form, signed_in }
-import ./helpers { Bench, click_beside_dialog, give }
+import ./helpers/accounts { sign_in_by_form, signed_in }
+import ./helpers/bench { Bench, click_beside_dialog, give }
 import ./main { play }
 
 with scenarios, test_tabs

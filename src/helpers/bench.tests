@@ -3,15 +3,16 @@ import calls { Edit, Seen }
 import test_tabs
 import extra/data_table
 import server/scenarios { TestClient }
-import ../share/color { Family, Hue, Reading }
-import ../share/verdict { Mark }
-import ./customers
-import ./inspection { Cloth }
-import ./lots
-import ./people { invited }
-import ./samples { Details }
-import ./reports
-import ./tolerances
+import ../../share/color { Family, Hue, Reading }
+import ../../share/verdict { Mark }
+import ../customers
+import ../inspection { Cloth }
+import ../lots
+import ../reports
+import ../roles { Role }
+import ../samples { Details }
+import ../tolerances
+import ./accounts { invite, invited, signed_in }
 
 // A technician, and the id of the customer that they're working on.
 pub data Bench { tess: TestClient, customer_id: Text }
@@ -165,6 +166,19 @@ pub fn Mill.id_of(self, code: Str) -> Text { copy @ids.get(code) else panic("no 
 pub fn Bench.cutoffs(self) -> List<Reading?> {
   families: [Family] = [none, :blue, :red, :green]
   families.map(family => @report(family: family).cutoff)
+}
+
+// The first manager has invited Bo as a manager, and Tess as a technician.
+pub data Office { admin: TestClient, bo: TestClient, bo_id: Text, north: Bench }
+
+pub fn Office.new() -> Office {
+  (bo, bo_id) = invited("bo", :manager)
+  Office { admin: signed_in("admin"), bo, bo_id, north: Bench() }
+}
+
+// Returns the code in their link. An inspector is invited to North.
+pub fn Office.invite(self, sender: TestClient, name: Str, role: Role) -> Text {
+  invite(sender, name, role, @north.customer_id)
 }
 
 // Gives each row of a table as "cell | cell".
