@@ -1,10 +1,11 @@
 // What inspectors are told when a sample that they've judged is corrected.
 import calls { Edit, Seen }
 import tasks
-import test_tabs { BrowserTab, css }
+import test_tabs { css }
 import server/scenarios { TestClient, becomes_true, kill, start, wait }
 import ./helpers/accounts { id_of, signed_in }
-import ./helpers/bench { Bench, cloth, give }
+import ./helpers/bench { Bench, cloth, differences_sent, give }
+import ./helpers/screens { cards, counts, open_pile }
 import ./inspection
 import ./main { play }
 import ./people
@@ -33,24 +34,16 @@ fn Panel.new() -> Panel {
   Panel { north, pat, quin, ids }
 }
 
-// Gives each difference that the server sends them, as "S2 shade: Navy > Ink".
-pub fn told(inspector: TestClient) -> List<Text> {
-  inspector.send(Server.inspection.worklist()).entries.flat_map(entry => {
-    entry.differences.map(
-      it => Text("{entry.cloth.label.code} {it.part.name}: {it.was} > {it.now}")
-    )
-  })
-}
-
 test "each inspector is told what has changed since their own verdict" {
   play(() => {
     Panel { north, pat, quin, ids } = Panel()
     north.correct(ids[2], it => { it.shade = "Ink" })
     give(quin, ids[2], :passed)
     north.correct(ids[2], it => { it.shade = "Slate" })
-    expect told(pat) == ["S3 shade: Navy > Slate"] and told(quin) == ["S3 shade: Ink > Slate"]
+    expect differences_sent(pat) == ["S3 shade: Navy > Slate"]
+      and differences_sent(quin) == ["S3 shade: Ink > Slate"]
     north.correct(ids[2], it => { it.shade = "Navy" })
-    expect told(pat) == [] and told(quin) == ["S3 shade: Ink > Navy"]
+    expect differences_sent(pat) == [] and differences_sent(quin) == ["S3 shade: Ink > Navy"]
   })
 }
 
@@ -71,9 +64,9 @@ test "a corrected reading gives no notice, and neither does a change that can't 
     Panel { north, pat, ids, .. } = Panel()
     north.correct(ids[0], it => { it.reading = 4 })
     north.correct(ids[1], it => { (it.shade, it.fabric) = ("Navy ", "Tw\u{200B}ill") })
-    expect told(pat) == []
+    expect differences_sent(pat) == []
     north.correct(ids[1], it => { (it.shade, it.reading) = ("navy", 4) })
-    expect told(pat) == ["S2 shade: Navy > navy"]
+    expect differences_sent(pat) == ["S2 shade: Navy > navy"]
   })
 }
 
@@ -83,9 +76,9 @@ test "an inspector who was away at the time is told when they're back" {
     (pat_id, south) = (id_of(north.tess, "pat"), north.other_customer("South"))
     north.tess.send(Server.people.move_inspector(pat_id, south.customer_id))
     north.correct(ids[1], it => { it.shade = "Ink" })
-    expect told(pat) == []
+    expect differences_sent(pat) == []
     north.tess.send(Server.people.move_inspector(pat_id, north.customer_id))
-    expect told(pat) == ["S2 shade: Navy > Ink"]
+    expect differences_sent(pat) == ["S2 shade: Navy > Ink"]
   })
 }
 
@@ -97,7 +90,7 @@ test "a manager can delete a sample that's waiting for another look" {
     }
 
     signed_in("admin").send(Server.samples.delete(Seen.of(north.report().samples[0])))
-    expect told(pat) == ["S2 shade: Navy > Ink"]
+    expect differences_sent(pat) == ["S2 shade: Navy > Ink"]
   })
 }
 
@@ -121,36 +114,17 @@ test "when two answers race with a correction, nobody is left unaware of it" {
       expect statuses[turn] == 200
       for i, inspector in inspectors {
         status = statuses[if i < turn { i } else { i + 1 }]
-        expect (status, cloth(inspector, ids[1]).mark?.name else "", told(inspector).join("")) is (
-          200,
-          "failed",
-          "S2 shade: Ink > Slate",
-        ) | (400, "passed", "S2 shade: Navy > Slate")
+        expect (
+          status,
+          cloth(inspector, ids[1]).mark?.name else "",
+          differences_sent(inspector).join(""),
+        ) is (200, "failed", "S2 shade: Ink > Slate") | (400, "passed", "S2 shade: Navy > Slate")
       }
     })
   })
 }
 
 // ## The page
-
-// Gives their counts as "1, 0, 3".
-pub fn counts(inspector: TestClient) -> Text {
-  tab = inspector.open_tab("/")
-  found = tab.texts(css("[role=tab]")).map(label => label.cut('(').1?.replace(")", "") else "?")
-  tab.close()
-  found.join(", ")
-}
-
-pub fn open_pile(inspector: TestClient, pile: Str) -> BrowserTab {
-  tab = inspector.open_tab("/")
-  tab.click(pile)
-  tab
-}
-
-// Gives each card's code, then its differences, its verdict and its remark.
-pub fn cards(tab: BrowserTab) -> Text {
-  tab.texts(css(".cloth :is(h2, .notice p, [aria-pressed=true], .remark)")).join(" | ")
-}
 
 fn figures(bench: Bench) -> Text {
   shown = bench.open_report().texts(css(".stats dd"))

@@ -4,7 +4,7 @@ import test_tabs { BrowserTab, css }
 import server/scenarios { kill, start, wait }
 import ./helpers/accounts { signed_in }
 import ./helpers/bench { Bench }
-import ./lots
+import ./helpers/screens { fill_lot, is_colored, open_lot_form }
 import ./main { play }
 
 with scenarios, test_tabs
@@ -28,21 +28,21 @@ type Action =
 
 type Steps = List<Action> where it.size <= 8
 
-data Told { code: Code, answer: Text, is_superseded: Bool = false }
+data LastCheck { code: Code, answer: Text, is_superseded: Bool = false }
 
 // Both benches are a colleague's. The tab is the technician's, at North.
-data Run { north: Bench, south: Bench, tab: BrowserTab, told: Told }
+data Run { north: Bench, south: Bench, tab: BrowserTab, last: LastCheck }
 
 fn Run.act(edit self, action: Action) {
   match action {
     :own_check(code, is_held) => {
-      lots.fill(@tab, code.text, "Red", if is_held { "3" } else { "1" })
+      fill_lot(@tab, code.text, "Red", if is_held { "3" } else { "1" })
       @tab.click("Check")
-      @told = Told { code, answer: if is_held { "Hold" } else { "Ship" } }
+      @last = LastCheck { code, answer: if is_held { "Hold" } else { "Ship" } }
     }
     :colleagues_check(code, trouble) => {
       @check_during(trouble, code)
-      if @told.code.number == code.number { @told.is_superseded = true }
+      if @last.code.number == code.number { @last.is_superseded = true }
     }
     :other_customers_check(code) => _ = @south.check_lot(code.text, :red, 3)
     :begin_next => @tab.type("Lot code", "L")
@@ -71,10 +71,10 @@ fn Run.check_during(self, trouble: Trouble, code: Code) {
 
 fn Run.compare(self) {
   shown = @tab.texts(css(".answer, #last-check"))
-  expect shown.size == 1 and shown[0].contains(@told.answer)
-  expect shown[0].contains(@told.code.text.trim())
-  expect shown[0].contains("Superseded") == @told.is_superseded
-  expect lots.is_colored(@tab) != @told.is_superseded
+  expect shown.size == 1 and shown[0].contains(@last.answer)
+  expect shown[0].contains(@last.code.text.trim())
+  expect shown[0].contains("Superseded") == @last.is_superseded
+  expect is_colored(@tab) != @last.is_superseded
 }
 
 test "the form has its last answer, and says so just when that's superseded" (steps: Steps) {
@@ -84,10 +84,10 @@ test "the form has its last answer, and says so just when that's superseded" (st
     north = Bench { ..bench, tess: admin }
     south = north.other_customer("South")
     for it in [copy north, copy south] { it.set_tolerance(it.tess, :red, 1.5) }
-    tab = lots.begin_check(bench)
-    lots.fill(tab, "L1", "Red", "1")
+    tab = open_lot_form(bench)
+    fill_lot(tab, "L1", "Red", "1")
     tab.click("Check")
-    var run = Run { north, south, tab, told: Told { code: :one, answer: "Ship" } }
+    var run = Run { north, south, tab, last: LastCheck { code: :one, answer: "Ship" } }
     for step in steps {
       run.act(step)
       run.compare()

@@ -3,8 +3,7 @@
 import calls { Edit }
 import server/scenarios { TestClient, kill, start }
 import ../share/verdict { Mark }
-import ./corrections { told }
-import ./helpers/bench { Bench, give }
+import ./helpers/bench { Bench, differences_sent, give }
 import ./inspection
 import ./main { play }
 import ./state
@@ -84,7 +83,7 @@ fn Run.compare(self, who: Who) {
     }
   }
 
-  expect told(@inspectors[Int(who)]) == expected
+  expect differences_sent(@inspectors[Int(who)]) == expected
 }
 
 // Pat starts with two verdicts, so that more of the drawn corrections matter.

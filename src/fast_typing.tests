@@ -5,9 +5,10 @@ import test_tabs { BrowserTab, css }
 import server/scenarios { wait }
 import ./helpers/accounts { signed_in }
 import ./helpers/bench { Bench }
-import ./lots
+import ./helpers/screens {
+  fill_lot, fill_sample, large_answer, last_check, open_lot_form, open_sample_form, sample_in_form,
+}
 import ./main { play }
-import ./samples
 
 with scenarios, test_tabs
 
@@ -75,20 +76,19 @@ test "however fast the next sample is typed, no key strays and the run keeps its
   (sending, delay) = (each(Sending.all), each(delays))
   play(() => {
     bench = Bench()
-    tab = bench.open_report()
-    tab.click("Record samples")
+    tab = open_sample_form(bench)
     typist = Typist { tab, code_field: "Code on the cloth", button: "Record", sending, delay }
     var saved: List<Text> = []
     for early_count in reverse 0..=next_entry.size {
       // The second has the first's code, so it's refused.
       for is_refused in [false, true] {
         target = if is_refused { "Scarlet|Satin|Red" } else { "Navy {early_count}|Twill|Blue" }
-        samples.fill(tab, "S{early_count}|0.80|{target}")
+        fill_sample(tab, "S{early_count}|0.80|{target}")
         if not is_refused { saved.push("S{early_count}|0.80|{target}") }
         typist.send(early_count)
         expect tab.is_visible("This customer already has a sample with that code.") == is_refused
         typist.finish_entry(early_count)
-        expect samples.filled(tab).ends_with("|{target}") and samples.recorded(bench) == saved
+        expect sample_in_form(tab).ends_with("|{target}") and bench.recorded() == saved
       }
     }
   })
@@ -100,7 +100,7 @@ test "however fast the next lot is typed, no key strays and the last answer show
   play(() => {
     bench = Bench()
     bench.set_tolerance(signed_in("admin"), :red, 1.5)
-    tab = lots.begin_check(bench)
+    tab = open_lot_form(bench)
     typist = Typist { tab, code_field: "Lot code", button: "Check", sending, delay }
     for early_count in reverse 0..=next_entry.size {
       (code, is_held) = (Text("L{early_count}"), early_count % 2 == 1)
@@ -108,7 +108,7 @@ test "however fast the next lot is typed, no key strays and the last answer show
 
       // Gray has no tolerance, so it's refused.
       for family in ["Red", "Gray"] {
-        lots.fill(tab, code, family, if is_held { "3" } else { "1" })
+        fill_lot(tab, code, family, if is_held { "3" } else { "1" })
         typist.send(early_count)
         expect bench.checks(search: code).map(it => Text(it.answer.label)) == [answer]
         expect_answer(tab, code, answer, is_large: family == "Red" and early_count == 0)
@@ -121,7 +121,7 @@ test "however fast the next lot is typed, no key strays and the last answer show
 
 // An answer is only large until the next lot is begun, even by keys that were then left out.
 fn expect_answer(tab: BrowserTab, code: Str, answer: Str, is_large: Bool) {
-  (large, line) = (lots.told(tab), lots.last_check(tab))
+  (large, line) = (large_answer(tab), last_check(tab))
   if is_large {
     expect large.size == 2 and large[0] == answer and large[1].starts_with(code) and line == ""
   } else {

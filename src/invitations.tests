@@ -10,6 +10,7 @@ import ./helpers/accounts {
   accept, begin_invitation, choose, id_of, mailed_code, person, signed_in,
 }
 import ./helpers/bench { Bench, Office, cloth, give }
+import ./helpers/screens { table_rows }
 import ./main { play, scene_settings, serve }
 import ./old_data { play_on_old_data }
 import ./people
@@ -128,12 +129,6 @@ test "a refused change ends no invitation, and a restart forgets no sender" {
 
 // ## The page
 
-// Gives People's rows as "name|role|company|sender|status", in order of name.
-fn rows(tab: BrowserTab) -> List<Text> {
-  cells = tab.texts(css("tbody tr > *"))
-  cells.chunks(7).map(row => "{row[0]}|{row[2..6].join("|")}").sorted()
-}
-
 test "People says who invited each person, even once the sender is disabled" {
   play(() => {
     office = Office()
@@ -142,12 +137,12 @@ test "People says who invited each person, even once the sender is disabled" {
     office.admin.send(Server.people.set_disabled(office.bo_id, true))
     tab = office.north.tess.open_tab("/people")
     expect tab.has_text(css("thead th:nth-child(5)"), "Invited by")
-    expect rows(tab) == [
-      "Lab manager|Manager|The lab||Active",
-      "bo|Manager|The lab|Lab manager|Disabled",
-      "tess|Technician|The lab|Lab manager|Active",
-      "x|Technician|The lab|bo|Active",
-      "y|Inspector|North|tess|Invited",
+    expect table_rows(tab, "main").sorted() == [
+      "Lab manager | admin@example.com | Manager | The lab |  | Active | ",
+      "bo | bo@example.com | Manager | The lab | Lab manager | Disabled | ",
+      "tess | tess@example.com | Technician | The lab | Lab manager | Active | ",
+      "x | x@example.com | Technician | The lab | bo | Active | ",
+      "y | y@example.com | Inspector | North | tess | Invited | ",
     ]
   })
 }
@@ -178,25 +173,26 @@ test "People asks before disabling ends an invitation, and canceling changes not
     office = Office()
     code = office.invite(office.bo, "x", :manager)
     tab = office.admin.open_tab("/people")
-    before = rows(tab)
-    expect before.has("bo|Manager|The lab|Lab manager|Active")
-    expect before.has("x|Manager|The lab|bo|Invited")
+    before = table_rows(tab, "main")
+    expect before.has("bo | bo@example.com | Manager | The lab | Lab manager | Active | ")
+    expect before.has("x | x@example.com | Manager | The lab | bo | Invited | ")
     choose(tab, "bo", "Disable")
     expect tab.has_text(question, "Disable bo?") and listed(tab) == "x@example.com"
     answer(tab, "Cancel")
     tab.reload()
-    expect rows(tab) == before
+    expect table_rows(tab, "main") == before
 
     choose(tab, "bo", "Disable")
     answer(tab, "Disable")
-    expect rows(tab).has("bo|Manager|The lab|Lab manager|Disabled")
+    expect table_rows(tab, "main")
+      .has("bo | bo@example.com | Manager | The lab | Lab manager | Disabled | ")
     expect not tab.is_visible("x@example.com")
     invitee = test_tabs.open_tab("/reset#{code}", browser: "phone")
     invitee.type("Password", "a-password")
     invitee.click("Set password")
     expect invitee.screen().contains("This link has been used or has expired.")
     choose(tab, "bo", "Enable")
-    expect rows(tab) == before.filter(row => not row.starts_with("x|"))
+    expect table_rows(tab, "main") == before.filter(row => not row.starts_with("x | "))
   })
 }
 
@@ -264,7 +260,9 @@ test "an invitation that's sent while People asks is listed, and more can't hold
     _ = office.invite(office.bo, "z", :manager)
     answer(tab, if is_confirmed { item } else { "Cancel" })
     expect ["x", "y", "z"].all(name => (person(office.admin, name) is none) == is_confirmed)
-    expect rows(tab).has("bo|Manager|The lab|Lab manager|Active") == not is_confirmed
+    expect table_rows(tab, "main")
+        .has("bo | bo@example.com | Manager | The lab | Lab manager | Active | ")
+      == not is_confirmed
   })
 }
 
@@ -298,7 +296,7 @@ test "a list that may be too long to send back is confirmed along with any that 
     expect office.may_invite(office.bo, "x")
     answer(tab, "Disable")
     tab.type("Search", "")
-    expect rows(tab).size == 3 and person(office.admin, "bo")?.status == :disabled
+    expect table_rows(tab, "main").size == 3 and person(office.admin, "bo")?.status == :disabled
   })
 }
 

@@ -1,9 +1,13 @@
 import calls { Seen }
 import tasks
-import test_tabs { BrowserTab, css }
+import test_tabs { css }
 import server/scenarios { becomes_true, kill, start, wait }
 import ./helpers/accounts { end_sessions, sign_in_again }
-import ./helpers/bench { Bench, Mill, give, send_slowly, table_rows, was_left_out }
+import ./helpers/bench { Bench, Mill, give }
+import ./helpers/screens {
+  fill_lot, is_colored, large_answer, last_check, open_lot_form, open_lots, send_slowly, table_rows,
+  was_left_out,
+}
 import ./inspection
 import ./main { play }
 
@@ -120,9 +124,9 @@ test "a check that races with a new tolerance saves the answer that it gave" {
     north.set_tolerance(ann, :red, 1.2)
     adopting = Server.tolerances.adopt(Seen.of(north.report(family: :red).own_tolerance), 1.45)
     simulate(only: [], () => {
-      (told, _) = tasks.all(() => north.check_lot("L1", :red, 1.3), () => ann.send(adopting))
-      expect told is "Hold at 1.20" | "Ship at 1.45"
-      expect listed(north) == ["L1 {told}"] and north.history().size == 2
+      (answer, _) = tasks.all(() => north.check_lot("L1", :red, 1.3), () => ann.send(adopting))
+      expect answer is "Hold at 1.20" | "Ship at 1.45"
+      expect listed(north) == ["L1 {answer}"] and north.history().size == 2
     })
   })
 }
@@ -145,50 +149,27 @@ test "a check is saved once, through crashes, disk failures and a restart" {
     checking = Server.lots.check(north.customer_id, Lot { code: "L1", hue: :red, reading: 1.4 })
     same_call = north.tess.with_header("idempotency-key", "first-check")
     _ = simulate(() => same_call.post_call(checking))
-    told = same_call.send(checking)
+    checked = same_call.send(checking)
     kill()
     start([])
-    expect north.checks() == [told] and listed(north) == ["L1 Ship at 1.50"]
+    expect north.checks() == [checked] and listed(north) == ["L1 Ship at 1.50"]
   })
 }
 
 // ## The page
 
-fn open_lots(bench: Bench) -> BrowserTab {
-  tab = bench.open_report()
-  tab.click("Lots")
-  tab
-}
-
-pub fn begin_check(bench: Bench) -> BrowserTab {
-  tab = open_lots(bench)
-  tab.click("Check a lot")
-  tab
-}
-
-pub fn fill(tab: BrowserTab, code: Str, family: Str?, reading: Str) {
-  tab.type("Lot code", code)
-  tab.type("Reading (ΔE)", reading)
-  if family is some(label) { tab.click(css(".hues label", text: label)) }
-}
-
-pub fn told(tab: BrowserTab) -> List<Text> { tab.texts(css(".answer > *")) }
-
-// Gives the plain line that takes the large answer's place.
-pub fn last_check(tab: BrowserTab) -> Text { tab.texts(css("#last-check")).join("") }
-
 test "a technician checks a run of lots, and is told each answer" with test_tabs {
   play(() => {
-    tab = begin_check(adopted().north)
-    fill(tab, "L1", "Red", "1.51")
+    tab = open_lot_form(adopted().north)
+    fill_lot(tab, "L1", "Red", "1.51")
     tab.click("Check")
-    expect told(tab) == ["Hold", "L1 (Red) reads ΔE 1.51. The tolerance is 1.50."]
+    expect large_answer(tab) == ["Hold", "L1 (Red) reads ΔE 1.51. The tolerance is 1.50."]
     expect tab.is_focused("Lot code") and tab.is_visible("Color family: choose one")
     wait(1h)
-    fill(tab, "l1", "Blue", "1")
-    expect told(tab).is_empty()
+    fill_lot(tab, "l1", "Blue", "1")
+    expect large_answer(tab).is_empty()
     tab.click("Check")
-    expect told(tab) == ["Ship", "l1 (Blue) reads ΔE 1.00. The tolerance is 1.00."]
+    expect large_answer(tab) == ["Ship", "l1 (Blue) reads ΔE 1.00. The tolerance is 1.00."]
     tab.click("Close")
     expect table_rows(tab, "#checks") == [
       "l1 | Ship | Blue | 1.00 | 1.00 | tess | Mar 1, 2027, 10:00 AM",
@@ -199,8 +180,8 @@ test "a technician checks a run of lots, and is told each answer" with test_tabs
 
 test "a reading that's typed during a check doesn't become the next lot's code" with test_tabs {
   play(() => {
-    tab = begin_check(adopted().north)
-    fill(tab, "L1", "Red", "3")
+    tab = open_lot_form(adopted().north)
+    fill_lot(tab, "L1", "Red", "3")
     send_slowly(tab, "L 2 tab 0 . 5")
     expect tab.value("Lot code") == "" and was_left_out(tab, "L2")
     expect tab.value("Reading (ΔE)") == "0.5"
@@ -211,42 +192,40 @@ test "an answer stays as a plain line once the next lot is begun, however early"
   play(() => {
     Mill { north, ann, .. } = Mill()
     north.set_tolerance(ann, :red, 1.5)
-    tab = begin_check(north)
-    fill(tab, "L1", "Red", "3.00")
+    tab = open_lot_form(north)
+    fill_lot(tab, "L1", "Red", "3.00")
     send_slowly(tab, "L")
     expect last_check(tab) == "Last check: L1, Hold" and tab.value("Lot code") == "L"
-    fill(tab, "L2", "Red", "0.50")
-    expect last_check(tab) == "Last check: L1, Hold" and told(tab).is_empty()
+    fill_lot(tab, "L2", "Red", "0.50")
+    expect last_check(tab) == "Last check: L1, Hold" and large_answer(tab).is_empty()
     tab.click("Check")
-    expect told(tab) == ["Ship", "L2 (Red) reads ΔE 0.50. The tolerance is 1.50."]
+    expect large_answer(tab) == ["Ship", "L2 (Red) reads ΔE 0.50. The tolerance is 1.50."]
     expect last_check(tab) == ""
 
     wait(5s)
-    fill(tab, "L3", "Gray", "0.50")
+    fill_lot(tab, "L3", "Gray", "0.50")
     tab.click("Check")
     expect tab.is_visible("No tolerance is in force for Gray. A manager must adopt one.")
-    expect last_check(tab) == "Last check: L2, Ship" and told(tab).is_empty()
+    expect last_check(tab) == "Last check: L2, Ship" and large_answer(tab).is_empty()
     tab.click("Close")
     tab.click("Check a lot")
-    expect last_check(tab) == "" and told(tab).is_empty()
+    expect last_check(tab) == "" and large_answer(tab).is_empty()
   })
 }
 
 test "a code that's left out, typed or pasted, begins the next lot too" with test_tabs {
   is_pasted = each(false, true)
   play(() => {
-    tab = begin_check(adopted().north)
-    fill(tab, "L1", "Red", "1")
+    tab = open_lot_form(adopted().north)
+    fill_lot(tab, "L1", "Red", "1")
     tab.set_network(:late_request(300ms))
     tab.click("Check")
     if is_pasted { tab.paste("Lot code", "L2") } else { tab.press("L") }
     tab.press("tab")
     wait(5s)
-    expect last_check(tab) == "Last check: L1, Ship" and told(tab).is_empty()
+    expect last_check(tab) == "Last check: L1, Ship" and large_answer(tab).is_empty()
   })
 }
-
-pub fn is_colored(tab: BrowserTab) -> Bool { tab.is_visible(css("dialog :is(.ship, .hold)")) }
 
 test "the form's answer is marked once a colleague's check supersedes it" with test_tabs {
   (is_next_begun, search) = (each(false, true), each("", "L9"))
@@ -256,7 +235,7 @@ test "the form's answer is marked once a colleague's check supersedes it" with t
     tab.type("Find by code", search)
     wait(2s)
     tab.click("Check a lot")
-    fill(tab, "L1", "Red", "0.50")
+    fill_lot(tab, "L1", "Red", "0.50")
     tab.click("Check")
     if is_next_begun { tab.press("L") }
     _ = colleague.check_lot("L2", :red, 3)
@@ -268,7 +247,8 @@ test "the form's answer is marked once a colleague's check supersedes it" with t
     if is_next_begun {
       expect last_check(tab) == "Last check: L1, Ship Superseded"
     } else {
-      expect told(tab) == ["Ship", "Superseded", "L1 (Red) reads ΔE 0.50. The tolerance is 1.50."]
+      expect large_answer(tab)
+        == ["Ship", "Superseded", "L1 (Red) reads ΔE 0.50. The tolerance is 1.50."]
     }
   })
 }
@@ -276,13 +256,13 @@ test "the form's answer is marked once a colleague's check supersedes it" with t
 test "an answer that's superseded while they're signed out is marked afterward" with test_tabs {
   play(() => {
     Mill { north, ann, .. } = adopted()
-    tab = begin_check(north)
-    fill(tab, "L1", "Red", "0.50")
+    tab = open_lot_form(north)
+    fill_lot(tab, "L1", "Red", "0.50")
     tab.click("Check")
     end_sessions("tess")
     _ = Bench { ..north, tess: ann }.check_lot("L1", :red, 3)
     sign_in_again(tab, "tess")
-    expect told(tab)[..2] == ["Ship", "Superseded"] and not is_colored(tab)
+    expect large_answer(tab)[..2] == ["Ship", "Superseded"] and not is_colored(tab)
   })
 }
 
@@ -290,21 +270,21 @@ test "a refused check says that a manager must adopt one, and shows no answer" w
   play(() => {
     Mill { north, ann, .. } = Mill()
     north.set_tolerance(ann, :red, 1.5)
-    tab = begin_check(north)
-    fill(tab, "L1", "Red", "1")
+    tab = open_lot_form(north)
+    fill_lot(tab, "L1", "Red", "1")
     tab.click("Check")
     wait(1m)
-    fill(tab, "L2", "Gray", "0")
+    fill_lot(tab, "L2", "Gray", "0")
     tab.click("Check")
     expect tab.is_visible("No tolerance is in force for Gray. A manager must adopt one.")
-    expect told(tab).is_empty() and listed(north) == ["L1 Ship at 1.50"]
+    expect large_answer(tab).is_empty() and listed(north) == ["L1 Ship at 1.50"]
   })
 }
 
 test "a lot needs a valid code and reading, and a family" with test_tabs {
   play(() => {
     north = adopted().north
-    tab = begin_check(north)
+    tab = open_lot_form(north)
     attempts: [(Str, Str?, Str)] = [
       ("L1", none, "1"),
       (" ", "Red", "1"),
@@ -315,7 +295,7 @@ test "a lot needs a valid code and reading, and a family" with test_tabs {
     ]
 
     for (code, family, reading) in attempts {
-      fill(tab, code, family, reading)
+      fill_lot(tab, code, family, reading)
       tab.click("Check")
       expect tab.count(css(".field-error")) == 1 and north.checks().is_empty()
     }
@@ -325,13 +305,13 @@ test "a lot needs a valid code and reading, and a family" with test_tabs {
 test "a lost reply doesn't check a lot twice, or change its answer" with test_tabs {
   play(() => {
     Mill { north, ann, .. } = adopted()
-    tab = begin_check(north)
-    fill(tab, "L1", "Red", "1.4")
+    tab = open_lot_form(north)
+    fill_lot(tab, "L1", "Red", "1.4")
     tab.set_network(each(:lost_reply(1), :repeat(5s)))
     tab.click("Check")
     north.set_tolerance(ann, :red, 1.2)
     wait(45s)
-    expect told(tab)[0] == "Ship" and listed(north) == ["L1 Ship at 1.50"]
+    expect large_answer(tab)[0] == "Ship" and listed(north) == ["L1 Ship at 1.50"]
   })
 }
 

@@ -8,9 +8,9 @@ import server/saved_state
 import server/scenarios
 import server/store
 import ../share/color { DeltaE, Reading }
-import ./corrections { cards, counts, open_pile }
 import ./helpers/accounts { signed_in }
 import ./helpers/bench { Bench, dyed }
+import ./helpers/screens { cards, counts, open_pile }
 import ./main { scene_settings, serve }
 import ./roles { Role }
 import ./state { Customer, Label, Sample, UserName, Verdict, lab_owner }

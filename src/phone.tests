@@ -5,8 +5,8 @@ import server/scenarios { becomes_true }
 import ../share/color { Reading }
 import ./helpers/accounts { choose, invited, signed_in }
 import ./helpers/bench { Bench, give }
+import ./helpers/screens { fill_lot, large_answer, last_check }
 import ./inspection
-import ./lots
 import ./main { play }
 import ./people
 import ./samples { Details }
@@ -95,14 +95,14 @@ test "tolerances and lots fit too, with their forms" {
     expect fits_phone(tab) and not tab.overflows_horizontally(css("#families"))
     tab.click("Lots")
     tab.click("Check a lot")
-    lots.fill(tab, code, "Orange", "99.99")
+    fill_lot(tab, code, "Orange", "99.99")
     tab.click("Check")
     expect tab.is_visible(css(".answer")) and not tab.overflows_horizontally(css("dialog[open]"))
     _ = bench.check_lot(code, :orange, 1)
-    expect becomes_true(5s, () => lots.told(tab).has("Superseded"))
+    expect becomes_true(5s, () => large_answer(tab).has("Superseded"))
     expect not tab.overflows_horizontally(css("dialog[open]"))
     tab.type("Lot code", "L")
-    expect lots.last_check(tab) != "" and not tab.overflows_horizontally(css("dialog[open]"))
+    expect last_check(tab) != "" and not tab.overflows_horizontally(css("dialog[open]"))
     tab.click("Close")
     expect fits_phone(tab) and not tab.overflows_horizontally(css("#checks tbody tr:last-child"))
   })

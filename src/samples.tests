@@ -2,8 +2,10 @@ import tasks
 import test_tabs { BrowserTab, css }
 import server/scenarios { wait }
 import ./helpers/accounts { signed_in }
-import ./helpers/bench {
-  Bench, click_beside_dialog, cloth, give, navy, press_keys, send_slowly, was_left_out,
+import ./helpers/bench { Bench, cloth, give, navy }
+import ./helpers/screens {
+  click_beside_dialog, fill_sample, open_sample_form, press_keys, sample_in_form, send_slowly,
+  was_left_out,
 }
 import ./inspection
 import ./main { play }
@@ -11,20 +13,11 @@ import ./reports
 
 with scenarios
 
-fn begin_sample(bench: Bench, code: Str, reading: Str, family: Str? = "Blue") -> BrowserTab {
-  tab = bench.open_report()
-  tab.click("Record samples")
-  tab.type("Code on the cloth", code)
-  tab.type("Reading (ΔE)", reading)
-  tab.type("Target shade", "Moss")
-  if family is some(label) { tab.click(label) }
-  tab
-}
-
 test "a sample isn't recorded until its family is chosen, and a run keeps that" with test_tabs {
   play(() => {
     bench = Bench()
-    tab = begin_sample(bench, "N-1", "1.2", family: none)
+    tab = open_sample_form(bench)
+    fill_sample(tab, "N-1|1.2|Moss||")
     expect tab.is_visible("Color family: choose one") and tab.count(css(".hues :checked")) == 0
     tab.click("Record")
     expect tab.count(css(".field-error")) == 1 and bench.report().samples.is_empty()
@@ -43,7 +36,8 @@ test "a sample isn't recorded until its family is chosen, and a run keeps that" 
 test "a technician records a run of samples, and types the shade only once" with test_tabs {
   play(() => {
     bench = Bench()
-    tab = begin_sample(bench, "N-1", "1.2", family: "Green")
+    tab = open_sample_form(bench)
+    fill_sample(tab, "N-1|1.2|Moss||Green")
     tab.click("Record")
     expect tab.is_visible("Recorded N-1 at ΔE 1.20.")
     expect tab.value("Reading (ΔE)") == "" and tab.is_focused("Code on the cloth")
@@ -59,33 +53,9 @@ test "a technician records a run of samples, and types the shade only once" with
   })
 }
 
-const sample_fields: [Str] = [
-  "Code on the cloth", "Reading (ΔE)", "Target shade", "Fabric (optional)",
-]
-
-// Takes an entry such as "S1|0.4|Navy|Twill|Blue".
-pub fn fill(tab: BrowserTab, entry: Str) {
-  parts = entry.split('|').list()
-  for i, field in sample_fields { tab.type(field, parts[i]) }
-  tab.click(css(".hues label", text: parts[4]))
-}
-
-pub fn filled(tab: BrowserTab) -> Text {
-  family = tab.texts(css(".hues label:has(:checked)")).join("")
-  "{sample_fields.map(field => tab.value(field)).join("|")}|{family}"
-}
-
-pub fn recorded(bench: Bench) -> List<Text> {
-  bench.report().samples.map(sample => {
-    Details { code, reading, shade, fabric, hue } = sample.details
-    Text("{code}|{reading}|{shade}|{fabric}|{hue.label}")
-  })
-}
-
 fn begin_run(bench: Bench, early_keys: Str = "") -> BrowserTab {
-  tab = bench.open_report()
-  tab.click("Record samples")
-  fill(tab, "S1|0.40|Navy|Twill|Blue")
+  tab = open_sample_form(bench)
+  fill_sample(tab, "S1|0.40|Navy|Twill|Blue")
   send_slowly(tab, early_keys)
   tab
 }
@@ -94,11 +64,11 @@ test "a key that's pressed during a save leaves the run's shade, fabric and fami
   play(() => {
     bench = Bench()
     tab = begin_run(bench, early_keys: each("", "S"))
-    expect filled(tab).ends_with("||Navy|Twill|Blue")
-    fill(tab, "S2|0.80|Scarlet|Satin|Red")
+    expect sample_in_form(tab).ends_with("||Navy|Twill|Blue")
+    fill_sample(tab, "S2|0.80|Scarlet|Satin|Red")
     send_slowly(tab, "S")
     press_keys(tab, "3 tab 1 . 2 enter")
-    expect recorded(bench)
+    expect bench.recorded()
       == ["S1|0.40|Navy|Twill|Blue", "S2|0.80|Scarlet|Satin|Red", "S3|1.20|Scarlet|Satin|Red"]
   })
 }
@@ -106,33 +76,34 @@ test "a key that's pressed during a save leaves the run's shade, fabric and fami
 test "a reading that's typed during a save doesn't become the code" with test_tabs {
   play(() => {
     tab = begin_run(Bench())
-    fill(tab, "S2|0.80|Scarlet|Satin|Red")
+    fill_sample(tab, "S2|0.80|Scarlet|Satin|Red")
     send_slowly(tab, "S 3 tab 1 . 2")
-    expect filled(tab) == "|1.2|Scarlet|Satin|Red" and was_left_out(tab, "S3")
+    expect sample_in_form(tab) == "|1.2|Scarlet|Satin|Red" and was_left_out(tab, "S3")
   })
 }
 
 test "a shade that's typed during a save replaces the last one" with test_tabs {
   play(() => {
     tab = begin_run(Bench(), early_keys: "S 2 tab 1 tab I n k")
-    expect filled(tab) == "||Ink|Twill|Blue"
+    expect sample_in_form(tab) == "||Ink|Twill|Blue"
   })
 }
 
 test "a refused sample stays in the form, whatever is typed during its save" with test_tabs {
   play(() => {
     tab = begin_run(Bench())
-    fill(tab, "S1|0.80|Scarlet|Satin|Red")
+    fill_sample(tab, "S1|0.80|Scarlet|Satin|Red")
     send_slowly(tab, "S 3 tab 1 . 2")
     expect tab.is_visible("This customer already has a sample with that code.")
-    expect filled(tab) == "S1|0.80|Scarlet|Satin|Red"
+    expect sample_in_form(tab) == "S1|0.80|Scarlet|Satin|Red"
     expect was_left_out(tab, "S3") and was_left_out(tab, "1.2")
   })
 }
 
 test "a click beside the form doesn't throw a half-typed sample away" with test_tabs {
   play(() => {
-    tab = begin_sample(Bench(), "N-1", "1.2")
+    tab = open_sample_form(Bench())
+    fill_sample(tab, "N-1|1.2|Moss||Blue")
     click_beside_dialog(tab)
     expect tab.value("Code on the cloth") == "N-1" and tab.value("Reading (ΔE)") == "1.2"
   })
@@ -141,7 +112,8 @@ test "a click beside the form doesn't throw a half-typed sample away" with test_
 test "a reading that doesn't fit is refused, and never rounded" with test_tabs {
   play(() => {
     (bench, typed) = (Bench(), each("-0.5", "125", "1.234", "high"))
-    tab = begin_sample(bench, "N-1", typed)
+    tab = open_sample_form(bench)
+    fill_sample(tab, "N-1|{typed}|Moss||Blue")
     tab.click("Record")
     expect tab.attribute("Reading (ΔE)", "aria-invalid") == "true"
     expect tab.value("Reading (ΔE)") == typed and bench.report().samples.is_empty()
@@ -153,7 +125,8 @@ test "a code is taken for one customer, however it's typed, but not for another"
     bench = Bench()
     _ = bench.record("N-1", 1)
     _ = bench.other_customer("South").record("N-1", 1)
-    tab = begin_sample(bench, " n-1", "2")
+    tab = open_sample_form(bench)
+    fill_sample(tab, " n-1|2|Moss||Blue")
     tab.click("Record")
     expect tab.is_visible("This customer already has a sample with that code.")
     expect bench.report().samples.size == 1
@@ -163,7 +136,8 @@ test "a code is taken for one customer, however it's typed, but not for another"
 test "a sample is recorded once, whatever the network does" with test_tabs {
   play(() => {
     bench = Bench()
-    tab = begin_sample(bench, "N-1", "0.8")
+    tab = open_sample_form(bench)
+    fill_sample(tab, "N-1|0.8|Moss||Blue")
     tab.set_network(each(:lost_request(1), :lost_reply(1), :repeat(5s)))
     tab.click("Record")
     wait(45s)

@@ -2,7 +2,8 @@ import tasks
 import test_tabs { BrowserTab, css }
 import server/scenarios { TestClient, becomes_true, wait }
 import ./helpers/accounts { end_sessions, sign_in_again, signed_in }
-import ./helpers/bench { Bench, Mill, give, navy, table_rows }
+import ./helpers/bench { Bench, Mill, give, navy }
+import ./helpers/screens { table_rows }
 import ./main { play }
 import ./samples
 

@@ -2,7 +2,8 @@
 import test_tabs { BrowserTab, css }
 import server/scenarios
 import ./helpers/accounts { sign_in_by_form, signed_in }
-import ./helpers/bench { Bench, click_beside_dialog, give }
+import ./helpers/bench { Bench, give }
+import ./helpers/screens { click_beside_dialog }
 import ./main { play }
 
 with scenarios, test_tabs

@@ -49,6 +49,14 @@ pub fn Bench.report(self, family: Family = none) -> reports.Report {
   @tess.send(Server.reports.for_customer(@customer_id, family: family))
 }
 
+// Gives each sample as "S1|0.40|Navy|Twill|Blue".
+pub fn Bench.recorded(self) -> List<Text> {
+  @report().samples.map(sample => {
+    Details { code, reading, shade, fabric, hue } = sample.details
+    Text("{code}|{reading}|{shade}|{fabric}|{hue.label}")
+  })
+}
+
 // Adopts a tolerance, or retires it if `limit` is none.
 pub fn Bench.set_tolerance(self, manager: TestClient, family: Family, limit: Reading?) {
   seen = Seen.of(@report(family: family).own_tolerance)
@@ -64,8 +72,8 @@ pub fn Bench.history(self) -> List<tolerances.HistoryEntry> {
 
 // Gives the answer as "Ship at 1.50".
 pub fn Bench.check_lot(self, code: Str, hue: Hue, reading: Reading) -> Text {
-  told = @tess.send(Server.lots.check(@customer_id, lots.Lot { code, hue, reading }))
-  "{told.answer.label} at {told.limit}"
+  checked = @tess.send(Server.lots.check(@customer_id, lots.Lot { code, hue, reading }))
+  "{checked.answer.label} at {checked.limit}"
 }
 
 // Gives the first page.
@@ -86,28 +94,13 @@ pub fn give(inspector: TestClient, id: Str, mark: Mark?) {
   inspector.send(Server.inspection.judge(Seen.of(cloth(inspector, id)), mark))
 }
 
-pub fn click_beside_dialog(tab: test_tabs.BrowserTab) {
-  tab.point_at(test_tabs.css("dialog[open]"), -50.0, -20.0)
-  tab.pointer_down()
-  tab.pointer_up()
-}
-
-// Presses each key wherever the focus is, as in "S 3 tab".
-pub fn press_keys(tab: test_tabs.BrowserTab, keys: Str) {
-  for key in keys.words() { tab.press(key) }
-}
-
-// Sends a form with Enter, and presses those keys during the 0.3 s that its save takes.
-pub fn send_slowly(tab: test_tabs.BrowserTab, early_keys: Str) {
-  tab.set_network(:late_request(300ms))
-  tab.press_in("Reading (ΔE)", "enter")
-  press_keys(tab, early_keys)
-  test_tabs.wait(5s)
-}
-
-// Whether a notice says that this typing was left out.
-pub fn was_left_out(tab: test_tabs.BrowserTab, typed: Str) -> Bool {
-  tab.screen().contains("didn't take what you typed: “{typed}”")
+// Gives each difference that the server sends them, as "S2 shade: Navy > Ink".
+pub fn differences_sent(inspector: TestClient) -> List<Text> {
+  inspector.send(Server.inspection.worklist()).entries.flat_map(entry => {
+    entry.differences.map(
+      it => Text("{entry.cloth.label.code} {it.part.name}: {it.was} > {it.now}")
+    )
+  })
 }
 
 // Cutoffs of 1.00 and 1.60 each get two samples wrong, and none does better. So the answer is 1.00,
@@ -179,10 +172,4 @@ pub fn Office.new() -> Office {
 // Returns the code in their link. An inspector is invited to North.
 pub fn Office.invite(self, sender: TestClient, name: Str, role: Role) -> Text {
   invite(sender, name, role, @north.customer_id)
-}
-
-// Gives each row of a table as "cell | cell".
-pub fn table_rows(tab: test_tabs.BrowserTab, table: Str) -> List<Text> {
-  cells = tab.texts(test_tabs.css("{table} tbody tr > *"))
-  cells.chunks(tab.count(test_tabs.css("{table} thead th"))).map(row => row.join(" | "))
 }
