@@ -1,13 +1,13 @@
 // These scenes give a customer drawn samples, read back all of its screen and its spreadsheet, and
 // compare them with a slow model that uses none of the app's arithmetic.
 import calls { Seen }
-import csv
 import random
 import test_tabs { BrowserTab, css }
 import server/scenarios
 import ../share/color { DeltaE, Reading }
 import ../share/verdict { Mark }
 import ./helpers/bench { Bench, give }
+import ./helpers/screens { download_sheet }
 import ./inspection { Cloth }
 import ./main { play }
 import ./state { Label }
@@ -226,9 +226,7 @@ fn check_list(tab: BrowserTab, list: Str, rows: [Row], line: Int) {
 }
 
 fn check_spreadsheet(tab: BrowserTab, rows: [Row], cutoff: Int?) {
-  tab.click("More")
-  tab.click("Download as CSV")
-  lines = csv.rows(tab.downloads()[0].text(), ',').map(cells => cells.join("|"))
+  lines = download_sheet(tab).map(cells => cells.join("|"))
   expect lines[0] == "Code|Shade|Fabric|Reading|Passes|Fails|Majority|Cutoff|Wrong side"
   expect lines[1..] == rows.map(row => {
     ending: Text = match cutoff {

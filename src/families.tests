@@ -1,8 +1,8 @@
 // A customer's screen, narrowed to one color family.
-import csv
 import test_tabs { BrowserTab, css }
 import server/scenarios
 import ./helpers/bench { Mill }
+import ./helpers/screens { download_sheet }
 import ./main { play }
 
 with scenarios, test_tabs
@@ -43,10 +43,7 @@ test "the spreadsheet and the first screen cover all colors, whichever family is
   play(() => {
     tab = Mill().north.open_report()
     tab.type("Color family", "Red")
-    tab.click("More")
-    tab.click("Download as CSV")
-    expect csv.rows(tab.downloads()[0].text(), ',')[1..].map(row => row[7])
-      == List.filled(10, Text("0.70"))
+    expect download_sheet(tab)[1..].map(row => row[7]) == List.filled(10, Text("0.70"))
     tab.click("Customers")
     expect tab.texts(css(".customer strong")) == ["ΔE 0.70", "No cutoff yet"]
     tab.click("North")

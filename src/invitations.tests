@@ -6,9 +6,7 @@ import server/password_reset
 import server/saved_state
 import server/scenarios { TestClient, anonymous, checkpoint, kill, start, wait }
 import ./customers
-import ./helpers/accounts {
-  accept, begin_invitation, choose, id_of, mailed_code, person, signed_in,
-}
+import ./helpers/accounts { accept, begin_invitation, choose, id_of, mailed_code, person, signed_in }
 import ./helpers/bench { Bench, Office, cloth, give }
 import ./helpers/screens { table_rows }
 import ./main { play, scene_settings, serve }

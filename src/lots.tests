@@ -4,10 +4,7 @@ import test_tabs { css }
 import server/scenarios { becomes_true, kill, start, wait }
 import ./helpers/accounts { end_sessions, sign_in_again }
 import ./helpers/bench { Bench, Mill, give }
-import ./helpers/screens {
-  fill_lot, is_colored, large_answer, last_check, open_lot_form, open_lots, send_slowly, table_rows,
-  was_left_out,
-}
+import ./helpers/screens { fill_lot, is_colored, large_answer, last_check, open_lot_form, open_lots, send_slowly, table_rows, was_left_out }
 import ./inspection
 import ./main { play }
 

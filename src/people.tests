@@ -3,9 +3,7 @@ import test_tabs { css }
 import server/scenarios { anonymous, checkpoint }
 import ./account
 import ./customers
-import ./helpers/accounts {
-  accept, begin_invitation, choose, id_of, invite, invited, mailed_code, person, signed_in,
-}
+import ./helpers/accounts { accept, begin_invitation, choose, id_of, invite, invited, mailed_code, person, signed_in }
 import ./helpers/bench { Bench }
 import ./inspection
 import ./main { play }

@@ -1,6 +1,5 @@
 // These scenes read back what the lab is shown, and compare it with answers worked out by hand.
 import calls { Seen }
-import csv
 import tasks
 import test_tabs { css }
 import server/scenarios { becomes_true, kill, start }
@@ -123,51 +122,6 @@ test "the first screen has each customer's own cutoff, on a shared scale" with t
     ]
     expect has_style(tab, ".customer:nth-child(1) .bar span", "width: 40%")
     expect has_style(tab, ".customer:nth-child(2) .bar span", "width: 90%")
-  })
-}
-
-test "the spreadsheet has each sample, and says which are on the wrong side" with test_tabs {
-  play(() => {
-    tab = worked_example().open_report()
-    tab.click("More")
-    tab.click("Download as CSV")
-    file = copy tab.downloads()[0]
-    lines = file.text().replace(`"`, "").lines().map(line => Text(line.trim()))
-    expect file.name == "North samples.csv" and lines.size == 12
-    expect lines[1] == "G,Navy,Twill,1.60,2,1,Passed,1.00,yes"
-    expect lines[9] == "I,Navy,Twill,1.10,1,1,Tied,1.00,"
-  })
-}
-
-test "typed text stays in its own cell of the spreadsheet, and can't run as a formula"
-    with test_tabs {
-  play(() => {
-    bench = Bench()
-    details = samples.Details {
-      code: "=1+1",
-      shade: `Écru, "raw"`,
-      fabric: "3-1",
-      hue: :white,
-      reading: 1,
-    }
-
-    _ = bench.tess.send(Server.samples.record(bench.customer_id, details))
-    tab = bench.open_report()
-    tab.click("More")
-    tab.click("Download as CSV")
-    expect csv.rows(tab.downloads()[0].text(), ',')[1].join("|")
-      == `'=1+1|Écru, "raw"|'3-1|1.00|0|0|Not judged||`
-  })
-}
-
-test "a code such as MAR12 is marked as text, so that it isn't read as a date" with test_tabs {
-  play(() => {
-    bench = Bench()
-    for code in ["MAR12", "N-1"] { _ = bench.record(code, 1) }
-    tab = bench.open_report()
-    tab.click("More")
-    tab.click("Download as CSV")
-    expect csv.rows(tab.downloads()[0].text(), ',')[1..].map(row => row[0]) == ["'MAR12", "N-1"]
   })
 }
 

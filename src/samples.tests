@@ -3,10 +3,7 @@ import test_tabs { BrowserTab, css }
 import server/scenarios { wait }
 import ./helpers/accounts { signed_in }
 import ./helpers/bench { Bench, cloth, give, navy }
-import ./helpers/screens {
-  click_beside_dialog, fill_sample, open_sample_form, press_keys, sample_in_form, send_slowly,
-  was_left_out,
-}
+import ./helpers/screens { click_beside_dialog, fill_sample, open_sample_form, press_keys, sample_in_form, send_slowly, was_left_out }
 import ./inspection
 import ./main { play }
 import ./reports

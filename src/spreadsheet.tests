@@ -1,12 +1,42 @@
-// A spreadsheet that opens the download mustn't turn what was typed into a date or a time.
-import csv
+// The download of a customer's samples. A spreadsheet that opens it mustn't turn what was typed
+// into a formula, a date or a time.
 import test_tabs
 import server/scenarios
-import ./helpers/bench { Bench }
+import ./helpers/bench { Bench, worked_example }
+import ./helpers/screens { download_sheet }
 import ./main { play }
 import ./samples { Details }
 
 with scenarios, test_tabs
+
+test "the spreadsheet has each sample, and says which are on the wrong side" {
+  play(() => {
+    tab = worked_example().open_report()
+    lines = download_sheet(tab).map(cells => cells.join(","))
+    expect tab.downloads()[0].name == "North samples.csv" and lines.size == 12
+    expect lines[1] == "G,Navy,Twill,1.60,2,1,Passed,1.00,yes"
+    expect lines[9] == "I,Navy,Twill,1.10,1,1,Tied,1.00,"
+  })
+}
+
+test "typed text stays in its own cell of the spreadsheet, and can't run as a formula" {
+  play(() => {
+    bench = Bench()
+    details = Details { code: "=1+1", shade: `Écru, "raw"`, fabric: "3-1", hue: :white, reading: 1 }
+
+    _ = bench.tess.send(Server.samples.record(bench.customer_id, details))
+    expect download_sheet(bench.open_report())[1].join("|")
+      == `'=1+1|Écru, "raw"|'3-1|1.00|0|0|Not judged||`
+  })
+}
+
+test "a code such as MAR12 is marked as text, so that it isn't read as a date" {
+  play(() => {
+    bench = Bench()
+    for code in ["MAR12", "N-1"] { _ = bench.record(code, 1) }
+    expect download_sheet(bench.open_report())[1..].map(row => row[0]) == ["'MAR12", "N-1"]
+  })
+}
 
 // Records each text as a sample's code, shade and fabric, and expects `mark` before all three.
 fn expect_cells(texts: [Text], mark: Str) {
@@ -16,10 +46,7 @@ fn expect_cells(texts: [Text], mark: Str) {
     _ = bench.tess.send(Server.samples.record(bench.customer_id, details))
   }
 
-  tab = bench.open_report()
-  tab.click("More")
-  tab.click("Download as CSV")
-  rows = csv.rows(tab.downloads()[0].text(), ',')
+  rows = download_sheet(bench.open_report())
   for i, typed in texts { expect rows[i + 1][..3].all(cell => cell == "{mark}{typed}") }
 }
 

@@ -1,4 +1,5 @@
 // Working the page as a person does, and reading it back.
+import csv
 import test_tabs { BrowserTab, css, wait }
 import server/scenarios { TestClient }
 import ./bench { Bench }
@@ -15,6 +16,15 @@ pub fn click_beside_dialog(tab: BrowserTab) {
   tab.point_at(css("dialog[open]"), -50.0, -20.0)
   tab.pointer_down()
   tab.pointer_up()
+}
+
+// ## The spreadsheet
+
+// Downloads it from a customer's screen, and gives its rows, with the headings first.
+pub fn download_sheet(tab: BrowserTab) -> List<List<Text>> {
+  tab.click("More")
+  tab.click("Download as CSV")
+  csv.rows(tab.downloads()[0].text(), ',')
 }
 
 // ## The forms that stay open for a run
