@@ -1,20 +1,18 @@
 // An invitation lasts only as long as its sender's right to send it.
 import tasks
 import test_tabs { BrowserTab, css }
-import server/members
-import server/password_reset
-import server/saved_state
 import server/scenarios { TestClient, anonymous, checkpoint, kill, start, wait }
 import ./customers
-import ./helpers/accounts { accept, begin_invitation, choose, id_of, mailed_code, person, signed_in }
+import ./helpers/accounts {
+  accept, begin_invitation, choose, id_of, mailed_code, person, signed_in,
+}
 import ./helpers/bench { Bench, Office, cloth, give }
+import ./helpers/old_releases { play_on_old_data }
 import ./helpers/screens { table_rows }
-import ./main { play, scene_settings, serve }
-import ./old_data { play_on_old_data }
+import ./main { play }
 import ./people
 import ./reset
 import ./roles { Role }
-import ./state { database }
 
 with scenarios, test_tabs
 
@@ -280,7 +278,7 @@ test "the question stays while new invitees push its row onto another page" {
 
 test "a list that may be too long to send back is confirmed along with any that follow" {
   set_time_limit(5m)
-  play_on_old_data(() => {
+  play_on_old_data(:mill, () => {
     office = Office.over_the_cap()
     tab = office.admin.open_tab("/people")
     tab.type("Search", "bo@")
@@ -352,7 +350,7 @@ test "a sender of 1,000 unaccepted invitations can only send those again, until 
 
 test "a sender who had more before the cap keeps them, and can send them again" {
   set_time_limit(5m)
-  play_on_old_data(() => {
+  play_on_old_data(:mill, () => {
     office = Office.over_the_cap()
     expect office.may_invite(office.bo, "7") and not office.may_invite(office.bo, "x")
     expect office.admin.send(Server.people.addresses_lost(office.bo_id, :disabling)).size == 1_001
@@ -408,39 +406,9 @@ test "an invitation that's sent just as its sender is shut out is either refused
 
 // ## Data from before senders were recorded
 
-// Saves the rows that a release then did, in which Bo is a manager and has invited X.
-fn save_old_data() {
-  with saved_state.Store = database.open(state.store_options) {
-    (password, rank) = (members.hash_password("a-password", database), Role.manager.rank())
-    members.add_admin_from_env_with(
-      "ADMIN_EMAIL",
-      "ADMIN_PASSWORD",
-      database,
-      rank,
-      (draft, admin) => {
-        permission = members.allowed_by_app()
-        bo = members.add_account(edit draft.tx, "bo@example.com", password, database)
-        x = password_reset.invite(edit draft.tx, "x@example.com", permission, database)
-        for id in [bo.id, x.id] {
-          members.set_role(edit draft.tx, id, rank, permission, database)
-        }
-
-        for (id, name) in [(admin.id, "Lab manager"), (bo.id, "bo"), (x.id, "x")] {
-          draft.state.names.put(id, name)
-        }
-      },
-    )
-  }
-}
-
-fn serve_old_data() -> u8 {
-  save_old_data() catch _ { panic("the old rows weren't saved") }
-  serve()
-}
-
 test "an invitation with no known sender runs its course, unless it's sent again" {
   is_sent_again = each(false, true)
-  scenarios.run(serve_old_data, autostart: false, settings: scene_settings(), () => {
+  play_on_old_data(:no_senders, autostart: false, () => {
     since = checkpoint()
     start([])
     var code = mailed_code("x", since)
