@@ -27,10 +27,10 @@ test "nothing that an inspector reads or does tells them a reading or a cutoff" 
     north = Bench()
     ines = north.inspector("ines")
     _ = worlds.secretly_either(
-      owner: north.tess,
+      owner: north.caller,
       outsiders: [copy ines, anonymous()],
-      () => north.tess.post_call(Server.samples.record(north.customer_id, navy("N-1", 0.35))),
-      () => north.tess.post_call(Server.samples.record(north.customer_id, navy("N-1", 4.75))),
+      () => north.caller.post_call(Server.samples.record(north.customer_id, navy("N-1", 0.35))),
+      () => north.caller.post_call(Server.samples.record(north.customer_id, navy("N-1", 4.75))),
     )
     _ = north.record("N-2", 1)
     send_writes(ines, north.customer_id)
@@ -45,9 +45,9 @@ test "an inspector can't tell that a reading which they judged has been correcte
     give(ines, id, :passed)
     correcting = Server.samples.correct(id, calls.Edit.of(navy("N-1", 1), navy("N-1", 4.75)))
     _ = worlds.secretly(
-      owner: north.tess,
+      owner: north.caller,
       outsiders: [copy ines],
-      () => north.tess.post_call(correcting),
+      () => north.caller.post_call(correcting),
     )
     _ = ines.send(Server.inspection.worklist())
     north.correct(id, it => { it.shade = "Ink" })
@@ -76,9 +76,9 @@ test "an inspector can't tell that another company has a sample, even by its cod
     north = Bench()
     (ines, south) = (north.inspector("ines"), north.other_customer("South"))
     _ = worlds.secretly(
-      owner: north.tess,
+      owner: north.caller,
       outsiders: [copy ines],
-      () => south.tess.post_call(Server.samples.record(south.customer_id, navy("A-1", 2))),
+      () => south.caller.post_call(Server.samples.record(south.customer_id, navy("A-1", 2))),
     )
     _ = north.record("A-1", 1)
     send_writes(ines, north.customer_id)
@@ -110,9 +110,9 @@ test "an inspector can't tell that a lot has been checked, even by its code" wit
     checking =
       Server.lots.check(north.customer_id, lots.Lot { code: "N-1", hue: :blue, reading: 5 })
     _ = worlds.secretly(
-      owner: north.tess,
+      owner: north.caller,
       outsiders: [copy ines, anonymous()],
-      () => north.tess.post_call(checking),
+      () => north.caller.post_call(checking),
     )
     _ = north.record("N-1", 1)
     send_writes(ines, north.customer_id)
@@ -128,7 +128,7 @@ test "an inspector is refused tolerances and lots in the same words for any cust
     check_id = north.checks()[0].id
     words = "That's only for the lab's staff."
     for bench in [copy north, south] {
-      (seen, as_ines) = (calls.Seen.of(bench.report().own_tolerance), Bench { ..bench, tess: ines })
+      (seen, as_ines) = (calls.Seen.of(bench.report().own_tolerance), bench.used_by(ines))
       expect ines.send(Server.tolerances.adopt(seen, 2)) fails e and e.message == words
       expect ines.send(Server.tolerances.retire(seen)) fails e and e.message == words
       expect ines.send(Server.reports.by_family(bench.customer_id)) fails e and e.message == words
@@ -148,7 +148,7 @@ test "only the lab can tell what someone's email address is" with scenarios {
   two_worlds.run(play, worlds => {
     north = Bench()
     (bo, _) = (north.inspector("bo"), north.record("N-1", 1))
-    Bench { tess, customer_id } = north
+    Bench { caller: tess, customer_id } = north
     _ = worlds.secretly_either(
       owner: tess,
       outsiders: [copy bo, anonymous()],

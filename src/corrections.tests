@@ -50,12 +50,12 @@ test "each inspector is told what has changed since their own verdict" {
 test "a correction changes no verdict, and none of the lab's figures" {
   play(() => {
     Panel { north, ids, .. } = Panel()
-    opinions = north.tess.send(Server.samples.one(ids[2])).opinions
-    table = north.tess.send(Server.reports.by_family(north.customer_id))
+    opinions = north.caller.send(Server.samples.one(ids[2])).opinions
+    table = north.caller.send(Server.reports.by_family(north.customer_id))
     wait(1h)
     north.correct(ids[2], it => { it.shade = "Ink" })
-    expect north.tess.send(Server.samples.one(ids[2])).opinions == opinions
-    expect north.tess.send(Server.reports.by_family(north.customer_id)) == table
+    expect north.caller.send(Server.samples.one(ids[2])).opinions == opinions
+    expect north.caller.send(Server.reports.by_family(north.customer_id)) == table
   })
 }
 
@@ -73,11 +73,11 @@ test "a corrected reading gives no notice, and neither does a change that can't 
 test "an inspector who was away at the time is told when they're back" {
   play(() => {
     Panel { north, pat, ids, .. } = Panel()
-    (pat_id, south) = (id_of(north.tess, "pat"), north.other_customer("South"))
-    north.tess.send(Server.people.move_inspector(pat_id, south.customer_id))
+    (pat_id, south) = (id_of(north.caller, "pat"), north.other_customer("South"))
+    north.caller.send(Server.people.move_inspector(pat_id, south.customer_id))
     north.correct(ids[1], it => { it.shade = "Ink" })
     expect differences_sent(pat) == []
-    north.tess.send(Server.people.move_inspector(pat_id, north.customer_id))
+    north.caller.send(Server.people.move_inspector(pat_id, north.customer_id))
     expect differences_sent(pat) == ["S2 shade: Navy > Ink"]
   })
 }
@@ -106,7 +106,7 @@ test "when two answers race with a correction, nobody is left unaware of it" {
     (inspectors, turn) = ([pat, quin], each(0, 1, 2))
     simulate(only: [], () => {
       statuses = tasks.map_index(3, i => if i == turn {
-        north.tess.post_call(correcting).status()
+        north.caller.post_call(correcting).status()
       } else {
         inspectors[if i < turn { i } else { i - 1 }].post_call(judging).status()
       })

@@ -56,7 +56,7 @@ test "an inspector who is invited from a customer's screen works for it" with sc
     tab.type("Their name", "Sam")
     tab.type("Their email", "sam@example.com")
     tab.click("Invite")
-    expect south.tess.send(Server.people.list())
+    expect south.caller.send(Server.people.list())
       .any(it => it.name == "Sam" and it.company == "South")
   })
 }

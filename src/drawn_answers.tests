@@ -81,9 +81,9 @@ test "the form has its last answer, and says so just when that's superseded" (st
   set_time_limit(2m)
   play(() => {
     (bench, admin) = (Bench(), signed_in("admin"))
-    north = Bench { ..bench, tess: admin }
+    north = bench.used_by(admin)
     south = north.other_customer("South")
-    for it in [copy north, copy south] { it.set_tolerance(it.tess, :red, 1.5) }
+    for it in [copy north, copy south] { it.set_tolerance(it.caller, :red, 1.5) }
     tab = open_lot_form(bench)
     fill_lot(tab, "L1", "Red", "1")
     tab.click("Check")

@@ -107,7 +107,7 @@ fn Run.act(edit self, manager: TestClient, number: Int, action: Action) {
 }
 
 fn Run.compare_table(self) {
-  var rows = @bench.tess.send(Server.reports.by_family(@bench.customer_id)).rows.reversed()
+  var rows = @bench.caller.send(Server.reports.by_family(@bench.customer_id)).rows.reversed()
   families: [Family] = [none, :red, :blue, :white]
   for family in families {
     swatches = @swatches.filter(it => family is none or it.hue == family)

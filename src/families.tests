@@ -72,7 +72,7 @@ test "choosing a family clears the cutoff that's being tried" {
 test "correcting a sample's family moves it there, with its verdicts" {
   play(() => {
     mill = Mill()
-    tab = mill.north.tess.open_tab("/samples/{mill.id_of("R1")}")
+    tab = mill.north.caller.open_tab("/samples/{mill.id_of("R1")}")
     tab.click("Correct")
     expect tab.is_visible("Color family: Red")
     tab.click("Blue")

@@ -5,7 +5,9 @@ import test_tabs { BrowserTab, css }
 import server/scenarios { wait }
 import ./helpers/accounts { signed_in }
 import ./helpers/bench { Bench }
-import ./helpers/screens { fill_lot, fill_sample, large_answer, last_check, open_lot_form, open_sample_form, sample_in_form }
+import ./helpers/screens {
+  fill_lot, fill_sample, large_answer, last_check, open_lot_form, open_sample_form, sample_in_form,
+}
 import ./main { play }
 
 with scenarios, test_tabs

@@ -128,7 +128,7 @@ test "a press that waits for an earlier one doesn't go to other cloth" with test
     tab.set_network(:late_request(2s))
     tab.click("Pass N-1")
     tab.click("Fail N-1")
-    _ = bench.tess.send(Server.samples.correct(id, Edit.of(navy("N-1", 1), navy("N-7", 1))))
+    _ = bench.caller.send(Server.samples.correct(id, Edit.of(navy("N-1", 1), navy("N-7", 1))))
     wait(10s)
     expect cloth(ines, id).mark is none and tab.has_text(css("body"), "has changed since")
   })
@@ -139,7 +139,7 @@ test "a press is stopped once if the lab has just changed the card" with test_ta
     bench = Bench()
     (ines, id) = (bench.inspector("ines"), bench.record("N-1", 1))
     tab = ines.open_tab("/")
-    _ = bench.tess.send(Server.samples.correct(id, Edit.of(navy("N-1", 1), navy("N-7", 1))))
+    _ = bench.caller.send(Server.samples.correct(id, Edit.of(navy("N-1", 1), navy("N-7", 1))))
     expect becomes_true(15s, () => tab.is_visible("N-7"))
     if each(false, true) { tab.double_click("Pass N-7") } else { tab.click("Pass N-7") }
     expect tab.has_text(css("body"), "has changed since") and cloth(ines, id).mark is none
@@ -172,7 +172,7 @@ test "neither the lab nor another company's inspector can give a verdict" {
     bench = Bench()
     (ines, id) = (bench.inspector("ines"), bench.record("N-1", 1))
     judging = Server.inspection.judge(Seen.of(cloth(ines, id)), :passed)
-    expect bench.tess.send(judging) fails e
+    expect bench.caller.send(judging) fails e
       and e.message == "That's only for a customer's inspectors."
     expect bench.other_customer("South").inspector("sam").send(judging) fails e
       and e.kind is :not_found
@@ -188,7 +188,7 @@ test "an inspector who is moved loses the old company's samples" {
     give(ines, id, :passed)
     seen = Seen.of(cloth(ines, id))
     south = bench.other_customer("South")
-    bench.tess.send(Server.people.move_inspector(id_of(bench.tess, "ines"), south.customer_id))
+    bench.caller.send(Server.people.move_inspector(id_of(bench.caller, "ines"), south.customer_id))
     expect ines.send(Server.inspection.worklist()) == Worklist { company: "South", entries: [] }
     expect ines.send(Server.inspection.judge(seen, none)) fails e and e.kind is :not_found
     expect ines.send(Server.inspection.set_remark(id, Edit.of("", "Dull"))) fails e

@@ -36,14 +36,14 @@ test "a disabled technician lets in no more inspectors, and one who has joined s
   play(() => {
     office = Office()
     north = office.north
-    expect accept(office.invite(north.tess, "i", :inspector))
-    code = office.invite(north.tess, "j", :inspector)
+    expect accept(office.invite(north.caller, "i", :inspector))
+    code = office.invite(north.caller, "j", :inspector)
     give(signed_in("i"), north.record("N-1", 1.2), :passed)
     office.admin.send(Server.people.set_disabled(id_of(office.admin, "tess"), true))
 
     expect not accept(code)
     expect person(office.admin, "i") is some(i) and i.status is :active and i.invited_by == "tess"
-    expect Bench { ..north, tess: office.admin }.report().cutoff == 1.2
+    expect north.used_by(office.admin).report().cutoff == 1.2
   })
 }
 
@@ -108,7 +108,7 @@ test "a refused change ends no invitation, and a restart forgets no sender" {
     office = Office()
     code = office.invite(office.bo, "x", :manager)
     _ = office.invite(office.bo, "i", :inspector)
-    for staff in [office.north.tess, office.bo] {
+    for staff in [office.north.caller, office.bo] {
       expect staff.send(Server.people.set_disabled(office.bo_id, true)) fails e
         and e.kind is :forbidden
       expect staff.send(Server.people.set_manager(office.bo_id, false)) fails e
@@ -129,9 +129,9 @@ test "People says who invited each person, even once the sender is disabled" {
   play(() => {
     office = Office()
     expect accept(office.invite(office.bo, "x", :technician))
-    _ = office.invite(office.north.tess, "y", :inspector)
+    _ = office.invite(office.north.caller, "y", :inspector)
     office.admin.send(Server.people.set_disabled(office.bo_id, true))
-    tab = office.north.tess.open_tab("/people")
+    tab = office.north.caller.open_tab("/people")
     expect tab.has_text(css("thead th:nth-child(5)"), "Invited by")
     expect table_rows(tab, "main").sorted() == [
       "Lab manager | admin@example.com | Manager | The lab |  | Active | ",
@@ -146,7 +146,7 @@ test "People says who invited each person, even once the sender is disabled" {
 test "an inspector isn't shown who invited anyone" {
   play(() => {
     office = Office()
-    expect accept(office.invite(office.north.tess, "i", :inspector))
+    expect accept(office.invite(office.north.caller, "i", :inspector))
     inspector = signed_in("i")
     expect inspector.send(Server.people.list()) fails e and e.kind is :forbidden
     for address in ["/", "/people", "/account"] {
@@ -220,7 +220,7 @@ test "People doesn't ask when no invitation would end" {
     expect accept(office.invite(office.bo, "i", :inspector))
     tab = office.admin.open_tab("/people")
     for item in ["Make a technician", "Make a manager", "Disable"] { choose(tab, "bo", item) }
-    technician_tab = office.north.tess.open_tab("/people")
+    technician_tab = office.north.caller.open_tab("/people")
     choose(technician_tab, "i", "Disable")
     expect not tab.is_visible(question) and not technician_tab.is_visible(question)
     expect ["bo", "i"].all(name => person(office.admin, name)?.status == :disabled)
@@ -322,7 +322,7 @@ test "a sender of 1,000 unaccepted invitations can only send those again, until 
   set_time_limit(5m)
   play(() => {
     office = Office()
-    tess = office.north.tess
+    tess = office.north.caller
     expect accept(office.invite(tess, "joined", :inspector))
     for n in 0..1_000 { expect office.may_invite(tess, "{n}") }
     office.admin.send(Server.people.set_disabled(id_of(office.admin, "0"), true))
@@ -413,7 +413,7 @@ test "an invitation with no known sender runs its course, unless it's sent again
     start([])
     var code = mailed_code("x", since)
     (admin, bo) = (signed_in("admin"), signed_in("bo"))
-    north = Bench { tess: admin, customer_id: "" }
+    north = Bench { caller: admin, customer_id: "" }
     office = Office { bo_id: id_of(admin, "bo"), admin, bo, north }
     expect admin.send(Server.people.list()).map(it => it.invited_by) == ["", "", ""]
     if is_sent_again { code = office.invite(bo, "x", :manager) }

@@ -4,7 +4,10 @@ import test_tabs { css }
 import server/scenarios { becomes_true, kill, start, wait }
 import ./helpers/accounts { end_sessions, sign_in_again }
 import ./helpers/bench { Bench, Mill, give }
-import ./helpers/screens { fill_lot, is_colored, large_answer, last_check, open_lot_form, open_lots, send_slowly, table_rows, was_left_out }
+import ./helpers/screens {
+  fill_lot, is_colored, large_answer, last_check, open_lot_form, open_lots, send_slowly, table_rows,
+  was_left_out,
+}
 import ./inspection
 import ./main { play }
 
@@ -94,8 +97,8 @@ test "one check is given as the list has it, and only under its own customer" {
     Mill { north, south, .. } = adopted()
     for code in ["L1", "L2", "l1"] { _ = north.check_lot(code, :red, 1) }
     for listed_check in north.checks() {
-      expect north.tess.send(Server.lots.one(north.customer_id, listed_check.id)) == listed_check
-      expect north.tess.send(Server.lots.one(south.customer_id, listed_check.id)) fails e
+      expect north.caller.send(Server.lots.one(north.customer_id, listed_check.id)) == listed_check
+      expect north.caller.send(Server.lots.one(south.customer_id, listed_check.id)) fails e
         and e.kind is :not_found
     }
   })
@@ -144,7 +147,7 @@ test "a check is saved once, through crashes, disk failures and a restart" {
   play(() => {
     north = adopted().north
     checking = Server.lots.check(north.customer_id, Lot { code: "L1", hue: :red, reading: 1.4 })
-    same_call = north.tess.with_header("idempotency-key", "first-check")
+    same_call = north.caller.with_header("idempotency-key", "first-check")
     _ = simulate(() => same_call.post_call(checking))
     checked = same_call.send(checking)
     kill()
@@ -228,7 +231,7 @@ test "the form's answer is marked once a colleague's check supersedes it" with t
   (is_next_begun, search) = (each(false, true), each("", "L9"))
   play(() => {
     Mill { north, ann, .. } = adopted()
-    (colleague, tab) = (Bench { ..north, tess: ann }, open_lots(north))
+    (colleague, tab) = (north.used_by(ann), open_lots(north))
     tab.type("Find by code", search)
     wait(2s)
     tab.click("Check a lot")
@@ -257,7 +260,7 @@ test "an answer that's superseded while they're signed out is marked afterward" 
     fill_lot(tab, "L1", "Red", "0.50")
     tab.click("Check")
     end_sessions("tess")
-    _ = Bench { ..north, tess: ann }.check_lot("L1", :red, 3)
+    _ = north.used_by(ann).check_lot("L1", :red, 3)
     sign_in_again(tab, "tess")
     expect large_answer(tab)[..2] == ["Ship", "Superseded"] and not is_colored(tab)
   })

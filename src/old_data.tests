@@ -9,19 +9,19 @@ import ./helpers/screens { cards, counts, open_pile }
 test "old data opens with each family's cutoff, no tolerances and no lots" with scenarios {
   set_time_limit(2m)
   play_on_old_data(:mill, () => {
-    north = Bench { tess: signed_in("admin"), customer_id: "north" }
+    north = Bench { caller: signed_in("admin"), customer_id: "north" }
     expect north.cutoffs() == [0.7, 0.6, 1.5, none]
     expect north.report().in_force is none
       and north.history().is_empty()
       and north.checks().is_empty()
-    north.set_tolerance(north.tess, :red, 1.5)
+    north.set_tolerance(north.caller, :red, 1.5)
     expect north.check_lot("L1", :red, 1.5) == "Ship at 1.50"
   })
 }
 
 test "old verdicts start under Judged, and a correction moves them" with scenarios, test_tabs {
   play_on_old_data(:panel, () => {
-    north = Bench { tess: signed_in("admin"), customer_id: "north" }
+    north = Bench { caller: signed_in("admin"), customer_id: "north" }
     (pat, quin) = (signed_in("pat"), signed_in("quin"))
     expect counts(pat) == "1, 0, 3" and counts(quin) == "2, 0, 2"
     north.correct("s1", it => { it.shade = "Ink" })

@@ -3,7 +3,9 @@ import test_tabs { css }
 import server/scenarios { anonymous, checkpoint }
 import ./account
 import ./customers
-import ./helpers/accounts { accept, begin_invitation, choose, id_of, invite, invited, mailed_code, person, signed_in }
+import ./helpers/accounts {
+  accept, begin_invitation, choose, id_of, invite, invited, mailed_code, person, signed_in,
+}
 import ./helpers/bench { Bench }
 import ./inspection
 import ./main { play }
@@ -195,7 +197,7 @@ test "whatever is done to an account, it stays on the side that it joined" (
 ) with scenarios {
   set_time_limit(5m)
   play(() => {
-    (Bench { tess, customer_id }, admin) = (Bench(), signed_in("admin"))
+    (Bench { caller: tess, customer_id }, admin) = (Bench(), signed_in("admin"))
     var code = invite(admin, "pat", first, customer_id), id = id_of(admin, "pat")
     var model: Pat? = Pat { role: first }, joined_as: Role? = none
     for (action, is_by_manager) in earlier + [(Action.accept, false)] + later {

@@ -21,7 +21,7 @@ fn fits_phone(tab: BrowserTab) -> Bool {
 test "a long code can be read on its sample's screen" {
   play(() => {
     bench = Bench()
-    expect fits_phone(bench.tess.open_tab("/samples/{bench.record("PO2027004418NAVY0012", 1)}"))
+    expect fits_phone(bench.caller.open_tab("/samples/{bench.record("PO2027004418NAVY0012", 1)}"))
   })
 }
 
@@ -32,12 +32,12 @@ test "each screen fits, with the longest words that are accepted" {
     ines = bench.inspector("w".repeat(60))
     (code, words) = ("W".repeat(24), "W".repeat(60))
     details = Details { code, shade: words, fabric: words, hue: :red, reading: 0 }
-    id = bench.tess.send(Server.samples.record(bench.customer_id, details))
+    id = bench.caller.send(Server.samples.record(bench.customer_id, details))
     expect fits_phone(ines.open_tab("/"))
     give(ines, id, :failed)
     _ = ines.send(Server.inspection.set_remark(id, Edit.of("", "W".repeat(200))))
     addresses: List<Text> = ["/", "/customers/{bench.customer_id}", "/samples/{id}", "/people"]
-    expect addresses.filter(address => not fits_phone(bench.tess.open_tab(address))) == []
+    expect addresses.filter(address => not fits_phone(bench.caller.open_tab(address))) == []
   })
 }
 
@@ -75,7 +75,7 @@ test "tolerances and lots fit too, with their forms" {
   set_time_limit(2m)
   play(() => {
     (manager, _) = invited("w".repeat(60), :manager)
-    bench = Bench { ..Bench().other_customer("W".repeat(80)), tess: manager }
+    bench = Bench().other_customer("W".repeat(80)).used_by(manager)
     give(bench.inspector("ines"), bench.record("N-1", 99.99, hue: :orange), :passed)
     for limit in [Reading(99.98), 99.99] { bench.set_tolerance(manager, none, limit) }
     code = "W".repeat(24)

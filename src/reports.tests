@@ -114,7 +114,7 @@ test "the first screen has each customer's own cutoff, on a shared scale" with t
     south = north.other_customer("South")
     give(south.inspector("sam"), south.record("S-1", 2.25), :passed)
     _ = north.other_customer("West").record("W-1", 1)
-    tab = north.tess.open_tab("/")
+    tab = north.caller.open_tab("/")
     expect tab.texts(css(".customer :is(h2, strong, .badge, p)")) == [
       "North", "ΔE 1.00", "2 on the wrong side", "Agrees with 6 of 8 majority verdicts",
       "South", "ΔE 2.25", "Agrees with 1 of 1 majority verdicts",
@@ -129,11 +129,11 @@ test "verdicts stay with their customer when an inspector moves or leaves" {
   play(() => {
     north = Bench()
     south = north.other_customer("South")
-    (ines, ines_id) = (north.inspector("ines"), id_of(north.tess, "ines"))
+    (ines, ines_id) = (north.inspector("ines"), id_of(north.caller, "ines"))
     give(ines, north.record("N-1", 0.8), :passed)
-    north.tess.send(Server.people.move_inspector(ines_id, south.customer_id))
+    north.caller.send(Server.people.move_inspector(ines_id, south.customer_id))
     give(ines, south.record("S-1", 2.5), :passed)
-    north.tess.send(Server.people.set_disabled(ines_id, true))
+    north.caller.send(Server.people.set_disabled(ines_id, true))
     expect north.report().cutoff == 0.8 and south.report().cutoff == 2.5
   })
 }

@@ -3,7 +3,10 @@ import test_tabs { BrowserTab, css }
 import server/scenarios { wait }
 import ./helpers/accounts { signed_in }
 import ./helpers/bench { Bench, cloth, give, navy }
-import ./helpers/screens { click_beside_dialog, fill_sample, open_sample_form, press_keys, sample_in_form, send_slowly, was_left_out }
+import ./helpers/screens {
+  click_beside_dialog, fill_sample, open_sample_form, press_keys, sample_in_form, send_slowly,
+  was_left_out,
+}
 import ./inspection
 import ./main { play }
 import ./reports
@@ -147,7 +150,7 @@ test "of three calls that record the same code at once, one succeeds" {
     bench = Bench()
     recording = Server.samples.record(bench.customer_id, navy("N-1", 1))
     simulate(only: [], () => {
-      replies = tasks.map_index(3, _ => bench.tess.post_call(recording))
+      replies = tasks.map_index(3, _ => bench.caller.post_call(recording))
       expect replies.count(reply => reply.status() == 200) == 1
       expect bench.report().samples.size == 1
     })
@@ -182,7 +185,7 @@ test "a sample's screen has its reading, and who said what" with test_tabs {
 }
 
 fn begin_correction(bench: Bench, id: Str) -> BrowserTab {
-  tab = bench.tess.open_tab("/samples/{id}")
+  tab = bench.caller.open_tab("/samples/{id}")
   tab.click("Correct")
   tab
 }
@@ -209,13 +212,13 @@ test "a correction doesn't overwrite a colleague's, or take another sample's cod
     (id, _) = (bench.record("N-1", 1), bench.record("N-2", 1))
     tab = begin_correction(bench, id)
     tab.type("Reading (ΔE)", "3")
-    _ = bench.tess.send(Server.samples.correct(id, Edit.of(navy("N-1", 1), navy("N-1", 2))))
+    _ = bench.caller.send(Server.samples.correct(id, Edit.of(navy("N-1", 1), navy("N-1", 2))))
     tab.click("Save")
     expect tab.has_text(css("dialog"), "while you were editing")
     expect bench.report().samples[0].details.reading == 2
 
     renaming = Server.samples.correct(id, Edit.of(navy("N-1", 2), navy("n-2", 2)))
-    expect bench.tess.send(renaming) fails e and e.message.contains("already has a sample")
+    expect bench.caller.send(renaming) fails e and e.message.contains("already has a sample")
   })
 }
 
@@ -226,7 +229,7 @@ test "a verdict is refused if the sample's code has changed since the inspector 
     judging = Server.inspection.judge(Seen.of(cloth(ines, id)), :passed)
     renaming = Server.samples.correct(id, Edit.of(navy("N-1", 1), navy("N-7", 1)))
     expect ines.send(renaming) fails e and e.kind is :forbidden
-    _ = bench.tess.send(renaming)
+    _ = bench.caller.send(renaming)
     expect ines.send(judging) fails e and e.code == "changed_elsewhere"
   })
 }
@@ -236,9 +239,9 @@ test "a technician can't delete a judged sample, but a manager can" with test_ta
     bench = Bench()
     (ines, near, far) = (bench.inspector("ines"), bench.record("N-1", 1), bench.record("N-2", 2))
     for id in [near, copy far] { give(ines, id, :passed) }
-    expect not bench.tess.open_tab("/samples/{far}").is_visible("Delete")
+    expect not bench.caller.open_tab("/samples/{far}").is_visible("Delete")
     deleting = Server.samples.delete(Seen.of(bench.report().samples[1]))
-    expect bench.tess.send(deleting) fails e and e.message.contains("Only a manager can delete")
+    expect bench.caller.send(deleting) fails e and e.message.contains("Only a manager can delete")
 
     tab = signed_in("admin").open_tab("/samples/{far}")
     tab.click("Delete")

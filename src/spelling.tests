@@ -34,7 +34,7 @@ fn filter_choices(shades: [Text]) -> List<Text> {
   bench = Bench()
   for i, shade in shades {
     details = Details { ..navy("W{i + 1}", 1), shade }
-    _ = bench.tess.send(Server.samples.record(bench.customer_id, details))
+    _ = bench.caller.send(Server.samples.record(bench.customer_id, details))
   }
 
   tab = bench.open_report()
@@ -95,9 +95,9 @@ test "no call saves a second spelling of a code or a name" (first: Spelling, sec
     correcting = Server.samples.correct(other, Edit.of(navy("Lot7", 1), navy(twin, 1)))
     renaming = Server.customers.rename(bench.customer_id, Edit.of("North", twin))
     expect bench.record(twin, 1) fails e and e.field == "code"
-    expect bench.tess.send(correcting) fails e and e.field == "code"
+    expect bench.caller.send(correcting) fails e and e.field == "code"
     expect bench.other_customer(twin) fails e and e.field == "name"
-    expect bench.tess.send(renaming) fails e and e.field == "name"
+    expect bench.caller.send(renaming) fails e and e.field == "name"
   })
 }
 

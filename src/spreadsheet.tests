@@ -23,8 +23,7 @@ test "typed text stays in its own cell of the spreadsheet, and can't run as a fo
   play(() => {
     bench = Bench()
     details = Details { code: "=1+1", shade: `Écru, "raw"`, fabric: "3-1", hue: :white, reading: 1 }
-
-    _ = bench.tess.send(Server.samples.record(bench.customer_id, details))
+    _ = bench.caller.send(Server.samples.record(bench.customer_id, details))
     expect download_sheet(bench.open_report())[1].join("|")
       == `'=1+1|Écru, "raw"|'3-1|1.00|0|0|Not judged||`
   })
@@ -43,7 +42,7 @@ fn expect_cells(texts: [Text], mark: Str) {
   bench = Bench()
   for typed in texts {
     details = Details { code: typed, shade: typed, fabric: typed, hue: :red, reading: 1 }
-    _ = bench.tess.send(Server.samples.record(bench.customer_id, details))
+    _ = bench.caller.send(Server.samples.record(bench.customer_id, details))
   }
 
   rows = download_sheet(bench.open_report())

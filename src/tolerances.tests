@@ -54,7 +54,7 @@ test "a technician can't adopt, replace or retire a tolerance" {
     north.set_tolerance(ann, :red, 1.5)
     attempts: [(Family, Reading?)] = [(:blue, 1), (:red, 1.2), (:red, 1.5), (:red, none)]
     for (family, limit) in attempts {
-      expect north.set_tolerance(north.tess, family, limit) fails e
+      expect north.set_tolerance(north.caller, family, limit) fails e
         and e.message == "Only a manager can change a tolerance."
     }
 
@@ -143,7 +143,7 @@ test "the form offers the best cutoff or the one being tried, with its warning" 
     tab.click("Adopt")
     expect shown(tab) == "ΔE 1.50" and limits(north) == "1.00, borrowed 1.00, 1.50"
 
-    watcher = open_family(north.tess, north, "Red")
+    watcher = open_family(north.caller, north, "Red")
     expect shown(watcher) == "ΔE 1.50" and not watcher.is_visible("Replace or retire")
     wait(1m)
     tab.click("Replace or retire")

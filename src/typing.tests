@@ -32,7 +32,7 @@ fn Form.open(self, bench: Bench) -> BrowserTab {
   tab = if self is :tolerance {
     signed_in("admin").open_tab(address)
   } else {
-    bench.tess.open_tab(address)
+    bench.caller.open_tab(address)
   }
 
   for button in buttons { tab.click(button) }

@@ -1,6 +1,8 @@
 // Signing in, inviting and joining. Someone named "ann" has the address ann@example.com.
 import test_tabs { BrowserTab }
-import server/scenarios { Checkpoint, TestClient, anonymous, as_user, becomes_true, checkpoint, last_as_reply, wait }
+import server/scenarios {
+  Checkpoint, TestClient, anonymous, as_user, becomes_true, checkpoint, last_as_reply, wait,
+}
 import ../account
 import ../people { Person }
 import ../reset

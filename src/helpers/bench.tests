@@ -1,4 +1,4 @@
-// What many scenes begin with.
+// What many scenes begin with, and the calls that they make about a customer.
 import calls { Edit, Seen }
 import test_tabs
 import extra/data_table
@@ -14,17 +14,23 @@ import ../samples { Details }
 import ../tolerances
 import ./accounts { invite, invited, signed_in }
 
-// A technician, and the id of the customer that they're working on.
-pub data Bench { tess: TestClient, customer_id: Text }
+// A customer, and whoever makes the calls about it.
+pub data Bench { caller: TestClient, customer_id: Text }
 
+// Tess, who is a technician, working on North.
 pub fn Bench.new() -> Bench {
   (tess, _) = invited("tess", :technician)
-  Bench { customer_id: tess.send(Server.customers.add("North")), tess }
+  Bench { customer_id: tess.send(Server.customers.add("North")), caller: tess }
 }
 
-// The same technician, working on a new customer.
+// The same customer, with someone else making the calls.
+pub fn Bench.used_by(self, caller: TestClient) -> Bench {
+  Bench { caller, customer_id: @customer_id }
+}
+
+// The same caller, working on a new customer.
 pub fn Bench.other_customer(self, name: Str) -> Bench {
-  Bench { tess: @tess, customer_id: @tess.send(Server.customers.add(name)) }
+  Bench { caller: @caller, customer_id: @caller.send(Server.customers.add(name)) }
 }
 
 pub fn Bench.inspector(self, name: Str) -> TestClient { invited(name, :inspector, @customer_id).0 }
@@ -35,18 +41,18 @@ pub fn navy(code: Str, reading: Reading) -> Details {
 
 // Returns the sample's id.
 pub fn Bench.record(self, code: Str, reading: Reading, hue: Hue = :blue) -> Text {
-  @tess.send(Server.samples.record(@customer_id, Details { ..navy(code, reading), hue }))
+  @caller.send(Server.samples.record(@customer_id, Details { ..navy(code, reading), hue }))
 }
 
 pub fn Bench.correct(self, id: Str, make_edit: fn(edit Details)) {
-  saved = @tess.send(Server.samples.one(id)).sample.details
+  saved = @caller.send(Server.samples.one(id)).sample.details
   var details = copy saved
   make_edit(edit details)
-  _ = @tess.send(Server.samples.correct(id, Edit.of(saved, details)))
+  _ = @caller.send(Server.samples.correct(id, Edit.of(saved, details)))
 }
 
 pub fn Bench.report(self, family: Family = none) -> reports.Report {
-  @tess.send(Server.reports.for_customer(@customer_id, family: family))
+  @caller.send(Server.reports.for_customer(@customer_id, family: family))
 }
 
 // Gives each sample as "S1|0.40|Navy|Twill|Blue".
@@ -67,22 +73,22 @@ pub fn Bench.set_tolerance(self, manager: TestClient, family: Family, limit: Rea
 }
 
 pub fn Bench.history(self) -> List<tolerances.HistoryEntry> {
-  @tess.send(Server.tolerances.history(@customer_id))
+  @caller.send(Server.tolerances.history(@customer_id))
 }
 
 // Gives the answer as "Ship at 1.50".
 pub fn Bench.check_lot(self, code: Str, hue: Hue, reading: Reading) -> Text {
-  checked = @tess.send(Server.lots.check(@customer_id, lots.Lot { code, hue, reading }))
+  checked = @caller.send(Server.lots.check(@customer_id, lots.Lot { code, hue, reading }))
   "{checked.answer.label} at {checked.limit}"
 }
 
 // Gives the first page.
 pub fn Bench.checks(self, search: Str = "") -> List<lots.Check> {
-  @tess.send(Server.lots.list(@customer_id, data_table.Query { search })).found.rows
+  @caller.send(Server.lots.list(@customer_id, data_table.Query { search })).found.rows
 }
 
 pub fn Bench.open_report(self) -> test_tabs.BrowserTab {
-  @tess.open_tab("/customers/{@customer_id}")
+  @caller.open_tab("/customers/{@customer_id}")
 }
 
 pub fn cloth(inspector: TestClient, id: Str) -> Cloth {
