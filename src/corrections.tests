@@ -5,7 +5,7 @@ import test_tabs { css }
 import server/scenarios { TestClient, becomes_true, kill, start, wait }
 import ./helpers/accounts { id_of, signed_in }
 import ./helpers/bench { Bench, cloth, differences_sent, give }
-import ./helpers/screens { cards, counts, open_pile }
+import ./helpers/screens { cards, counts, figures, open_pile }
 import ./inspection
 import ./main { play }
 import ./people
@@ -126,11 +126,6 @@ test "when two answers race with a correction, nobody is left unaware of it" {
 
 // ## The page
 
-fn figures(bench: Bench) -> Text {
-  shown = bench.open_report().texts(css(".stats dd"))
-  "{shown[0]}, {shown[2]}"
-}
-
 test "a corrected sample moves to Look again, and its verdicts still count" with test_tabs {
   play(() => {
     Panel { north, pat, quin, ids } = Panel()
@@ -149,7 +144,7 @@ test "a corrected sample moves to Look again, and its verdicts still count" with
     expect cards(tab) == "S1 | Pass | S3 | Fail | “Too red”"
     tab.type("Find a sample", "ink")
     expect cards(tab) == "S2 | Shade: was Navy, now Ink | Pass"
-    expect figures(north) == "ΔE 0.80, 3 of 3"
+    expect figures(north.open_report()) == "ΔE 0.80 | 3 of 3 | 3 | 1"
   })
 }
 
@@ -161,7 +156,7 @@ test "an answer clears only that inspector's notice, even if it's the same one" 
     expect counts(pat) == "1, 0, 3" and counts(quin) == "2, 1, 1"
     open_pile(quin, "Look again (1)").click("Fail S2")
     expect counts(quin) == "2, 0, 2" and north.report().samples[1].tally.is_tied()
-    expect figures(north) == "ΔE 0.40, 2 of 2"
+    expect figures(north.open_report()) == "ΔE 0.40 | 2 of 2 | 2 | 2"
 
     north.correct(ids[1], it => { it.shade = "Slate" })
     expect cards(open_pile(pat, "Look again (1)")) == "S2 | Shade: was Ink, now Slate | Pass"
@@ -208,6 +203,21 @@ test "there's no notice once it's corrected back, or if that came before the ver
     expect cards(tab) == "S1 | Pass | S2 | Pass | S3 | Fail | “Too red” | S4 | Pass"
     tab.click("Look again (0)")
     expect tab.is_visible("Nothing to look at again")
+  })
+}
+
+test "a search goes by what the samples are now, and never by a reading" with test_tabs {
+  play(() => {
+    Panel { north, pat, ids, .. } = Panel()
+    north.correct(ids[1], it => { (it.shade, it.fabric) = ("Ink", "Satin") })
+    north.correct(ids[3], it => { it.fabric = "Satin" })
+    tab = pat.open_tab("/")
+    tab.type("Find a sample", "satin")
+    expect cards(tab) == "S2 | Shade: was Navy, now Ink | Fabric: was Twill, now Satin | Pass | S4"
+    tab.type("Find a sample", "navy")
+    expect tab.texts(css(".cloth h2")) == ["S1", "S3", "S4"]
+    tab.type("Find a sample", "0.80")
+    expect tab.is_visible("No sample matches")
   })
 }
 

@@ -1,7 +1,8 @@
 import test_tabs { css }
-import server/scenarios { anonymous }
+import server/scenarios { anonymous, becomes_true }
 import ./helpers/accounts { invited, signed_in }
-import ./helpers/bench { Bench }
+import ./helpers/bench { Bench, give }
+import ./helpers/screens { cards, download_sheet, open_pile, table_rows }
 import ./main { play }
 import ./people
 
@@ -44,6 +45,32 @@ test "a customer can be renamed, but not to another's name" with scenarios, test
     tab.type("Company name", "SOUTH")
     tab.click("Save")
     expect tab.texts(css("h1")) == ["SOUTH"]
+  })
+}
+
+test "a renamed customer keeps its verdicts and lots, and frees its old name"
+    with scenarios, test_tabs {
+  play(() => {
+    north = Bench()
+    pat = north.inspector("pat")
+    give(pat, north.record("S1", 1), :passed)
+    worklist = open_pile(pat, "Judged (1)")
+    north.set_tolerance(signed_in("admin"), none, 1)
+    expect north.check_lot("L1", :blue, 1.2) == "Hold at 1.00"
+
+    tab = north.open_report()
+    tab.click("More")
+    tab.click("Rename")
+    tab.type("Company name", "Northgate")
+    tab.click("Save")
+    expect becomes_true(15s, () => worklist.texts(css("h1")) == ["Samples for Northgate"])
+    expect worklist.is_visible("Judged (1)") and cards(worklist) == "S1 | Pass"
+    _ = download_sheet(tab)
+    expect tab.downloads()[0].name == "Northgate samples.csv"
+    tab.click("Lots")
+    expect tab.texts(css("h1")) == ["Northgate"]
+    expect table_rows(tab, "#checks") is [only] and only.starts_with("L1 | Hold | Blue | 1.20")
+    expect north.other_customer("North").report().samples.is_empty()
   })
 }
 

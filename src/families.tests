@@ -2,13 +2,10 @@
 import test_tabs { BrowserTab, css }
 import server/scenarios
 import ./helpers/bench { Mill }
-import ./helpers/screens { download_sheet }
+import ./helpers/screens { download_sheet, figures }
 import ./main { play }
 
 with scenarios, test_tabs
-
-// Gives the cutoff and its agreement, and then how many samples are decided and left out.
-fn figures(tab: BrowserTab) -> Text { tab.texts(css(".stats dt + dd")).join(" | ") }
 
 fn codes(tab: BrowserTab) -> Text { tab.texts(css("#samples .sample-name")).sorted().join(" ") }
 

@@ -137,6 +137,18 @@ test "a change that's undone as they watch still refuses one press" {
   })
 }
 
+test "a correction that's undone while they're signed out stops no press" {
+  play(() => {
+    desk = Desk(:judge)
+    desk.interrupt(:sign_in, () => {
+      desk.change()
+      desk.change(is_undoing: true)
+    })
+
+    expect desk.is_press_saved()
+  })
+}
+
 test "the second half of a double click isn't taken for a second press" {
   set_time_limit(2m)
   press = each(Press.adopt, Press.retire, Press.judge)

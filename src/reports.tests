@@ -3,9 +3,11 @@ import calls { Seen }
 import tasks
 import test_tabs { css }
 import server/scenarios { becomes_true, kill, start }
+import ../share/color { DeltaE }
 import ../share/verdict
 import ./helpers/accounts { id_of }
 import ./helpers/bench { Bench, cloth, give, worked_example }
+import ./helpers/screens { download_sheet, figures }
 import ./inspection
 import ./main { play }
 import ./people
@@ -105,6 +107,48 @@ test "an open report follows the verdicts, and says when they're too few" with t
     give(ivo, near, none)
     expect becomes_true(15s, () => tab.is_visible("2 of 2"))
     expect tab.has_text(css(".alert"), "rests on few samples")
+  })
+}
+
+test "the warning about few samples goes at the tenth majority, and a tie brings it back"
+    with test_tabs {
+  play(() => {
+    north = Bench()
+    (pat, quin) = (north.inspector("pat"), north.inspector("quin"))
+    ids = List.filled_by(10, i => north.record("S{i + 1}", DeltaE.units(10 * (i + 1))))
+    for i, id in ids[..9] {
+      give(pat, id, if i < 5 { :passed } else { :failed })
+    }
+
+    (tab, warning) = (north.open_report(), css(".alert"))
+    expect figures(tab) == "ΔE 0.50 | 9 of 9 | 9 | 1"
+    expect tab.has_text(warning, "rests on few samples")
+
+    give(pat, ids[9], :failed)
+    expect becomes_true(15s, () => figures(tab) == "ΔE 0.50 | 10 of 10 | 10 | 0")
+    expect tab.count(warning) == 0
+
+    give(quin, ids[9], :passed)
+    expect becomes_true(15s, () => figures(tab) == "ΔE 0.50 | 9 of 9 | 9 | 1")
+    expect tab.is_visible("1 tied, 0 not judged") and tab.has_text(warning, "rests on few samples")
+  })
+}
+
+test "every screen agrees on the wrong side when the cutoff is the highest reading" with test_tabs {
+  play(() => {
+    north = Bench()
+    pat = north.inspector("pat")
+    give(pat, north.record("S1", 0), :failed)
+    for code in ["S2", "S3"] { give(pat, north.record(code, 99.99), :passed) }
+    tab = north.open_report()
+    expect figures(tab) == "ΔE 99.99 | 2 of 3 | 3 | 0"
+    expect tab.texts(css("#let-through :is(h3, .sample-name, .distance)"))
+      == ["The eye says no 1 sample", "S1", "99.99 under"]
+    expect tab.texts(css(".tick")).last() == "100.00"
+    expect download_sheet(tab)[1..].map(row => Text("{row[0]}:{row[8]}"))
+      == ["S1:yes", "S2:", "S3:"]
+    tab.click("Customers")
+    expect tab.texts(css(".customer .badge")) == ["1 on the wrong side"]
   })
 }
 

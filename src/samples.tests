@@ -1,11 +1,11 @@
 import tasks
 import test_tabs { BrowserTab, css }
-import server/scenarios { wait }
+import server/scenarios { becomes_true, wait }
 import ./helpers/accounts { signed_in }
 import ./helpers/bench { Bench, cloth, give, navy }
 import ./helpers/screens {
-  click_beside_dialog, fill_sample, open_sample_form, press_keys, sample_in_form, send_slowly,
-  was_left_out,
+  cards, click_beside_dialog, fill_sample, open_sample_form, press_keys, sample_in_form,
+  send_slowly, was_left_out,
 }
 import ./inspection
 import ./main { play }
@@ -248,6 +248,27 @@ test "a technician can't delete a judged sample, but a manager can" with test_ta
     tab.click("Delete it")
     expect tab.address() == "/customers/{bench.customer_id}" and tab.is_visible("ΔE 1.00")
     expect ines.send(Server.inspection.worklist()).entries.size == 1
+  })
+}
+
+test "a deleted sample leaves every screen, and its code is free" with test_tabs {
+  play(() => {
+    north = Bench()
+    id = north.record("S1", 1)
+    worklist = north.inspector("pat").open_tab("/")
+    expect cards(worklist) == "S1"
+    tab = north.caller.open_tab("/samples/{id}")
+    tab.click("Delete")
+    tab.click("Delete it")
+    expect tab.address() == "/customers/{north.customer_id}" and tab.is_visible("No samples yet")
+    expect becomes_true(15s, () => worklist.is_visible("Nothing to judge"))
+    expect north.record("s1", 1) succeeds
+
+    tab.visit("/samples/{id}")
+    expect tab.is_visible("That sample can't be found. It may have been deleted.")
+    expect tab.attribute("Back to the start", "href") == "/"
+    tab.visit("/customers/unknown")
+    expect tab.is_visible("There's no such customer.")
   })
 }
 

@@ -296,6 +296,27 @@ test "a form that's out of date is refused once after a press that was lost" wit
   })
 }
 
+test "a change to all colors shows in a family's open form, and doesn't stop it" with test_tabs {
+  play(() => {
+    Mill { north, ann, .. } = Mill()
+    north.set_tolerance(ann, none, 1)
+    tab = open_family(ann, north, "Blue")
+    tab.type("Try another cutoff", "1")
+    tab.click("Adopt a tolerance")
+    expect tab.value(field) == "1.00"
+    expect tab.has_text(css("dialog"), "You tried 1.00. The best cutoff is 0.60.")
+
+    north.set_tolerance(signed_in("admin"), none, 2)
+    borrowed = "In force now: ΔE 2.00, borrowed from all colors"
+    expect becomes_true(15s, () => tab.has_text(css("dialog"), borrowed))
+    tab.click("Adopt")
+    tab.click("Tolerances")
+    history = table_rows(tab, "#history")
+    expect history.size == 3 and history[0].starts_with("Blue | Adopted 1.00 | ann")
+    expect table_rows(tab, "#families").has("Blue | 0.60 | 0 of 5 | 1.00 | 2 of 5")
+  })
+}
+
 // ## The table and the history
 
 fn open_tolerances(bench: Bench) -> BrowserTab {

@@ -18,9 +18,12 @@ pub fn click_beside_dialog(tab: BrowserTab) {
   tab.pointer_up()
 }
 
-// ## The spreadsheet
+// ## A customer's screen
 
-// Downloads it from a customer's screen, and gives its rows, with the headings first.
+// Gives the cutoff and its agreement, and then how many samples are decided and left out.
+pub fn figures(tab: BrowserTab) -> Text { tab.texts(css(".stats dt + dd")).join(" | ") }
+
+// Downloads the spreadsheet, and gives its rows, with the headings first.
 pub fn download_sheet(tab: BrowserTab) -> List<List<Text>> {
   tab.click("More")
   tab.click("Download as CSV")
