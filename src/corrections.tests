@@ -3,6 +3,7 @@ import calls { Edit, Seen }
 import tasks
 import test_tabs { css }
 import server/scenarios { TestClient, becomes_true, kill, start, wait }
+import ../share/sample { Details }
 import ./helpers/accounts { id_of, signed_in }
 import ./helpers/bench { Bench, cloth, differences_sent, give }
 import ./helpers/screens { cards, counts, figures, open_pile }
@@ -100,8 +101,7 @@ test "when two answers race with a correction, nobody is left unaware of it" {
     Panel { north, pat, quin, ids } = Panel()
     north.correct(ids[1], it => { it.shade = "Ink" })
     ink = north.report().samples[1].details
-    correcting =
-      Server.samples.correct(ids[1], Edit.of(ink, samples.Details { ..ink, shade: "Slate" }))
+    correcting = Server.samples.correct(ids[1], Edit.of(ink, Details { ..ink, shade: "Slate" }))
     judging = Server.inspection.judge(Seen.of(cloth(pat, ids[1])), :failed)
     (inspectors, turn) = ([pat, quin], each(0, 1, 2))
     simulate(only: [], () => {

@@ -3,11 +3,12 @@
 import calls { Edit, Seen }
 import server/scenarios { TestClient, kill, start }
 import ../share/color { DeltaE, Family, Hue, Reading }
+import ../share/sample { Details }
 import ./helpers/accounts { signed_in }
 import ./helpers/bench { Bench, give }
 import ./main { play }
 import ./reports
-import ./samples { Details }
+import ./samples
 
 // With so few of each, steps often meet, and readings are often on the line.
 table Dye | hue: Hue {

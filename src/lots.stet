@@ -6,13 +6,14 @@ import extra/data_table
 import server/backend { Tx, User }
 import ../share/answer { Answer }
 import ../share/color { Hue, Reading }
+import ../share/sample { Code }
 import ../share/spelling { spelling_key }
 import ./access { Lab }
 import ./account
 import ./customers { Customer }
 import ./facts
 import ./roles
-import ./state { Code, LotCheck, State }
+import ./state { LotCheck, State }
 import ./tolerances
 
 // What a technician types.

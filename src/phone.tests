@@ -3,13 +3,14 @@ import calls { Edit }
 import test_tabs { BrowserTab, css }
 import server/scenarios { becomes_true }
 import ../share/color { Reading }
+import ../share/sample { Details }
 import ./helpers/accounts { choose, invited, signed_in }
 import ./helpers/bench { Bench, give }
 import ./helpers/screens { fill_lot, large_answer, last_check }
 import ./inspection
 import ./main { play }
 import ./people
-import ./samples { Details }
+import ./samples
 
 with scenarios, test_tabs
 

@@ -3,11 +3,12 @@ import fields
 import server/backend { User }
 import ../share/color { Family, Hue, Reading }
 import ../share/cutoff { Point }
+import ../share/sample { LabSample }
 import ./access
 import ./customers { Customer }
 import ./facts
 import ./roles
-import ./samples { LabSample }
+import ./samples
 import ./state { State }
 import ./tolerances { InForce, Tolerance }
 
@@ -35,7 +36,7 @@ spec fn Report.is_as_saved(self, db: State) -> Bool {
 
 spec fn are_as_saved(described: [LabSample], db: State, ids: [Text]) -> Bool {
   described.size == ids.size
-    and every i, sample in described { sample.id == ids[i] and sample.is_as_saved(db) }
+    and every i, sample in described { sample.id == ids[i] and samples.is_as_saved(sample, db) }
 }
 
 export query for_customer(user: User, db: State, id: Text, family: Family = none) -> Report {

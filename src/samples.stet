@@ -1,20 +1,15 @@
-// Samples as the lab sees them, with their readings.
+// Recording, correcting and deleting samples, and showing them to the lab.
 import calls { Edit, Seen }
 import server/backend { Tx, User }
 import server/private_rows { Private }
-import ../share/color { Hue, Reading }
+import ../share/sample { Details, LabSample }
 import ../share/spelling { spelling_key }
 import ../share/verdict { Mark, Tally }
 import ./access { Lab }
 import ./account
 import ./customers { Customer }
 import ./facts
-import ./state { Code, EarlierLabel, Fabric, Label, Sample, Shade, State, Verdict, lab_owner }
-
-// What a technician types.
-pub data Details { code: Code, shade: Shade, fabric: Fabric, hue: Hue, reading: Reading }
-
-pub data LabSample { key id: Text, details: Details, tally: Tally, recorded_at: Moment }
+import ./state { EarlierLabel, Label, Sample, State, Verdict, lab_owner }
 
 pub data Opinion { key inspector_id: Text, name: Text, mark: Mark, remark: Text, given_at: Moment }
 
@@ -26,25 +21,26 @@ pub data SamplePage {
   may_delete: Bool,
 }
 
-fn Details.label(self) -> Label {
-  Label { code: @code, shade: @shade, fabric: @fabric, hue: @hue }
+fn label_of(details: Details) -> Label {
+  Details { code, shade, fabric, hue, .. } = details
+  Label { code, shade, fabric, hue }
 }
 
-spec fn Details.are_saved(self, db: State, id: Str) -> Bool {
-  facts.label(db, id) == Label { code: @code, shade: @shade, fabric: @fabric, hue: @hue }
-    and facts.reading(db, id) == @reading
+spec fn are_saved(details: Details, db: State, id: Str) -> Bool {
+  Details { code, shade, fabric, hue, reading } = details
+  facts.label(db, id) == Label { code, shade, fabric, hue } and facts.reading(db, id) == reading
 }
 
 // It has its own label and reading, and each of its own verdicts is counted once.
-pub spec fn LabSample.is_as_saved(self, db: State) -> Bool {
-  @details.are_saved(db, @id)
-    and facts.votes(db, @id, :passed) == @tally.passed
-    and facts.votes(db, @id, :failed) == @tally.failed
+pub spec fn is_as_saved(sample: LabSample, db: State) -> Bool {
+  are_saved(sample.details, db, sample.id)
+    and facts.votes(db, sample.id, :passed) == sample.tally.passed
+    and facts.votes(db, sample.id, :failed) == sample.tally.failed
 }
 
 pub fn describe(db: State, lab: Lab, id: Str) -> LabSample {
   claim succeeds == (db.samples.has(id) and db.readings.has(id))
-  claim if succeeds { result.id == id and result.is_as_saved(db) }
+  claim if succeeds { result.id == id and is_as_saved(result, db) }
 
   sample = lab.sample(db, id)
   Label { code, shade, fabric, hue } = sample.label
@@ -64,7 +60,7 @@ fn tally(verdicts: Map<Text, Verdict>) -> Tally {
 }
 
 export query one(user: User, db: State, id: Text) -> SamplePage {
-  claim if succeeds { result.sample.id == id and result.sample.is_as_saved(db) }
+  claim if succeeds { result.sample.id == id and is_as_saved(result.sample, db) }
 
   lab = access.lab(user)
   customer_id = lab.customer_of(db, id)
@@ -97,7 +93,7 @@ export mutation record(
   details: Details,
 ) -> Text {
   claim if succeeds {
-    db.samples.row(result)?.owner == customer_id and details.are_saved(db, result)
+    db.samples.row(result)?.owner == customer_id and are_saved(details, db, result)
   }
 
   claim if succeeds {
@@ -107,7 +103,7 @@ export mutation record(
   _ = access.lab(user).customer(db, customer_id)
   id = tx.new_id()
   check_code_is_free(db, customer_id, id, details.code)
-  sample = Sample { label: details.label(), recorded_by: user.id, recorded_at: tx.now }
+  sample = Sample { label: label_of(details), recorded_by: user.id, recorded_at: tx.now }
   db.samples.insert(id, Private(customer_id, sample))
   db.readings.insert(id, Private(lab_owner, details.reading))
   id
@@ -118,7 +114,7 @@ export mutation correct(user: User, edit db: State, id: Text, change: Edit<Detai
     result == change.over(describe(old db, access.lab(user), id).details)
   }
 
-  claim if succeeds { result.are_saved(db, id) and changes_only(id, old db, db) }
+  claim if succeeds { are_saved(result, db, id) and changes_only(id, old db, db) }
   claim if succeeds and db.verdicts.count_in(:under(id)) > 0 {
     facts.label(db, id)?.code == facts.label(old db, id)?.code
   }
@@ -142,11 +138,12 @@ export mutation correct(user: User, edit db: State, id: Text, change: Edit<Detai
 
   customer_id = lab.customer_of(db, id)
   check_code_is_free(db, customer_id, id, details.code)
-  if details.label() != saved.label() {
-    keep_label(edit db, id, Private(customer_id, EarlierLabel { label: saved.label() }))
+  label = label_of(details)
+  if label != label_of(saved) {
+    keep_label(edit db, id, Private(customer_id, EarlierLabel { label: label_of(saved) }))
   }
 
-  db.samples.put(id, Private(customer_id, Sample { ..lab.sample(db, id), label: details.label() }))
+  db.samples.put(id, Private(customer_id, Sample { ..lab.sample(db, id), label }))
   db.readings.put(id, Private(lab_owner, details.reading))
   details
 }

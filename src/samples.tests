@@ -1,6 +1,7 @@
 import tasks
 import test_tabs { BrowserTab, css }
 import server/scenarios { becomes_true, wait }
+import ../share/color { Hue }
 import ./helpers/accounts { signed_in }
 import ./helpers/bench { Bench, cloth, give, navy }
 import ./helpers/screens {

@@ -7,6 +7,7 @@ import server/backend { Tx, User }
 import server/private_rows { Private }
 import server/store
 import ../share/color { Family, Reading }
+import ../share/sample { Details, LabSample }
 import ../share/verdict { Mark }
 import ./access
 import ./account
@@ -17,7 +18,7 @@ import ./inspection { Cloth }
 import ./lots { Lot }
 import ./reports
 import ./roles { Role }
-import ./samples { Details, LabSample }
+import ./samples
 import ./state { CustomerName, EarlierLabel, Remark, Sample, State, Verdict }
 import ./tolerances { Tolerance }
 

@@ -2,10 +2,11 @@
 import calls { Edit }
 import test_tabs { css }
 import server/scenarios
+import ../share/sample { Details }
 import ./customers
 import ./helpers/bench { Bench, navy }
 import ./main { play }
-import ./samples { Details }
+import ./samples
 
 with scenarios
 

@@ -2,10 +2,11 @@
 // into a formula, a date or a time.
 import test_tabs
 import server/scenarios
+import ../share/sample { Details }
 import ./helpers/bench { Bench, worked_example }
 import ./helpers/screens { download_sheet }
 import ./main { play }
-import ./samples { Details }
+import ./samples
 
 with scenarios, test_tabs
 

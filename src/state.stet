@@ -6,6 +6,7 @@ import server/saved_state
 import server/store
 import ../share/answer { Answer }
 import ../share/color { Family, Hue, Reading }
+import ../share/sample { Code, Fabric, Shade }
 import ../share/spelling { spelling_key }
 import ../share/verdict { Mark }
 import ./roles { Role }
@@ -17,13 +18,6 @@ pub type UserName = Text
 pub type CustomerName = Text
   where not it.is_blank() and it.char_count() <= 80, "Enter a name of up to 80 characters."
 
-pub type Code = Text
-  where not it.is_blank() and it.char_count() <= 24, "Enter a code of up to 24 characters."
-
-pub type Shade = Text
-  where not it.is_blank() and it.char_count() <= 60, "Name the shade in up to 60 characters."
-
-pub type Fabric = Text where it.char_count() <= 60, "Name the fabric in up to 60 characters."
 pub type Remark = Text where it.char_count() <= 200, "Keep the remark to 200 characters."
 
 pub data Customer { name: CustomerName }

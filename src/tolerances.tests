@@ -1,6 +1,7 @@
 import tasks
 import test_tabs { BrowserTab, css }
 import server/scenarios { TestClient, becomes_true, wait }
+import ../share/sample { Details }
 import ./helpers/accounts { end_sessions, sign_in_again, signed_in }
 import ./helpers/bench { Bench, Mill, give, navy }
 import ./helpers/screens { table_rows }
@@ -68,7 +69,7 @@ test "no verdict, correction or deletion changes a tolerance" {
     Mill { north, ann, ines, .. } = mill
     north.set_tolerance(ann, :red, 1.5)
     give(ines, mill.id_of("R3"), :failed)
-    red = samples.Details { ..navy("R1", 0.7), hue: :red }
+    red = Details { ..navy("R1", 0.7), hue: :red }
     _ = ann.send(Server.samples.correct(mill.id_of("R1"), calls.Edit.of(red, navy("R1", 3))))
     for sample in north.report(family: :red).samples {
       ann.send(Server.samples.delete(Seen.of(sample)))

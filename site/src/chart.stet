@@ -2,8 +2,8 @@
 // the curve below counts how many each cutoff would get wrong.
 import ../../share/color { DeltaE, Reading }
 import ../../share/cutoff
+import ../../share/sample { LabSample }
 import ../../share/verdict { Mark }
-import ../../src/samples { LabSample }
 import ./sample_parts { point_of, tally_text }
 import ./scale { Scale, rows_for }
 

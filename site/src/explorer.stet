@@ -1,6 +1,6 @@
 // The chart and the samples on the wrong side, for the best cutoff or for one that's being tried.
 import ../../share/color { Reading }
-import ../../src/samples { LabSample }
+import ../../share/sample { LabSample }
 import ./chart { Chart }
 import ./findings { WrongSide, count_wrong }
 

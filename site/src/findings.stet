@@ -1,7 +1,7 @@
 // A customer's cutoff in figures and words, and the samples that it gets wrong.
 import ../../share/color { Reading }
+import ../../share/sample { LabSample }
 import ../../share/verdict { Mark }
-import ../../src/samples { LabSample }
 import ./sample_parts { SampleLink, point_of, tally_text }
 
 // With fewer samples than this, one more verdict can move the cutoff a long way.

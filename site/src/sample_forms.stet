@@ -4,8 +4,9 @@ import editing { Draft }
 import form_state
 import widgets/dialog
 import ../../share/color { Hue }
+import ../../share/sample { Details, LabSample }
 import ../../src/customers { Customer }
-import ../../src/samples { Details, LabSample }
+import ../../src/samples
 import ./layout { Field }
 
 // This stays open for a run of samples. A save clears only the code and the reading, so the next

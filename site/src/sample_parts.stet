@@ -1,8 +1,8 @@
 // Small views that show a sample in the same way on every screen.
 import ../../share/color { Hue }
 import ../../share/cutoff { Point }
+import ../../share/sample { LabSample }
 import ../../share/verdict { Tally }
-import ../../src/samples { LabSample }
 
 pub fn point_of(sample: LabSample) -> Point {
   Point { reading: sample.details.reading, tally: sample.tally }

@@ -3,9 +3,9 @@ import fields
 import locale
 import extra/data_table { DataTable }
 import ../../share/color { Hue, Reading }
+import ../../share/sample { Details, LabSample }
 import ../../share/spelling { tidy }
 import ../../share/verdict { Tally }
-import ../../src/samples { Details, LabSample }
 import ./sample_parts { Outcome, SampleLink, point_of }
 
 data Row {

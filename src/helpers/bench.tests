@@ -4,13 +4,14 @@ import test_tabs
 import extra/data_table
 import server/scenarios { TestClient }
 import ../../share/color { Family, Hue, Reading }
+import ../../share/sample { Details }
 import ../../share/verdict { Mark }
 import ../customers
 import ../inspection { Cloth }
 import ../lots
 import ../reports
 import ../roles { Role }
-import ../samples { Details }
+import ../samples
 import ../tolerances
 import ./accounts { invite, invited, signed_in }
 
