@@ -51,7 +51,7 @@ pub fn best(points: [Point]) -> Reading? {
     }
   }
 
-  if points.all(point => point.tally.majority() is none) { return none }
+  if not points.any(point => point.tally.has_majority()) { return none }
   Reading.of(DeltaE.units(first_lowest(curve(points))))
 }
 

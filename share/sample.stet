@@ -1,5 +1,7 @@
-// A sample as the lab sees it, with its reading.
+// A sample as the lab sees it, and which side of a cutoff it's on. The server and the page both
+// count by these.
 import ./color { Hue, Reading }
+import ./cutoff { Point }
 import ./verdict { Tally }
 
 // A form shows the message that follows each `where`.
@@ -15,3 +17,18 @@ pub type Fabric = Text where it.char_count() <= 60, "Name the fabric in up to 60
 pub data Details { code: Code, shade: Shade, fabric: Fabric, hue: Hue, reading: Reading }
 
 pub data LabSample { key id: Text, details: Details, tally: Tally, recorded_at: Moment }
+
+pub fn LabSample.point(self) -> Point { Point { reading: @details.reading, tally: @tally } }
+
+// With no cutoff, there's no wrong side.
+pub fn LabSample.is_on_wrong_side(self, cutoff: Reading?) -> Bool {
+  cutoff is some(line) and @point().disagrees_with(line)
+}
+
+pub fn count_wrong(samples: [LabSample], cutoff: Reading?) -> Int {
+  samples.count(sample => sample.is_on_wrong_side(cutoff))
+}
+
+pub fn count_decided(samples: [LabSample]) -> Int {
+  samples.count(sample => sample.tally.has_majority())
+}

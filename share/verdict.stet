@@ -17,6 +17,12 @@ pub fn Tally.majority(self) -> Mark? {
   if @passed > @failed { :passed } else { :failed }
 }
 
+pub fn Tally.has_majority(self) -> Bool {
+  claim result == (@passed != @failed)
+
+  @majority() is not none
+}
+
 pub fn Tally.is_tied(self) -> Bool { @passed == @failed and @passed > 0 }
 
 pub fn Tally.outcome(self) -> Text {

@@ -2,8 +2,8 @@
 import fields
 import server/backend { User }
 import ../share/color { Family, Hue, Reading }
-import ../share/cutoff { Point }
-import ../share/sample { LabSample }
+import ../share/cutoff
+import ../share/sample { LabSample, count_decided, count_wrong }
 import ./access
 import ./customers { Customer }
 import ./facts
@@ -54,11 +54,11 @@ export query for_customer(user: User, db: State, id: Text, family: Family = none
   ids = lab.sample_ids(db, id, family)
   prove ids.all(sample_id => db.samples.has(sample_id))
   described = ids.map(sample_id => samples.describe(db, lab, sample_id))
-  points = points_of(described)
+  points = described.map(sample => sample.point())
   prove every line in 0..10_000 {
     cutoff.disagreements(points, line) == facts.disagreements(db, ids, line)
   } by {
-    counts_agree(points, db, ids, line)
+    counts_agree(described, db, ids, line)
   }
 
   Report {
@@ -73,24 +73,24 @@ export query for_customer(user: User, db: State, id: Text, family: Family = none
   }
 }
 
-fn points_of(described: [LabSample]) -> List<Point> {
-  described.map(sample => Point { reading: sample.details.reading, tally: sample.tally })
-}
+// If each sample is as it was saved, then counting those is the same as counting the saved rows.
+proof fn counts_agree(described: [LabSample], db: State, ids: [Text], line: Int) {
+  require are_as_saved(described, db, ids)
 
-// If each point is a saved sample's, then counting the points is the same as counting the samples.
-proof fn counts_agree(points: [Point], db: State, ids: [Text], line: Int) {
-  require points.size == ids.size
-  require every i, point in points {
-    facts.reading(db, ids[i]) == point.reading
-      and facts.votes(db, ids[i], :passed) == point.tally.passed
-      and facts.votes(db, ids[i], :failed) == point.tally.failed
+  spec wrong = ids.count(id => facts.is_on_wrong_side(db, id, line))
+  claim cutoff.disagreements(described.map(sample => sample.point()), line) == wrong
+  claim every limit: Reading {
+    if limit.units == line { count_wrong(described, limit) == wrong }
   }
 
-  claim cutoff.disagreements(points, line) == ids.count(id => facts.is_on_wrong_side(db, id, line))
-  claim points.count(point => point.tally.majority() is not none)
-    == ids.count(id => facts.has_majority(db, id))
+  claim count_decided(described) == ids.count(id => facts.has_majority(db, id))
 
-  if ids.size > 0 { counts_agree(points[1..], db, ids[1..], line) }
+  if ids.size > 0 { counts_agree(described[1..], db, ids[1..], line) }
+}
+
+// With no limit, nothing is on the wrong side.
+spec fn mistakes(db: State, ids: [Text], limit: Reading?) -> Int {
+  if limit is some(line) { facts.disagreements(db, ids, line.units) } else { 0 }
 }
 
 // `decided` counts the samples that have a majority, and `wrong` those on the cutoff's wrong side.
@@ -98,11 +98,10 @@ pub data Summary { customer: Customer, cutoff: Reading?, recorded: Int, decided:
 
 spec fn Summary.is_as_saved(self, db: State) -> Bool {
   ids = facts.sample_ids(db, @customer.id)
-  wrong = if @cutoff is some(line) { facts.disagreements(db, ids, line.units) } else { 0 }
   facts.is_best_cutoff(db, ids, @cutoff)
     and @recorded == ids.size
     and @decided == ids.count(id => facts.has_majority(db, id))
-    and @wrong == wrong
+    and @wrong == mistakes(db, ids, @cutoff)
 }
 
 // No customer is left out, and each one's figures are its own.
@@ -118,23 +117,19 @@ pub fn summaries(user: User, db: State) -> List<Summary> {
   customers.list(user, db).map(customer => summary_for(user, db, customer.id))
 }
 
+// Its figures are those of the row for all colors.
 fn summary_for(user: User, db: State, id: Text) -> Summary {
   claim if succeeds { result.customer.id == id and result.is_as_saved(db) }
 
   report = for_customer(user, db, id)
-  points = points_of(report.samples)
-  proof counts_agree(points, db, facts.sample_ids(db, id), report.cutoff?.units else 0)
+  FamilyRow { decided, cutoff_wrong: wrong, .. } = row_for(db, report)
   Summary {
     customer: report.customer,
     cutoff: report.cutoff,
-    recorded: points.size,
-    decided: points.count(point => point.tally.majority() is not none),
-    wrong: count_wrong(points, report.cutoff),
+    recorded: report.samples.size,
+    decided,
+    wrong,
   }
-}
-
-fn count_wrong(points: [Point], limit: Reading?) -> Int {
-  points.count(point => limit is some(line) and point.disagrees_with(line))
 }
 
 // How a family's best cutoff and its tolerance each do on the `decided` samples that have a
@@ -155,10 +150,8 @@ spec fn FamilyRow.is_as_saved(self, db: State, customer_id: Str) -> Bool {
   @decided == ids.count(id => facts.has_majority(db, id))
     and facts.is_best_cutoff(db, ids, @cutoff)
     and tolerances.is_in_force(@in_force, db, customer_id, @family)
-    and (if @cutoff is some(line) { @cutoff_wrong == facts.disagreements(db, ids, line.units) })
-    and (if @in_force is some(it) {
-      @tolerance_wrong == facts.disagreements(db, ids, it.limit.units)
-    })
+    and @cutoff_wrong == mistakes(db, ids, @cutoff)
+    and @tolerance_wrong == mistakes(db, ids, @in_force?.limit)
 }
 
 pub data Comparison { customer: Customer, rows: List<FamilyRow> }
@@ -201,16 +194,15 @@ fn row_for(db: State, report: Report) -> FamilyRow {
   proved require report.is_as_saved(db)
   claim result.family == report.family and result.is_as_saved(db, report.customer.id)
 
-  points = points_of(report.samples)
   spec ids = facts.family_ids(db, report.customer.id, report.family)
-  proof counts_agree(points, db, ids, report.cutoff?.units else 0)
-  proof counts_agree(points, db, ids, report.in_force?.limit.units else 0)
+  proof counts_agree(report.samples, db, ids, report.cutoff?.units else 0)
+  proof counts_agree(report.samples, db, ids, report.in_force?.limit.units else 0)
   FamilyRow {
     family: report.family,
-    decided: points.count(point => point.tally.majority() is not none),
+    decided: count_decided(report.samples),
     cutoff: report.cutoff,
-    cutoff_wrong: count_wrong(points, report.cutoff),
+    cutoff_wrong: count_wrong(report.samples, report.cutoff),
     in_force: report.in_force,
-    tolerance_wrong: count_wrong(points, report.in_force?.limit),
+    tolerance_wrong: count_wrong(report.samples, report.in_force?.limit),
   }
 }

@@ -4,7 +4,7 @@ import ../../share/color { DeltaE, Reading }
 import ../../share/cutoff
 import ../../share/sample { LabSample }
 import ../../share/verdict { Mark }
-import ./sample_parts { point_of, tally_text }
+import ./sample_parts { tally_text }
 import ./scale { Scale, rows_for }
 
 const dot_width = 1.5       // as a percentage of the chart's width
@@ -13,7 +13,7 @@ const tallest_stack = 56.0  // Rows overlap to stay under this.
 
 // The scale goes by `best`, so that it holds still while `line` is dragged.
 pub view Chart(samples: List<LabSample>, best: Reading, line: Reading, on.move: Reading?) {
-  live decided = samples.filter(sample => sample.tally.majority() is not none)
+  live decided = samples.filter(sample => sample.tally.has_majority())
   live axis = Scale.fitting(@decided.map(sample => sample.details.reading), best)
   live strays = @decided.count(sample => not @axis.has(sample.details.reading))
 
@@ -67,7 +67,7 @@ view Lane(mark: Mark, samples: List<LabSample>, axis: Scale, line: Reading) {
         href="/samples/{sample.id}"
         tabindex="-1"
         class="dot"
-        class.wrong={point_of(sample).disagrees_with(line)}
+        class.wrong={sample.is_on_wrong_side(line)}
         style.left="{axis.position(sample.details.reading)}%"
         style.top="{if mark is :passed { 100.0 - from_axis } else { from_axis }}%"
         aria-label={summary(sample)}
@@ -98,7 +98,7 @@ view Curve(samples: List<LabSample>, axis: Scale) {
 }
 
 fn counts_along(samples: [LabSample], axis: Scale) -> List<Int> {
-  var counts = cutoff.curve(samples.map(point_of))
+  var counts = cutoff.curve(samples.map(sample => sample.point()))
   counts.truncate(min(counts.size, axis.end + 1))
   counts
 }

@@ -1,8 +1,8 @@
 // The chart and the samples on the wrong side, for the best cutoff or for one that's being tried.
 import ../../share/color { Reading }
-import ../../share/sample { LabSample }
+import ../../share/sample { LabSample, count_wrong }
 import ./chart { Chart }
-import ./findings { WrongSide, count_wrong }
+import ./findings { WrongSide }
 
 pub view Explorer(samples: List<LabSample>, best: Reading, edit trial: Reading?) {
   live line = @trial else best

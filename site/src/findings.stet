@@ -1,8 +1,8 @@
 // A customer's cutoff in figures and words, and the samples that it gets wrong.
 import ../../share/color { Reading }
-import ../../share/sample { LabSample }
+import ../../share/sample { LabSample, count_decided, count_wrong }
 import ../../share/verdict { Mark }
-import ./sample_parts { SampleLink, point_of, tally_text }
+import ./sample_parts { SampleLink, tally_text }
 
 // With fewer samples than this, one more verdict can move the cutoff a long way.
 const few_samples = 10
@@ -11,12 +11,8 @@ fn count_with(samples: [LabSample], majority: Mark) -> Int {
   samples.count(sample => sample.tally.majority() == majority)
 }
 
-pub fn count_wrong(samples: [LabSample], cutoff: Reading) -> Int {
-  samples.count(sample => point_of(sample).disagrees_with(cutoff))
-}
-
 pub view Figures(samples: List<LabSample>, cutoff: Reading?) {
-  live decided = samples.count(sample => sample.tally.majority() is not none)
+  live decided = count_decided(samples)
   live tied = samples.count(sample => sample.tally.is_tied())
   live left_out = samples.size - @decided
 
@@ -61,7 +57,7 @@ pub fn caution(samples: [LabSample]) -> Text? {
 
 pub view WrongSide(samples: List<LabSample>, cutoff: Reading) {
   live wrong = samples
-    .filter(sample => point_of(sample).disagrees_with(cutoff))
+    .filter(sample => sample.is_on_wrong_side(cutoff))
     .sorted_by(sample => -(sample.details.reading.units - cutoff.units).abs())
   live let_through = @wrong.filter(it => it.tally.majority() == :failed)
   live held_back = @wrong.filter(it => it.tally.majority() == :passed)

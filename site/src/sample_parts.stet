@@ -1,12 +1,6 @@
 // Small views that show a sample in the same way on every screen.
 import ../../share/color { Hue }
-import ../../share/cutoff { Point }
-import ../../share/sample { LabSample }
 import ../../share/verdict { Tally }
-
-pub fn point_of(sample: LabSample) -> Point {
-  Point { reading: sample.details.reading, tally: sample.tally }
-}
 
 pub fn tally_text(tally: Tally) -> Text {
   "{tally.passed.with_noun("pass", "passes")}, {tally.failed.with_noun("fail", "fails")}"

@@ -6,7 +6,7 @@ import ../../share/color { Hue, Reading }
 import ../../share/sample { Details, LabSample }
 import ../../share/spelling { tidy }
 import ../../share/verdict { Tally }
-import ./sample_parts { Outcome, SampleLink, point_of }
+import ./sample_parts { Outcome, SampleLink }
 
 data Row {
   id: Text,
@@ -34,7 +34,7 @@ fn Row.new(sample: LabSample, cutoff: Reading?) -> Row {
     reading,
     tally: sample.tally,
     outcome: sample.tally.outcome(),
-    is_wrong: cutoff is some(line) and point_of(sample).disagrees_with(line),
+    is_wrong: sample.is_on_wrong_side(cutoff),
     recorded_at: sample.recorded_at,
   }
 }

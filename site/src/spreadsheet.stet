@@ -2,7 +2,6 @@
 import browser
 import csv
 import ../../src/reports { Report }
-import ./sample_parts { point_of }
 
 pub fn download(report: Report) {
   var sheet = sheet_for(report)
@@ -17,7 +16,6 @@ fn sheet_for(report: Report) -> csv.Writer {
   ])
   for sample in report.samples {
     (details, tally) = (sample.details, sample.tally)
-    is_wrong = report.cutoff is some(line) and point_of(sample).disagrees_with(line)
     cells: List<Text> = [
       details.code,
       details.shade,
@@ -27,7 +25,7 @@ fn sheet_for(report: Report) -> csv.Writer {
       "{tally.failed}",
       tally.outcome(),
       report.cutoff?.text() else "",
-      if is_wrong { "yes" } else { "" },
+      if sample.is_on_wrong_side(report.cutoff) { "yes" } else { "" },
     ]
 
     // There are no nulls, but only this call lets each row have its own formats.
