@@ -170,6 +170,10 @@ fn end_invitations(
   confirmed: List<Text>?,
 ) {
   claim facts.changes_only_invitees(sender_id, old db, db)
+  claim every id: Text {
+    db.employers.row(id) is none or db.employers.row(id) == (old db).employers.row(id)
+  }
+
   claim if succeeds {
     every id: Text {
       is_lost = facts.loses_invitation(old db, (old tx).members, id, sender_id, loss)

@@ -1,6 +1,12 @@
 // These tests break each rule on purpose. The mutations never do, so nothing else would notice if a
 // rule were weakened or removed.
+import server/private_rows { Private }
 import server/scenarios
+import ../share/answer { Answer }
+import ../share/color { Hue, Reading }
+import ../share/verdict { Mark }
+import ./roles { Role }
+import ./state { Customer, EarlierLabel, Label, LotCheck, Sample, Verdict, database, store_options }
 
 fn example() -> State {
   var db = State {}
