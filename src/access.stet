@@ -8,7 +8,9 @@ import ../share/color { Family, Reading }
 import ../share/spelling { spelling_key }
 import ./facts
 import ./roles
-import ./state { Customer, Label, LotCheck, Sample, State, Tolerance, ToleranceChange, Verdict }
+import ./state {
+  Label, Sample, SavedCheck, SavedCustomer, SavedTolerance, State, ToleranceChange, Verdict,
+}
 
 // ## The lab
 
@@ -24,7 +26,7 @@ pub fn lab(user: User) -> Lab {
 
 pub fn Lab.customer_ids(self, db: State) -> List<Text> { db.customers.all().keys() }
 
-pub fn Lab.customer(self, db: State, id: Str) -> Customer {
+pub fn Lab.customer(self, db: State, id: Str) -> SavedCustomer {
   db.customers.get(id) else fail calls.not_found("There's no such customer.")
 }
 
@@ -76,7 +78,7 @@ pub fn Lab.may_delete(self, db: State, sample_id: Str) -> Bool {
   @is_manager or not db.is_judged(sample_id)
 }
 
-pub fn Lab.tolerance(self, db: State, customer_id: Str, family: Family) -> Tolerance? {
+pub fn Lab.tolerance(self, db: State, customer_id: Str, family: Family) -> SavedTolerance? {
   db.tolerances.get(state.tolerance_key(customer_id, family))
 }
 
@@ -96,7 +98,7 @@ pub fn Lab.lot_check_ids(self, db: State, customer_id: Str) -> List<Text> {
   db.lot_checks.all().under(customer_id).reversed().map(row => row.key().1)
 }
 
-pub fn Lab.lot_check(self, db: State, customer_id: Str, id: Str) -> LotCheck {
+pub fn Lab.lot_check(self, db: State, customer_id: Str, id: Str) -> SavedCheck {
   db.lot_checks.get((customer_id, id)) else fail calls.not_found("There's no such check.")
 }
 

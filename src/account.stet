@@ -3,8 +3,6 @@ import server/backend { Password, Session, User }
 import ./roles
 import ./state { database, State }
 
-pub type UserName = state.UserName
-
 pub fn name_of(db: State, user_id: Str) -> Text { db.names.get(user_id) else "" }
 
 pub data Me { name: Text, is_lab: Bool, is_manager: Bool }

@@ -2,15 +2,19 @@
 import calls { Edit }
 import server/backend { Tx, User }
 import ../share/spelling { spelling_key }
-import ./access
-import ./state { CustomerName, State }
+import ./access { Lab }
+import ./state { CustomerName, SavedCustomer, State }
 
 pub data Customer { key id: Text, name: CustomerName }
+
+pub fn describe(db: State, lab: Lab, id: Str) -> Customer {
+  Customer { id, name: lab.customer(db, id).name }
+}
 
 // Gives them in the order of their names.
 export query list(user: User, db: State) -> List<Customer> {
   lab = access.lab(user)
-  customers = lab.customer_ids(db).map(id => Customer { id, name: lab.customer(db, id).name })
+  customers = lab.customer_ids(db).map(id => describe(db, lab, id))
   customers.sorted_by(customer => spelling_key(customer.name))
 }
 
@@ -19,7 +23,7 @@ export mutation add(user: User, edit db: State, edit tx: Tx, name: CustomerName)
   _ = access.lab(user)
   id = tx.new_id()
   check_name_is_free(db, id, name)
-  db.customers.insert(id, state.Customer { name })
+  db.customers.insert(id, SavedCustomer { name })
   id
 }
 
@@ -31,7 +35,7 @@ export mutation rename(
 ) -> CustomerName {
   new_name = name.over(access.lab(user).customer(db, id).name)
   check_name_is_free(db, id, new_name)
-  db.customers.put(id, state.Customer { name: new_name })
+  db.customers.put(id, SavedCustomer { name: new_name })
   new_name
 }
 

@@ -13,7 +13,7 @@ import ./account
 import ./customers { Customer }
 import ./facts
 import ./roles
-import ./state { LotCheck, State }
+import ./state { SavedCheck, State }
 import ./tolerances
 
 // What a technician types.
@@ -69,7 +69,7 @@ export mutation check(
     else fail calls.invalid("No tolerance is in force for {hue.label}. A manager must adopt one.")
 
   id = tx.new_id()
-  db.lot_checks.insert((customer_id, id), LotCheck {
+  db.lot_checks.insert((customer_id, id), SavedCheck {
     code,
     hue,
     reading,
@@ -86,7 +86,7 @@ fn describe(db: State, lab: Lab, customer_id: Str, id: Str) -> Check {
   claim succeeds == db.lot_checks.has((customer_id, id))
   claim if succeeds { result.id == id and result.is_as_saved(db, customer_id) }
 
-  LotCheck { code, hue, reading, answer, limit, checked_by, checked_at } =
+  SavedCheck { code, hue, reading, answer, limit, checked_by, checked_at } =
     lab.lot_check(db, customer_id, id)
   Check {
     id,
@@ -116,7 +116,7 @@ export query list(user: User, db: State, customer_id: Text, query: data_table.Qu
   }
 
   lab = access.lab(user)
-  customer = Customer { id: customer_id, name: lab.customer(db, customer_id).name }
+  customer = customers.describe(db, lab, customer_id)
   wanted = spelling_key(query.search)
   ids = lab.lot_check_ids(db, customer_id).filter(id => {
     wanted.is_empty() or spelling_key(lab.lot_check(db, customer_id, id).code).contains(wanted)

@@ -50,7 +50,7 @@ export query for_customer(user: User, db: State, id: Text, family: Family = none
   }
 
   lab = access.lab(user)
-  customer = Customer { id, name: lab.customer(db, id).name }
+  customer = customers.describe(db, lab, id)
   ids = lab.sample_ids(db, id, family)
   prove ids.all(sample_id => db.samples.has(sample_id))
   described = ids.map(sample_id => samples.describe(db, lab, sample_id))

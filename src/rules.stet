@@ -4,7 +4,7 @@ import server/members
 import server/private_rows
 import server/saved_state { Tx }
 import ./roles
-import ./state { State, Tolerance, ToleranceChange, lab_owner, tolerance_key }
+import ./state { SavedTolerance, State, ToleranceChange, lab_owner, tolerance_key }
 
 // ## The lab's records
 
@@ -186,7 +186,7 @@ fn has_same_samples(before: State, after: State) -> Bool {
 
 fn records_each_change(before: State, after: State, changed_by: Str, changed_at: Moment) -> Bool {
   after.tolerances.all_changes(before.tolerances, (key, was, now) => {
-    Tolerance { limit, change_id } = now else return false
+    SavedTolerance { limit, change_id } = now else return false
     entry = after.tolerance_changes.get((key.0, change_id)) else return false
     not before.tolerance_changes.has((key.0, change_id))
       and key == tolerance_key(key.0, entry.family)

@@ -6,11 +6,13 @@ import ../share/answer { Answer }
 import ../share/color { Hue, Reading }
 import ../share/verdict { Mark }
 import ./roles { Role }
-import ./state { Customer, EarlierLabel, Label, LotCheck, Sample, Verdict, database, store_options }
+import ./state {
+  EarlierLabel, Label, Sample, SavedCheck, SavedCustomer, Verdict, database, store_options,
+}
 
 fn example() -> State {
   var db = State {}
-  for id in ["north", "south"] { db.customers.insert(id, Customer { name: "{id}" }) }
+  for id in ["north", "south"] { db.customers.insert(id, SavedCustomer { name: "{id}" }) }
   for id in ["ines", "ivo"] { db.employers.insert(id, "north") }
   db.employers.insert("sam", "south")
   for id in ["judged", "fresh"] { put_sample(edit db, id, "north", id) }
@@ -20,8 +22,8 @@ fn example() -> State {
   db
 }
 
-fn red_lot(reading: Reading, answer: Answer, limit: Reading, by: Str = "tess") -> LotCheck {
-  LotCheck {
+fn red_lot(reading: Reading, answer: Answer, limit: Reading, by: Str = "tess") -> SavedCheck {
+  SavedCheck {
     code: "L1",
     hue: :red,
     reading,
@@ -37,7 +39,7 @@ fn entry(was: Reading?, now: Reading?, by: Str = "max") -> ToleranceChange {
 }
 
 fn put_tolerance(edit db: State, id: Str, change: ToleranceChange, customer_id: Str = "north") {
-  db.tolerances.put(tolerance_key(customer_id, change.family), Tolerance {
+  db.tolerances.put(tolerance_key(customer_id, change.family), SavedTolerance {
     limit: change.now,
     change_id: id,
   })
@@ -85,7 +87,7 @@ fn is_only_for_the_lab(make_edit: fn(edit State)) -> Bool {
 
 test "only the lab changes its records" {
   expect is_only_for_the_lab(db => db.names.put("ivo", "Ivo"))
-  expect is_only_for_the_lab(db => db.customers.put("north", Customer { name: "Mine" }))
+  expect is_only_for_the_lab(db => db.customers.put("north", SavedCustomer { name: "Mine" }))
   expect is_only_for_the_lab(db => db.employers.put("ines", "south"))
   expect is_only_for_the_lab(db => put_sample(edit db, "fresh", "north", "N-9"))
   expect is_only_for_the_lab(db => put_reading(edit db, "fresh", 2))
@@ -219,7 +221,10 @@ test "the history has each change to a tolerance and nothing else, and is never 
   red = tolerance_key("north", :red)
   expect not is_allowed("max", db => db.tolerances.remove(red))
   for change_id in ["first", "new"] {
-    expect not is_allowed("max", db => db.tolerances.put(red, Tolerance { limit: 1.2, change_id }))
+    expect not is_allowed("max", db => db.tolerances.put(red, SavedTolerance {
+      limit: 1.2,
+      change_id,
+    }))
   }
 
   backdated = ToleranceChange { ..entry(1.5, 1.2), changed_at: Moment.epoch() - 1h }
@@ -234,7 +239,7 @@ test "the history has each change to a tolerance and nothing else, and is never 
   }
 }
 
-fn may_add(user_id: Str, added: LotCheck, customer_id: Str = "north") -> Bool {
+fn may_add(user_id: Str, added: SavedCheck, customer_id: Str = "north") -> Bool {
   is_allowed(user_id, db => db.lot_checks.put((customer_id, "new"), added))
 }
 
@@ -242,7 +247,7 @@ test "only the lab checks a lot, in its own name, and a check is never edited or
   lot = red_lot(1, :ship, 1.5)
   expect may_add("tess", lot) and not may_add("max", lot)
   expect not may_add("ines", red_lot(1, :ship, 1.5, by: "ines"))
-  expect not may_add("tess", LotCheck { ..lot, checked_at: Moment.epoch() - 1h })
+  expect not may_add("tess", SavedCheck { ..lot, checked_at: Moment.epoch() - 1h })
   expect not is_allowed("tess", db => db.lot_checks.put(("north", "saved"), red_lot(2, :hold, 1.5)))
   expect not is_allowed("max", db => db.lot_checks.remove(("north", "saved")))
 }
@@ -254,11 +259,11 @@ test "a lot's answer follows the tolerance in force when it's saved" {
   }
 
   expect not may_add("tess", red_lot(1, :ship, 1.5), customer_id: "south")
-  expect not may_add("tess", LotCheck { ..red_lot(1, :ship, 1.5), hue: :blue })
+  expect not may_add("tess", SavedCheck { ..red_lot(1, :ship, 1.5), hue: :blue })
   for hue in [Hue.red, :blue] {
     is_borrowing_allowed = is_allowed("max", db => {
       put_tolerance(edit db, "new", ToleranceChange { ..entry(none, 2), family: none })
-      db.lot_checks.put(("north", "new"), LotCheck { ..red_lot(1, :ship, 2, by: "max"), hue })
+      db.lot_checks.put(("north", "new"), SavedCheck { ..red_lot(1, :ship, 2, by: "max"), hue })
     })
 
     expect is_borrowing_allowed == (hue is :blue)

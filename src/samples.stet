@@ -66,7 +66,7 @@ export query one(user: User, db: State, id: Text) -> SamplePage {
   customer_id = lab.customer_of(db, id)
   SamplePage {
     sample: describe(db, lab, id),
-    customer: Customer { id: customer_id, name: lab.customer(db, customer_id).name },
+    customer: customers.describe(db, lab, customer_id),
     recorded_by: account.name_of(db, lab.sample(db, id).recorded_by),
     opinions: lab.verdicts(db, id).map((inspector_id, given) => opinion(db, inspector_id, given)),
     may_delete: lab.may_delete(db, id),

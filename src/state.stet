@@ -1,5 +1,5 @@
 // What the server saves. Rows are held in memory, and each change is synced to a log on disk before
-// the reply is sent.
+// the reply is sent. A row's type begins with Saved if the page is sent another of that name.
 import server/members
 import server/private_rows { Private }
 import server/saved_state
@@ -21,11 +21,11 @@ pub type CustomerName = Text
 
 pub type Remark = Text where it.char_count() <= 200, "Keep the remark to 200 characters."
 
-pub data Customer { name: CustomerName }
+pub data SavedCustomer { name: CustomerName }
 pub data CustomerIndexes { name: store.Index<Text> }
 
-pub CustomerIndexes is store.Indexes<Text, Customer> {
-  fn add_keys(edit self, _id: Text, customer: Customer) {
+pub CustomerIndexes is store.Indexes<Text, SavedCustomer> {
+  fn add_keys(edit self, _id: Text, customer: SavedCustomer) {
     @name.add_unique(spelling_key(customer.name))
   }
 }
@@ -56,7 +56,7 @@ pub data Verdict { mark: Mark, remark: Remark, given_at: Moment }
 pub data EarlierLabel { label: Label }
 
 // `limit` is none once it has been retired. `change_id` is its latest entry in the history.
-pub data Tolerance { limit: Reading?, change_id: Text }
+pub data SavedTolerance { limit: Reading?, change_id: Text }
 
 // Keys are saved, so a family's name can't change. No family is named "all".
 pub fn tolerance_key(customer_id: Str, family: Family) -> (Text, Text) {
@@ -72,7 +72,7 @@ pub data ToleranceChange {
 }
 
 // `limit` is the tolerance that was in force.
-pub data LotCheck {
+pub data SavedCheck {
   code: Code,
   hue: Hue,
   reading: Reading,
@@ -82,10 +82,10 @@ pub data LotCheck {
   checked_at: Moment,
 }
 
-pub data LotCheckIndexes { code: store.Index<(Text, Text)> }
+pub data CheckIndexes { code: store.Index<(Text, Text)> }
 
-pub LotCheckIndexes is store.Indexes<(Text, Text), LotCheck> {
-  fn add_keys(edit self, key: (Text, Text), saved: LotCheck) {
+pub CheckIndexes is store.Indexes<(Text, Text), SavedCheck> {
+  fn add_keys(edit self, key: (Text, Text), saved: SavedCheck) {
     @code.add((key.0, spelling_key(saved.code)))
   }
 }
@@ -96,7 +96,7 @@ pub const lab_owner = "the lab"
 pub type State {
   // By user id. Show these to others, and not email addresses.
   pub names: store.Table<Text, UserName> = store.Table(),
-  pub customers: store.Table<Text, Customer, store.InMemory, CustomerIndexes> = store.Table(),
+  pub customers: store.Table<Text, SavedCustomer, store.InMemory, CustomerIndexes> = store.Table(),
 
   // The id of the customer that each inspector works for, by user id.
   pub employers: store.Table<Text, Text> = store.Table(),
@@ -119,13 +119,13 @@ pub type State {
   pub earlier_labels: store.Table<(Text, Text), Private<EarlierLabel>> = store.Table(),
 
   // By `tolerance_key`. There's no row until one has been adopted.
-  pub tolerances: store.Table<(Text, Text), Tolerance> = store.Table(),
+  pub tolerances: store.Table<(Text, Text), SavedTolerance> = store.Table(),
 
   // By customer id and the change's own id, so a customer's are in the order that they were made.
   pub tolerance_changes: store.Table<(Text, Text), ToleranceChange> = store.Table(),
 
   // By customer id and the check's own id, likewise.
-  pub lot_checks: store.Table<(Text, Text), LotCheck, store.InMemory, LotCheckIndexes> =
+  pub lot_checks: store.Table<(Text, Text), SavedCheck, store.InMemory, CheckIndexes> =
     store.Table(),
 }
 

@@ -7,7 +7,7 @@ import ./access { Lab }
 import ./account
 import ./facts
 import ./roles
-import ./state { State, ToleranceChange, tolerance_key }
+import ./state { SavedTolerance, State, ToleranceChange, tolerance_key }
 
 // A family's own tolerance, or the one for all colors. `change_id` tells a manager's form that it
 // has changed, even if it has changed back.
@@ -98,7 +98,7 @@ fn change(user: User, edit db: State, edit tx: Tx, seen: Seen<Tolerance>, limit:
   if limit == current.limit { return }
 
   change_id = tx.new_id()
-  db.tolerances.put(tolerance_key(customer_id, family), state.Tolerance { limit, change_id })
+  db.tolerances.put(tolerance_key(customer_id, family), SavedTolerance { limit, change_id })
   db.tolerance_changes.insert((customer_id, change_id), ToleranceChange {
     family,
     was: current.limit,

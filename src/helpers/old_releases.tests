@@ -9,13 +9,13 @@ import server/store
 import ../../share/color { DeltaE, Reading }
 import ../main { scene_settings, serve }
 import ../roles { Role }
-import ../state { Customer, Label, Sample, UserName, Verdict, lab_owner }
+import ../state { Label, Sample, SavedCustomer, UserName, Verdict, lab_owner }
 import ./bench { dyed }
 
 // That release's tables, without today's rules.
 type OldState {
   names: store.Table<Text, UserName> = store.Table(),
-  customers: store.Table<Text, Customer> = store.Table(),
+  customers: store.Table<Text, SavedCustomer> = store.Table(),
   employers: store.Table<Text, Text> = store.Table(),
   senders: store.Table<Text, Text> = store.Table(),
   samples: store.Table<Text, Private<Sample>> = store.Table(),
@@ -52,7 +52,7 @@ fn add_invitee(edit db: OldState, edit tx: saved_state.Tx, email: Str) -> Text {
 }
 
 fn add_samples(edit db: OldState, edit tx: saved_state.Tx) {
-  db.customers.put("north", Customer { name: "North Mills" })
+  db.customers.put("north", SavedCustomer { name: "North Mills" })
   for (code, hue, reading, judged) in dyed {
     (id, label) = (tx.new_id(), Label { code, shade: "Navy", fabric: "", hue })
     db.samples.put(id, Private("north", Sample { label, recorded_by: "", recorded_at: tx.now }))
@@ -65,7 +65,7 @@ fn add_samples(edit db: OldState, edit tx: saved_state.Tx) {
 
 // S1 to S4 are Navy Twill. Pat and Quin have passed S1 and S2, and Pat has failed S3.
 fn add_panel(edit db: OldState, edit tx: saved_state.Tx, password: members.PasswordHash) {
-  db.customers.put("north", Customer { name: "North" })
+  db.customers.put("north", SavedCustomer { name: "North" })
   for number in 1..=4 {
     (id, label) =
       (Text("s{number}"), Label { code: "S{number}", shade: "Navy", fabric: "Twill", hue: :blue })
