@@ -213,6 +213,21 @@ test "an answer stays as a plain line once the next lot is begun, however early"
   })
 }
 
+test "an answer stays a plain line while the next lot's check is on its way" with test_tabs {
+  play(() => {
+    tab = open_lot_form(adopted().north)
+    fill_lot(tab, "L1", "Red", "1")
+    tab.click("Check")
+    wait(5s)
+    fill_lot(tab, "L2", "Red", "3")
+    tab.set_network(:late_request(2s))
+    tab.click("Check")
+    expect last_check(tab) == "Last check: L1, Ship" and large_answer(tab).is_empty()
+    wait(5s)
+    expect large_answer(tab)[0] == "Hold" and last_check(tab) == ""
+  })
+}
+
 test "a code that's left out, typed or pasted, begins the next lot too" with test_tabs {
   is_pasted = each(false, true)
   play(() => {

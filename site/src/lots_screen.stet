@@ -7,8 +7,8 @@ import widgets/dialog
 import ../../src/customers { Customer }
 import ../../src/lots { Check, Lot }
 import ./customer_nav { CustomerNav }
-import ./layout { Field, Shell }
-import ./sample_forms { HueField }
+import ./layout { Shell }
+import ./run_form { CodeAndReadingFields, HueField, return_to_code }
 import ./sample_parts { Swatch }
 
 view LotsScreen(
@@ -79,20 +79,22 @@ view AnswerBadges(check: Check) {
   }
 }
 
+// How far the newest lot has got. A key, a paste or a choice begins the next, even during a save.
+// A refused one stays at `sent`.
+type Stage = begun | sent | answered
+
 // This stays open for a run of lots. An answer shrinks to a line as soon as the next lot is begun,
 // so that it can't be taken for that one's.
 view CheckDialog(customer: Customer, on.close) {
   var draft = Draft<Lot>.blank()
-  var told: Check? = none
-  var entry_count = 0  // of keys, pastes and choices, even those that a busy form leaves out
-  var told_after = 0   // how many there had been when the told check was sent
+  var last_check: Check? = none
+  var stage = Stage.begun
 
   fn check_lot(lot: Lot) {
-    // This comes before the wait, so that keys which are pressed during it reach their own fields.
-    Window.focus("code")
-    sent_after = @entry_count
-    @told = await Server.lots.check(customer.id, lot)
-    @told_after = sent_after
+    return_to_code()
+    @stage = :sent
+    @last_check = await Server.lots.check(customer.id, lot)
+    if @stage is not :begun { @stage = :answered }
   }
 
   <dialog.AlertDialog aria-label="Lot" on.close={on.close()}>
@@ -100,10 +102,11 @@ view CheckDialog(customer: Customer, on.close) {
       edits={edit @draft}
       key={customer.id}
       on.keydown={
-        if event.key.char_count() == 1 and not (event.ctrl or event.meta) { @entry_count += 1 }
+        // A busy form leaves a key or a paste out, and then there's no input event.
+        if event.key.char_count() == 1 and not (event.ctrl or event.meta) { @stage = :begun }
       }
-      on.paste={@entry_count += 1}
-      on.input={@entry_count += 1}
+      on.paste={@stage = :begun}
+      on.input={@stage = :begun}
       on.submit={
         await check_lot(form)
         form.reset()
@@ -111,30 +114,15 @@ view CheckDialog(customer: Customer, on.close) {
     >
       <h2>"Check a lot for {customer.name}"</h2>
       <div role="status">
-        if @told is some(check) {
-          <LastAnswer
-            customer_id={customer.id}
-            told={check}
-            is_large={@entry_count == @told_after}
-          />
+        if @last_check is some(check) {
+          <LastAnswer customer_id={customer.id} reply={check} is_large={@stage is :answered}/>
         }
       </div>
       <div class="field-grid">
-        <Field
-          label="Lot code"
-          id="code"
-          value={edit @draft.code}
-          required
-          autocomplete="off"
-          autofocus
-        />
-        <Field
-          label="Reading (ΔE)"
-          value={edit @draft.reading}
-          inputmode="decimal"
-          required
-          autocomplete="off"
-          data-never-store=""
+        <CodeAndReadingFields
+          code_label="Lot code"
+          code={edit @draft.code}
+          reading={edit @draft.reading}
         />
       </div>
       <HueField chosen={edit @draft.hue}/>
@@ -147,9 +135,9 @@ view CheckDialog(customer: Customer, on.close) {
 }
 
 // This asks for the check itself, since a search or a page may keep it out of the list.
-view LastAnswer(customer_id: Text, told: Check, is_large: Bool) {
-  live latest = Server.lots.one(customer_id, told.id)
-  live check = @latest else told
+view LastAnswer(customer_id: Text, reply: Check, is_large: Bool) {
+  live latest = Server.lots.one(customer_id, reply.id)
+  live check = @latest else reply
 
   if is_large {
     <AnswerPanel check={@check}/>

@@ -1,20 +1,4 @@
-.hues { display: grid; grid-template-columns: repeat(6, 1fr); gap: 0.5rem }
-.hues label { display: flex; flex-direction: column; align-items: center; gap: 0.25rem; font-size: 0.75rem }
-
-.hues input {
-  appearance: none;
-  width: 100%;
-  height: 1.75rem;
-  margin: 0;
-  border: 1px solid var(--input);
-  border-radius: 0.3rem;
-  background-image: none;
-}
-
-.hues input::before, .hues input::after { content: none }
-.hues input:checked { box-shadow: 0 0 0 2px var(--popover), 0 0 0 4px var(--foreground) }
-.hues :global(.field-error) { grid-column: 1 / -1 }
-
-/* A field that a save has cleared isn't a mistake. One that stops a press says aria-invalid. */
-.run :global(input:user-invalid:not([aria-invalid="true"])) { --ring: inherit; border-color: var(--input) }
-.run :global(input:user-invalid:not([aria-invalid="true"]):focus) { border-color: var(--ring) }
+/* The browser marks a required field that code has emptied, unless its whole form is reset. That's
+   no mistake here. A field that stops a press says aria-invalid, and is still marked. */
+.partly-cleared :global(input:user-invalid:not([aria-invalid="true"])) { --ring: inherit; border-color: var(--input) }
+.partly-cleared :global(input:user-invalid:not([aria-invalid="true"]):focus) { border-color: var(--ring) }

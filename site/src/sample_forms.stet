@@ -3,21 +3,20 @@ import calls { Edit }
 import editing { Draft }
 import form_state
 import widgets/dialog
-import ../../share/color { Hue }
 import ../../share/sample { Details, LabSample }
 import ../../src/customers { Customer }
 import ../../src/samples
 import ./layout { Field }
+import ./run_form { CodeAndReadingFields, HueField, return_to_code }
 
-// This stays open for a run of samples. A save clears only the code and the reading, so the next
-// has the last one's shade, fabric and family.
+// This stays open for a run of samples, each of which starts with the last one's shade, fabric and
+// family. run_form.stet says why it isn't reset.
 pub view RecordDialog(customer: Customer, on.close) {
   var last: Details? = none
   var draft = Draft<Details>.blank()
 
   fn record(details: Details) {
-    // This comes before the wait, so that keys which are pressed during it reach their own fields.
-    Window.focus("code")
+    return_to_code()
     _ = await Server.samples.record(customer.id, details)
     @last = details
     editing.enter(edit @draft.code, "")
@@ -25,7 +24,12 @@ pub view RecordDialog(customer: Customer, on.close) {
   }
 
   <dialog.AlertDialog aria-label="New sample" on.close={on.close()}>
-    <form class="run" edits={edit @draft} key={customer.id} on.submit={await record(form)}>
+    <form
+      class="partly-cleared"
+      edits={edit @draft}
+      key={customer.id}
+      on.submit={await record(form)}
+    >
       <h2>"New sample for {customer.name}"</h2>
       <SampleFields details={edit @draft}/>
       <p role="status" class="success">
@@ -68,42 +72,14 @@ pub view CorrectDialog(sample: LabSample, on.save: Details, on.close) {
 
 view SampleFields(edit details: Draft<Details>) {
   <div class="field-grid">
-    <Field
-      label="Code on the cloth"
-      id="code"
-      value={edit @details.code}
-      required
-      autocomplete="off"
-      autofocus
-    />
-    <Field
-      label="Reading (ΔE)"
-      value={edit @details.reading}
-      inputmode="decimal"
-      required
-      autocomplete="off"
-      data-never-store=""
+    <CodeAndReadingFields
+      code_label="Code on the cloth"
+      code={edit @details.code}
+      reading={edit @details.reading}
     />
     <Field label="Target shade" value={edit @details.shade} required/>
     <Field label="Fabric (optional)" value={edit @details.fabric}/>
   </div>
   <HueField chosen={edit @details.hue}/>
   <small class="muted">"Inspectors see all of this but the reading."</small>
-}
-
-pub view HueField(edit chosen: Draft<Hue>) {
-  <fieldset class="hues">
-    <legend>"Color family: {@chosen.value()?.label else "choose one"}"</legend>
-    for hue in Hue.all {
-      <label>
-        <input
-          type="radio"
-          value={hue.name}
-          checked={edit @chosen}
-          style.background-color={hue.swatch}
-        />
-        {hue.label}
-      </label>
-    }
-  </fieldset>
 }
