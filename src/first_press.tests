@@ -128,11 +128,10 @@ test "a press on what hasn't changed is saved, whatever interrupted them" {
 
 test "a change that's undone as they watch still refuses one press" {
   set_time_limit(2m)
-  press = each(Press.all)
+  (press, change_count) = (each(Press.all), each(2, 3, 4))
   play(() => {
     desk = Desk(press)
-    desk.change()
-    desk.change(is_undoing: true)
+    for number in 1..=change_count { desk.change(is_undoing: number % 2 == 0) }
     desk.expect_one_refusal()
   })
 }

@@ -2,6 +2,7 @@ import test_tabs { css }
 import server/scenarios { becomes_true, wait }
 import ./helpers/accounts { end_sessions, id_of, sign_in_again }
 import ./helpers/bench { Bench, cloth, give, navy }
+import ./helpers/screens { open_pile }
 import ./main { play }
 import ./people
 import ./samples
@@ -131,6 +132,28 @@ test "a press that waits for an earlier one doesn't go to other cloth" with test
     _ = bench.caller.send(Server.samples.correct(id, Edit.of(navy("N-1", 1), navy("N-7", 1))))
     wait(10s)
     expect cloth(ines, id).mark is none and tab.has_text(css("body"), "has changed since")
+  })
+}
+
+test "nor does one that follows it, though the first has been refused by then" with test_tabs {
+  play(() => {
+    bench = Bench()
+    (ines, id) = (bench.inspector("ines"), bench.record("N-1", 1))
+    give(ines, id, :passed)
+    tab = open_pile(ines, "Judged (1)")
+    tab.type("Find a sample", "N-1")
+    tab.set_network(:late_request(2s))
+    tab.click("Fail N-1")
+    tab.click("Pass N-1")
+    bench.correct(id, it => { it.shade = "Ink" })
+    tab.set_network(:late_request(2s))
+    expect becomes_true(3s, () => tab.has_text(css("body"), "has changed since"))
+    expect tab.attribute(css(".marks"), "aria-busy") == "true"
+    tab.click("Fail N-1")
+    wait(10s)
+    expect cloth(ines, id).mark == :passed
+    tab.click("Fail N-1")
+    expect cloth(ines, id).mark == :failed
   })
 }
 

@@ -1,36 +1,28 @@
 // One sample, with the inspector's verdict and their remark on it.
-import calls { Seen }
 import drafts
 import editing { Draft }
 import icons { Icon }
 import ../../share/verdict { Mark }
-import ../../src/inspection { Cloth, Difference, Entry, Part }
-import ./decision { deciding_on }
+import ../../src/inspection { Difference, Entry, Part }
+import ./decision { held_until_refused }
 import ./sample_parts { Swatch }
 
 pub view ClothCard(entry: Entry, on.press) {
   live label = entry.cloth.label
-  live decision = deciding_on(entry.cloth)
+  live decision = held_until_refused(entry.cloth)
   var is_remarking = false
-  var expected = entry.cloth           // what the last press will leave, once it's saved
   var answered: List<Difference> = []  // the notice that was showing at a press
 
-  fn judge(mark: Mark?) {
-    on.press()
-    if not entry.differences.is_empty() { @answered = entry.differences }
-
-    // allow(unchecked-edit): a press that follows an unanswered one is on the label which that had.
-    seen = if save.running { Seen.of(@expected) } else { @decision.seen }
-    @expected = Cloth { ..seen.value, mark }
-    save(seen, mark)
-  }
-
   // The page sends these in order, and drops the second half of a double click.
-  action save(seen: Seen<Cloth>, mark: Mark?) {
+  action judge(mark: Mark?) {
     overlap if running
 
-    await @decision.send(() => await Server.inspection.judge(seen, mark))
-    @decision.allow_for(cloth => { cloth.mark = mark })
+    on.press()
+    if not entry.differences.is_empty() { @answered = entry.differences }
+    await @decision.send_change(
+      cloth => { cloth.mark = mark },
+      seen => await Server.inspection.judge(seen, mark),
+    )
   }
 
   <li class="card stack cloth" tabindex="-1">
@@ -49,7 +41,7 @@ pub view ClothCard(entry: Entry, on.press) {
     } else if not @answered.is_empty() {
       <div class="alert answered" aria-hidden="true"><Changes differences={@answered}/></div>
     }
-    <div class="marks" aria-busy={save.running}>
+    <div class="marks" aria-busy={judge.running}>
       for mark in Mark.all {
         <button
           class="mark-{mark.name}"

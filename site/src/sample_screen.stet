@@ -5,7 +5,7 @@ import locale
 import router
 import widgets/dialog
 import ../../src/samples { Opinion, SamplePage }
-import ./decision { deciding_on }
+import ./decision { held_until_refused }
 import ./layout { Empty, Shell }
 import ./sample_forms { CorrectDialog }
 import ./sample_parts { Swatch, tally_text }
@@ -13,14 +13,14 @@ import ./sample_parts { Swatch, tally_text }
 view SampleScreen(id: Text) at "/samples/{id}" in Shell {
   live page = await Server.samples.one(id)
   live details = @page.sample.details
-  live deletion = deciding_on(@page.sample)
+  live deletion = held_until_refused(@page.sample)
   var is_correcting = false
 
   fn delete() {
     question = "Delete {@details.code}?"
     detail = "Its reading and any verdicts go with it, and can't be brought back."
     if await dialog.confirm(question, detail: detail, accept: "Delete it", is_destructive: true) {
-      await @deletion.send(() => await Server.samples.delete(@deletion.seen))
+      await @deletion.send(seen => await Server.samples.delete(seen))
       router.replace("/customers/{@page.customer.id}")
     }
   }

@@ -3,7 +3,7 @@ import widgets/dialog
 import ../../share/color { Reading, family_label }
 import ../../src/reports { Report }
 import ../../src/tolerances { InForce }
-import ./decision { deciding_on }
+import ./decision { held_until_refused }
 import ./findings { caution }
 import ./layout { Field }
 
@@ -61,10 +61,10 @@ view ToleranceDialog(report: Report, trial: Reading?, on.close) {
   // These are vars, so that nobody else's change moves a number or a button under their hand.
   var offer = Offer(report, trial)
   var can_retire = report.own_tolerance.limit is not none
-  live decision = deciding_on(report.own_tolerance)
+  live decision = held_until_refused(report.own_tolerance)
 
   fn adopt(limit: Reading) {
-    await @decision.send(() => await Server.tolerances.adopt(@decision.seen, limit))
+    await @decision.send(seen => await Server.tolerances.adopt(seen, limit))
   }
 
   <dialog.AlertDialog aria-label="Tolerance" on.close={on.close()}>
@@ -100,7 +100,7 @@ view ToleranceDialog(report: Report, trial: Reading?, on.close) {
             class="danger"
             aria-describedby="retiring"
             on.click={
-              await @decision.send(() => await Server.tolerances.retire(@decision.seen))
+              await @decision.send(seen => await Server.tolerances.retire(seen))
               on.close()
             }
           >
