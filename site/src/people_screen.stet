@@ -89,7 +89,7 @@ view PersonMenu(person: Person, companies: List<Customer>) {
       <menus.MenuItem
         on.click={
           if @is_manager {
-            take_right(person, :demotion)
+            disable_or_demote(person, :demotion)
           } else {
             await Server.people.set_manager(person.id, true)
           }
@@ -108,7 +108,7 @@ view PersonMenu(person: Person, companies: List<Customer>) {
           if @is_disabled {
             await Server.people.set_disabled(person.id, false)
           } else {
-            take_right(person, :disabling)
+            disable_or_demote(person, :disabling)
           }
         }
       >
@@ -121,27 +121,34 @@ view PersonMenu(person: Person, companies: List<Customer>) {
 // This many of the longest addresses are sure to fit in a request.
 const most_sent_back = 1_000
 
-// Disables or demotes someone, and asks first if that would end any invitations. It's an action, so
-// that it outlasts the menu, and a row that new invitees have pushed onto another page.
-action take_right(person: Person, loss: Loss) {
+// Asks first if it would end any invitations. It's an action, so that it outlasts the menu, and a
+// row that new invitees have pushed onto another page.
+action disable_or_demote(person: Person, loss: Loss) {
   queue if running
 
-  var listed = await Server.people.addresses_lost(person.id, loss)
-  var warning = "Any more invitations that they send before you confirm will end too. "
-  if listed.size <= most_sent_back {
-    if not listed.is_empty() and not await confirm_loss(person, loss, listed) { return }
-    {
-      await save_loss(person, loss, listed)
-      return
-    } catch e {
-      if e.code != "unconfirmed" { fail e }
-      warning = "{e.message} {warning}"
-    }
-
-    listed = await Server.people.addresses_lost(person.id, loss)
+  listed = await Server.people.addresses_lost(person.id, loss)
+  if listed.size > most_sent_back {
+    // Only a sender from before the cap on invitations has so many. They must still be stopped.
+    await ask_to_end_all(person, loss, listed)
+  } else {
+    await ask_to_end_listed(person, loss, listed)
   }
+}
 
-  // This answer isn't checked against a list, or a leaver could stay by sending more and more.
+// The first question. The server refuses its answer if they've sent another invitation meanwhile.
+fn ask_to_end_listed(person: Person, loss: Loss, take listed: List<Text>) {
+  if not listed.is_empty() and not await confirm_loss(person, loss, listed) { return }
+  await save_loss(person, loss, listed) catch e {
+    if e.code != "unconfirmed" { fail e }
+    latest = await Server.people.addresses_lost(person.id, loss)
+    await ask_to_end_all(person, loss, latest, news: "{e.message} ")
+  }
+}
+
+// The last question. Its answer isn't checked against the list, or a leaver could stay by sending
+// more and more.
+fn ask_to_end_all(person: Person, loss: Loss, listed: [Text], news: Str = "") {
+  warning = "{news}Any more invitations that they send before you confirm will end too. "
   if await confirm_loss(person, loss, listed, warning) { await save_loss(person, loss, none) }
 }
 
