@@ -11,9 +11,10 @@ Who may see and do what:
 - Nobody who has been in the lab becomes an inspector, since they have seen the readings. Nor does an inspector join the lab. That goes for a disabled account too.
 
 A first press:
-- A first press of Adopt, Retire, Pass, Fail, Take back or Delete is refused if someone else has changed that tolerance or sample under the open form, card or screen, whatever interrupted the person, and however long ago. They're told, see the new value, and may then press again. A change that has been undone counts too. There are two exceptions:
+- A first press of Adopt, Retire, Pass, Fail, Take back or Delete is refused if someone else has changed its tolerance or sample under the open form, card or screen, whatever interrupted the person, and however long ago. They're told, see the new value, and may then press again. For a verdict, that means the sample's code, shade, fabric or family, and for Delete, also its reading or its counts of verdicts. A change that has been undone counts too. There are two exceptions:
   - A change to a sample that's undone unseen, so that the page didn't show both steps, stops no press.
   - A page that's loaded afresh has nothing open, so no earlier change stops a press on it. That includes one that nobody had clicked or typed in when its sign-in ended, since it then reloads as the sign-in form.
+- The Correct form never overwrites a colleague's correction without telling the person.
 
 Invitations:
 - Nobody joins without an invitation, or on one whose known sender has lost the right to send it. So disabling someone ends all of their unaccepted invitations, even expired ones. Making a manager a technician ends those to the lab, and leaves those to inspectors. Neither removes a person who has joined, a verdict, or another sender's invitation.
@@ -57,7 +58,7 @@ What the lab is shown:
 
 Tolerances and lots:
 - A tolerance is any valid reading, and needs no samples. Its form offers the cutoff that was on show when it opened, best or tried, with that one's warning.
-- A form follows other managers' changes in what it says is in force, and in what it says that Retire would leave. A change to the tolerance for all colors doesn't stop a press in a family's form.
+- The form says what's in force, and what Retire would leave or that lots would then be refused. It follows other managers' changes while it's open, and a change to the tolerance for all colors doesn't stop a press in a family's form.
 - Adopting the same value again, or retiring nothing, adds no entry to the history. Giving a family the value that it was borrowing does, since that's then its own.
 - The table of tolerances has a row for all colors, and for each family with samples or its own tolerance. The row for all colors tries its tolerance on every sample, even in a family that has its own.
 - A check is superseded by a later one of that customer's with the same code, whatever its family. Its answer then loses its color, in the list and in an open form. A refused check supersedes nothing.
